@@ -5,7 +5,7 @@ import json { Json }
 import keys
 import sql { Row }
 import server/auth
-import server/http { Staff }
+import server/http { SignedIn, Staff }
 import server/tables
 
 // ## Callers
@@ -16,21 +16,38 @@ pub Role is Json
 pub Role is Row
 
 pub type Warden = Staff<Text>
+pub type Member = SignedIn<Text>  // a volunteer or a warden
 
+// A migration adds this account, which is a warden's.
 const admin_id: Str = "1"
 
-// The first warden's token is a setting.
+data TokenOwner is Row { id: Int, role: Role }
+
+// The admin's token is a setting. Every other is stored, as its hash.
 pub fn sign_in(request: http.SignInRequest, admin_token: keys.Key) -> auth.SignIn<Text> {
   proof = auth.verify_key("ADMIN_TOKEN", request.bearer(), admin_token) catch e {
     return auth.key_unavailable(e)
   }
 
-  auth.by_proof_lookup(proof, _ => :found(copy admin_id, Int(Role.warden)))
+  if proof is not none {
+    return auth.by_proof_lookup(proof, _ => :found(copy admin_id, Int(Role.warden)))
+  }
+
+  auth.by_hash(request.bearer(), hash => {
+    owner = Accounts.whole().find_by_token<TokenOwner>("token_hash", hash) else return :unknown
+    :found("{owner.id}", Int(owner.role))
+  })
 }
 
 // ## Tables
 
+pub type Accounts {}
+Accounts is tables.Shared { name = "account" }
+
+pub fn accounts(_: Warden) -> sql.Writable<Accounts, sql.Everyone> { Accounts.rows() }
+
 pub type Burrows {}
 Burrows is tables.Shared { name = "burrow" }
 
+pub fn burrows() -> sql.Rows<Burrows> { Burrows.rows().read_only() }
 pub fn burrows_to_edit(_: Warden) -> sql.Writable<Burrows, sql.Everyone> { Burrows.rows() }

@@ -1,16 +1,21 @@
 // Wardens list the burrows, so that a slip in a name is refused and doesn't make a new one.
 import error
 import json { Json }
-import server/db { Tx }
+import sql { Row }
+import server/db { Page, Tx }
 import server/http { Created }
+import server/owned
 import server/row_ids
 import server/verbs { Verbs }
-import ./access { Warden }
+import ./access { Member, Warden }
 import ./burrow { Burrow }
 
-pub fn add_routes(edit router: http.Router<Text>) { router.change("POST /burrows", add_burrow) }
+pub fn add_routes(edit router: http.Router<Text>) {
+  router.change("POST /burrows", add_burrow)
+  router.read("GET /burrows", list_burrows)
+}
 
-data Named is Json { name: Burrow }
+data Named is Json, Row { name: Burrow }
 Named is row_ids.Searchable { skip name }  // A burrow is never deleted, so a repeat may show it.
 
 fn add_burrow(warden: Warden, edit tx: Tx, new: Named) -> Created<Named> {
@@ -22,4 +27,8 @@ fn add_burrow(warden: Warden, edit tx: Tx, new: Named) -> Created<Named> {
   }
 
   Created(new)
+}
+
+fn list_burrows(_: Member, paging: owned.Wanted<500>) -> Page<Named> {
+  db.page<Named>(access.burrows(), "name", paging.page())
 }

@@ -12,5 +12,16 @@ pub Migrations is db.Schema {
     db.app_id("274dfd3bc47aeb1f"),
     idempotency_sql.create_table,
     db.step("create_burrow", "create table burrow (name text primary key)"),
+    db.step(
+      "create_account",
+      """
+        create table account (
+          id bigserial primary key,
+          name text not null,
+          role text not null,
+          token_hash bytea unique);
+        insert into account (name, role) values ('admin', 'warden')
+        """,
+    ),
   ]
 }

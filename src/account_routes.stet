@@ -1,0 +1,50 @@
+// Wardens add accounts, hand out their tokens and take them back.
+import json { Json }
+import sql { Row }
+import server/auth
+import server/db { Page, Tx }
+import server/http { Created }
+import server/owned
+import server/row
+import server/verbs { Verbs }
+import ./access { Role, Warden }
+
+pub fn add_routes(edit router: http.Router<Text>) {
+  router.change("POST /accounts", add_account)
+  router.read("GET /accounts", list_accounts)
+
+  // A token is never stored, so a retry can't be sent the same one. It gets a new one.
+  router.change("POST /accounts/:id/token", replace_token, key: :ignored)
+  router.change("DELETE /accounts/:id/token", revoke_token)
+}
+
+type Name = Text where 1 <= it.char_count() <= 100
+
+data NewAccount is Json { name: Name, role: Role }
+data Added is Json, Row { id: Int }
+data Account is Json, Row { id: Int, name: Text, role: Role }
+
+fn add_account(warden: Warden, edit tx: Tx, new: NewAccount) -> Created<Added> {
+  Created(
+    row.required(
+      tx.execute_one<Added>(
+        "insert into {access.accounts(warden)} (name, role) values ({new.name}, {new.role}) returning id"
+      )
+    )
+  )
+}
+
+fn list_accounts(warden: Warden, paging: owned.Wanted<100>) -> Page<Account> {
+  db.page<Account>(access.accounts(warden), "id", paging.page())
+}
+
+// The account's last token stops working.
+fn replace_token(warden: Warden, edit tx: Tx, id: Int) -> http.Response {
+  token = auth.new_token()
+  tx.must_change("update {access.accounts(warden)} set token_hash = {token.hash} where id = {id}")
+  http.json_with_token(201, "token", token)
+}
+
+fn revoke_token(warden: Warden, edit tx: Tx, id: Int) {
+  tx.must_change("update {access.accounts(warden)} set token_hash = null where id = {id}")
+}

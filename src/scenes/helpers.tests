@@ -1,0 +1,30 @@
+// Helpers for the tests that run the real server beside an empty database, on a simulated network
+// and clock. That clock starts on 2027-03-01, which is in the season of 2026.
+import json
+import keys { FakeKeys }
+import server/db { Schema }
+import server/scenarios { TestClient, as_user }
+import server/test_db
+import /src/database
+import /src/main
+
+const admin_token: Str = "the admin's token for tests"
+
+// The test database accepts any client, so its password is empty.
+pub fn fake_keys() -> FakeKeys {
+  FakeKeys.with_keys([("DATABASE_URL", "".bytes), ("ADMIN_TOKEN", admin_token.bytes)])
+}
+
+pub fn with_server(scene: fn()) { test_db.run(main.main, database.Migrations.steps, scene) }
+
+fn with_token(name: Str, token: Str) -> TestClient {
+  as_user(name).with_header("authorization", "Bearer {token}")
+}
+
+pub fn warden() -> TestClient { with_token("admin", admin_token) }
+
+pub fn add_account(name: Str, role: Str = "volunteer") -> TestClient {
+  body = json.object().text("name", name).text("role", role).finish()
+  id = warden().post("/accounts", body).int_at("id")
+  with_token(name, warden().post("/accounts/{id}/token", "").text_at("token"))
+}
