@@ -51,3 +51,15 @@ Burrows is tables.Shared { name = "burrow" }
 
 pub fn burrows() -> sql.Rows<Burrows> { Burrows.rows().read_only() }
 pub fn burrows_to_edit(_: Warden) -> sql.Writable<Burrows, sql.Everyone> { Burrows.rows() }
+
+pub type Birds {}
+Birds is tables.Shared { name = "bird" }
+
+pub fn birds() -> sql.Rows<Birds> { Birds.rows().read_only() }
+pub fn birds_to_edit(_: Warden) -> sql.Writable<Birds, sql.Everyone> { Birds.rows() }
+
+pub type Bands {}
+Bands is tables.Shared { name = "band" }
+
+pub fn bands() -> sql.Rows<Bands> { Bands.rows().read_only() }
+pub fn bands_to_edit(_: Warden) -> sql.Writable<Bands, sql.Everyone> { Bands.rows() }

@@ -41,9 +41,12 @@ pub fn Bird.could_be(self, reading: Reading, date: Date) -> Bool {
   })
 }
 
-pub type Identity = unmatched | ambiguous | bird(BirdId)
+pub data Known { bird: BirdId }
 
-pub data Match { identity: Identity, candidates: List<BirdId> }
+pub type Identity = unmatched | ambiguous | identified(Known)
+pub Identity is Json { tag = :member("status") }
+
+pub data Match is Json { identity: Identity, candidates: List<BirdId> }
 
 // Birds are counted and not bands, so one whose old and new numbers both fit is one candidate.
 pub fn find_match(birds: [Bird], reading: Reading, date: Date) -> Match {
@@ -51,14 +54,14 @@ pub fn find_match(birds: [Bird], reading: Reading, date: Date) -> Match {
     == birds.filter(bird => is_candidate(bird, reading, date)).map(bird => bird.id)
   claim match result.identity {
     :unmatched => result.candidates.size == 0
-    :bird(id) => result.candidates == [id]
+    :identified(known) => result.candidates == [known.bird]
     :ambiguous => result.candidates.size > 1
   }
 
   // A sighting is never put down to a bird that was dead or not yet banded.
-  claim if result.identity is :bird(id) {
+  claim if result.identity is :identified(known) {
     any bird in birds {
-      bird.id == id
+      bird.id == known.bird
         and (any band in bird.bands { band.fitted_on <= date })
         and not (bird.died_on is some(died_on) and died_on < date)
     }
@@ -67,7 +70,7 @@ pub fn find_match(birds: [Bird], reading: Reading, date: Date) -> Match {
   candidates = birds.filter_map(bird => if bird.could_be(reading, date) { bird.id } else { none })
   identity: Identity = match candidates {
     [] => :unmatched
-    [id] => :bird(id)
+    [bird] => :identified(Known { bird })
     else => :ambiguous
   }
 

@@ -1,5 +1,6 @@
 // The tables, and the rules that the database keeps for every route.
 import server/db
+import server/db_rules
 import server/idempotency_sql
 
 pub type Migrations {}
@@ -22,6 +23,25 @@ pub Migrations is db.Schema {
           token_hash bytea unique);
         insert into account (name, role) values ('admin', 'warden')
         """,
+    ),
+    db.step(
+      "create_bird",
+      """
+        create table bird (id bigserial primary key, died_on date);
+        create table band (
+          id bigserial primary key,
+          bird_id bigint not null references bird,
+          number text not null unique,
+          fitted_on date not null,
+          burrow text references burrow,
+          is_chick boolean not null);
+        create index band_by_bird on band (bird_id)
+        """,
+    ),
+    db_rules.always(
+      "bird_has_a_band",
+      "bird",
+      "exists (select 1 from band where bird_id = bird.id)",
     ),
   ]
 }

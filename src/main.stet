@@ -10,12 +10,14 @@ import server/db { Db, Tx }
 import server/http
 import ./access { Role }
 import ./account_routes
+import ./bird_routes
 import ./burrow_routes
 import ./database
 
 fn add_routes(edit router: http.Router<Text>) {
   account_routes.add_routes(edit router)
   burrow_routes.add_routes(edit router)
+  bird_routes.add_routes(edit router)
   router.health("/healthz", () => true)
 }
 

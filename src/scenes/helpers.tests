@@ -28,3 +28,18 @@ pub fn add_account(name: Str, role: Str = "volunteer") -> TestClient {
   id = warden().post("/accounts", body).int_at("id")
   with_token(name, warden().post("/accounts/{id}/token", "").text_at("token"))
 }
+
+pub fn add_burrows(names: [Str]) {
+  for name in names {
+    expect warden().post("/burrows", json.object().text("name", name).finish()).status() == 201
+  }
+}
+
+pub fn banding(number: Str, date: Str) -> Text {
+  json.object().text("number", number).text("date", date).finish()
+}
+
+// Returns the new bird's id.
+pub fn band_bird(number: Str, date: Str = "2015-11-01") -> Int {
+  warden().post("/birds", banding(number, date)).int_at("id")
+}

@@ -1,0 +1,92 @@
+// The register of birds, which wardens keep and everyone may search.
+import error
+import json { Json }
+import sql { Row }
+import time { Date }
+import server/db { Page, Tx }
+import server/http { Created }
+import server/owned
+import server/row
+import server/verbs { Verbs }
+import ./access { Member, Warden }
+import ./birds { Bird, BirdId }
+import ./burrow { Burrow }
+import ./calendar
+import ./numbers { Number, Reading }
+import ./records { Saved }
+
+pub fn add_routes(edit router: http.Router<Text>) {
+  router.change_then("POST /birds", band_new_bird, created_bird)
+  router.query("GET /birds", list_birds)
+  router.query("GET /birds/:id", show_bird)
+  router.query("GET /census", census)
+  router.query("GET /candidates", find_candidates)
+}
+
+data Banding is Json { number: Number, date: Date, burrow: Burrow? = none, is_chick: Bool = false }
+
+fn band_new_bird(warden: Warden, edit tx: Tx, banding: Banding) -> Saved<BirdId> {
+  id = row.required(
+    tx.execute_one<BirdId>(
+      "insert into {access.birds_to_edit(warden)} (died_on) values (null) returning id"
+    )
+  )
+  add_band(warden, edit tx, id, banding)
+  records.saved(id)
+}
+
+fn add_band(warden: Warden, edit tx: Tx, bird: BirdId, banding: Banding) {
+  calendar.check_past(banding.date)
+  if banding.burrow is some(burrow) { records.check_burrow(edit tx, burrow) }
+  added = tx.execute_and_count("""
+    insert into {access.bands_to_edit(warden)} (bird_id, number, fitted_on, burrow, is_chick)
+    values ({bird}, {banding.number}, {banding.date}, {banding.burrow}, {banding.is_chick})
+    on conflict (number) do nothing
+    """)
+  if added == 0 {
+    fail error.conflict("That number is already on record.", code: "number_taken")
+  }
+}
+
+fn created_bird(_: Warden, edit tx: Tx, id: BirdId) -> Created<Bird>? {
+  Created(try records.find_bird(edit tx, id))
+}
+
+fn show_bird(_: Member, edit tx: Tx, id: BirdId) -> Bird {
+  error.found(records.find_bird(edit tx, id))
+}
+
+data Filter is http.Query { number: Number? = none }
+data Listed is Row { id: BirdId }
+
+// A number finds the bird that wore it at any time.
+fn list_birds(_: Member, edit tx: Tx, filter: Filter, paging: owned.Wanted<100>) -> Page<Bird> {
+  var rows = access.birds()
+  if filter.number is some(number) {
+    rows =
+      rows.where("id in (select band.bird_id from {access.bands()} where band.number = {number})")
+  }
+
+  page = tx.page<Listed>(rows, "id", paging.page())
+  ids = page.items.map(listed => listed.id)
+  Page {
+    items: records.load_birds(edit tx, access.birds().where("id = any({ids})")),
+    next: page.next,
+  }
+}
+
+data Census is Json, Row { birds: Int, dead: Int, bands: Int }
+
+fn census(_: Member, edit tx: Tx) -> Census {
+  row.required(tx.one<Census>("""
+    select count(*) as birds, count(died_on) as dead,
+      coalesce((select count(*) from {access.bands()}), 0) as bands
+    from {access.birds()}
+    """))
+}
+
+data Search is http.Query { reading: Reading, date: Date }
+
+fn find_candidates(_: Member, edit tx: Tx, search: Search) -> birds.Match {
+  birds.find_match(records.load_birds(edit tx, access.birds()), search.reading, search.date)
+}

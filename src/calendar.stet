@@ -1,0 +1,22 @@
+// The island's dates.
+import error
+import time { Date }
+import zone
+
+// New Zealand's clocks, which are up to 13 hours ahead of UTC.
+const island_rule: Str = "NZST-12NZDT,M9.5.0,M4.1.0/3"
+
+// Birds weren't given numbered bands before this, so an earlier year is a slip.
+const first_year = 1900
+
+fn island_date(now: Moment) -> Date {
+  island = zone.parse_posix(island_rule) else panic("the island's rule is valid")
+  island.to_local(now).date
+}
+
+// A record is of something that has happened. One from the future would keep a bird alive.
+pub fn check_past(date: Date) {
+  if date.year < first_year or date > island_date(Clock.now()) {
+    fail error.with_field(error.bad_request("The date must be from {first_year} to today."), "date")
+  }
+}

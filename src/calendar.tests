@@ -1,0 +1,8 @@
+fn date_at(utc: Str) -> Text { "{island_date(time.parse(utc) else panic("not a time"))}" }
+
+test date_at {
+  "2027-01-06T10:59:59Z" => "2027-01-06"
+  "2027-01-06T11:00:00Z" => "2027-01-07"
+  "2027-07-06T11:59:59Z" => "2027-07-06"
+  "2027-07-06T12:00:00Z" => "2027-07-07"
+}

@@ -1,0 +1,55 @@
+import keys
+import tasks
+import server/scenarios
+import ./helpers { add_account, add_burrows, band_bird, banding, warden, with_server }
+
+with scenarios
+with Keys, keys.KeyChecks = helpers.fake_keys()
+
+test "a banded bird can be found by its id, its number or part of that" {
+  with_server(() => {
+    add_burrows(["A1"])
+    ann = add_account("ann")
+    chick = `{"number":"e-100","date":"2020-02-01","burrow":"a1","is_chick":true}`
+    added = warden().post("/birds", chick)
+    expect added.status() == 201
+    expect added.json_at("bands.0")
+      == `{"id":1,"number":"E100","fitted_on":"2020-02-01","burrow":"A1","is_chick":true}`
+    expect band_bird("E101", "2021-01-01") == 2
+
+    expect ann.get("/birds/1").body == added.body and ann.get("/birds/3").status() == 404
+    expect ann.get("/birds").int_at("items.size") == 2
+    expect ann.get("/birds?number=E-101").int_at("items.0.id") == 2
+    expect ann.get("/census").body == `{"birds":2,"dead":0,"bands":2}`
+    expect ann.get("/candidates?reading=E10%3F&date=2020-12-31").body
+      == `{"identity":{"status":"identified","bird":1},"candidates":[1]}`
+    expect ann.get("/candidates?reading=E1*&date=2021-01-01").body
+      == `{"identity":{"status":"ambiguous"},"candidates":[1,2]}`
+  })
+}
+
+test "a banding that's refused adds no bird" {
+  with_server(() => {
+    _ = band_bird("E100")
+    expect warden().post("/birds", banding("e 100", "2020-01-01")).text_at("code") == "number_taken"
+    expect warden().post("/birds", banding("E10?", "2020-01-01")).text_at("field") == "number"
+    expect warden().post("/birds", banding("E101", "2027-03-02")).text_at("field") == "date"
+    expect warden().post("/birds", banding("E101", "0020-01-01")).text_at("field") == "date"
+    nowhere = `{"number":"E101","date":"2020-01-01","burrow":"Z9"}`
+    expect warden().post("/birds", nowhere).text_at("code") == "unknown_burrow"
+    expect add_account("ann").post("/birds", banding("E101", "2020-01-01")).status() == 403
+    expect warden().get("/census").int_at("birds") == 1
+  })
+}
+
+test "when two wardens enter one banding at once, there's one bird" {
+  with_server(() => {
+    wardens = [warden(), add_account("hemi", "warden")]
+    statuses = simulate(only: [], () => {
+      tasks.map_index(2, i => wardens[i].post("/birds", banding("E100", "2020-01-01")).status())
+    })
+
+    expect statuses.sorted() == [201, 409]
+    expect warden().get("/census").int_at("birds") == 1
+  })
+}
