@@ -17,6 +17,9 @@ import ./records { Saved }
 
 pub fn add_routes(edit router: http.Router<Text>) {
   router.change_then("POST /birds", band_new_bird, created_bird)
+  router.change_then("POST /birds/:id/replacements", replace_band, created_bird)
+  router.change_then("POST /birds/:id/death", record_death, created_bird)
+  router.change("DELETE /birds/:id/death", withdraw_death)
   router.query("GET /birds", list_birds)
   router.query("GET /birds/:id", show_bird)
   router.query("GET /census", census)
@@ -35,6 +38,22 @@ fn band_new_bird(warden: Warden, edit tx: Tx, banding: Banding) -> Saved<BirdId>
   records.saved(id)
 }
 
+data Replacement is Json { number: Number, date: Date, burrow: Burrow? = none }
+
+// One that's entered late may fall between two of the bird's bands.
+fn replace_band(warden: Warden, edit tx: Tx, id: BirdId, new: Replacement) -> Saved<BirdId> {
+  // Replacing a band never adds a bird, since that's the only way to write to their table.
+  claim access.birds_to_edit never called
+
+  bird = error.found(records.find_bird(edit tx, id))
+  if bird.bands.all(band => new.date < band.fitted_on) {
+    fail error.conflict("The bird had no band to replace on that date.", code: "not_yet_banded")
+  }
+
+  add_band(warden, edit tx, id, Banding { number: new.number, date: new.date, burrow: new.burrow })
+  records.saved(id)
+}
+
 fn add_band(warden: Warden, edit tx: Tx, bird: BirdId, banding: Banding) {
   calendar.check_past(banding.date)
   if banding.burrow is some(burrow) { records.check_burrow(edit tx, burrow) }
@@ -46,6 +65,25 @@ fn add_band(warden: Warden, edit tx: Tx, bird: BirdId, banding: Banding) {
   if added == 0 {
     fail error.conflict("That number is already on record.", code: "number_taken")
   }
+}
+
+data Death is Json { date: Date }
+
+fn record_death(warden: Warden, edit tx: Tx, id: BirdId, death: Death) -> Saved<BirdId> {
+  bird = error.found(records.find_bird(edit tx, id))
+  calendar.check_past(death.date)
+  if bird.died_on is not none {
+    fail error.conflict("That bird's death is already on record.", code: "already_dead")
+  }
+
+  tx.must_change("update {access.birds_to_edit(warden)} set died_on = {death.date} where id = {id}")
+  records.saved(id)
+}
+
+fn withdraw_death(warden: Warden, edit tx: Tx, id: BirdId) {
+  tx.must_change("""
+    update {access.birds_to_edit(warden)} set died_on = null where id = {id} and died_on is not null
+    """)
 }
 
 fn created_bird(_: Warden, edit tx: Tx, id: BirdId) -> Created<Bird>? {

@@ -43,5 +43,17 @@ pub Migrations is db.Schema {
       "bird",
       "exists (select 1 from band where bird_id = bird.id)",
     ),
+    db_rules.always(
+      "one_band_a_day",
+      "bird",
+      "(select count(*) = count(distinct fitted_on) from band where bird_id = bird.id)",
+      message: "A bird can't be given two bands on one day.",
+    ),
+    db_rules.always(
+      "no_band_after_death",
+      "bird",
+      "not exists (select 1 from band where bird_id = bird.id and fitted_on > bird.died_on)",
+      message: "A bird can't be given a band after its death.",
+    ),
   ]
 }

@@ -1,7 +1,9 @@
 import keys
 import tasks
 import server/scenarios
-import ./helpers { add_account, add_burrows, band_bird, banding, warden, with_server }
+import ./helpers {
+  add_account, add_burrows, band_bird, banding, record_death, replace_band, warden, with_server,
+}
 
 with scenarios
 with Keys, keys.KeyChecks = helpers.fake_keys()
@@ -51,5 +53,60 @@ test "when two wardens enter one banding at once, there's one bird" {
 
     expect statuses.sorted() == [201, 409]
     expect warden().get("/census").int_at("birds") == 1
+  })
+}
+
+fn candidates(reading: Str, date: Str) -> Text {
+  warden().get("/candidates?reading={reading}&date={date}").json_at("candidates")
+}
+
+test "a bird is one bird through all of its bands" {
+  with_server(() => {
+    bird = band_bird("E100", "1990-11-01")
+    expect replace_band(bird, "E300", "2020-11-01").status() == 201
+    expect replace_band(bird, "E200", "2005-11-01").text_at("bands.1.number") == "E200"
+    expect warden().get("/census").body == `{"birds":1,"dead":0,"bands":3}`
+    expect candidates("E200", "2010-01-01") == "[1]" and candidates("E100", "2010-01-01") == "[]"
+    expect warden().get("/birds?number=E100").int_at("items.0.bands.size") == 3
+    expect warden().post("/birds", banding("E300", "2020-11-01")).status() == 409
+  })
+}
+
+test "a replacement has to fall within the bird's banded life" {
+  with_server(() => {
+    (bird, _) = (band_bird("E100", "2010-11-01"), band_bird("E101"))
+    expect record_death(bird, "2020-01-01").text_at("died_on") == "2020-01-01"
+    expect replace_band(bird, "E200", "2010-10-31").text_at("code") == "not_yet_banded"
+    expect replace_band(bird, "E200", "2010-11-01").text_at("error").contains("on one day")
+    expect replace_band(bird, "E200", "2020-01-02").text_at("error").contains("after its death")
+    expect replace_band(bird, "E101", "2016-01-01").text_at("code") == "number_taken"
+    expect replace_band(9, "E200", "2016-01-01").status() == 404
+    expect warden().get("/census").body == `{"birds":2,"dead":1,"bands":2}`
+  })
+}
+
+test "a death ends a bird's sightings, until it's withdrawn" {
+  with_server(() => {
+    bird = band_bird("E100", "2010-11-01")
+    expect record_death(bird, "2010-10-31").status() == 409
+    expect record_death(bird, "2030-01-01").status() == 400
+    expect record_death(bird, "2020-01-01").status() == 201
+    expect record_death(bird, "2021-01-01").text_at("code") == "already_dead"
+    expect candidates("E100", "2020-01-02") == "[]"
+    expect warden().delete("/birds/{bird}/death").status() == 204
+    expect warden().delete("/birds/{bird}/death").status() == 404
+    expect candidates("E100", "2020-01-02") == "[1]"
+  })
+}
+
+test "of a death and a later replacement that are sent at once, only one is saved" {
+  with_server(() => {
+    bird = band_bird("E100")
+    statuses = simulate(only: [], () => tasks.map_index(2, i => {
+      if i == 0 { return record_death(bird, "2020-01-01").status() }
+      replace_band(bird, "E200", "2021-01-01").status()
+    }))
+
+    expect statuses.sorted() == [201, 409]
   })
 }

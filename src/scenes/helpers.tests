@@ -3,7 +3,7 @@
 import json
 import keys { FakeKeys }
 import server/db { Schema }
-import server/scenarios { TestClient, as_user }
+import server/scenarios { Reply, TestClient, as_user }
 import server/test_db
 import /src/database
 import /src/main
@@ -42,4 +42,12 @@ pub fn banding(number: Str, date: Str) -> Text {
 // Returns the new bird's id.
 pub fn band_bird(number: Str, date: Str = "2015-11-01") -> Int {
   warden().post("/birds", banding(number, date)).int_at("id")
+}
+
+pub fn replace_band(bird: Int, number: Str, date: Str) -> Reply {
+  warden().post("/birds/{bird}/replacements", banding(number, date))
+}
+
+pub fn record_death(bird: Int, date: Str) -> Reply {
+  warden().post("/birds/{bird}/death", json.object().text("date", date).finish())
 }
