@@ -5,7 +5,7 @@ import json { Json }
 import keys
 import sql { Row }
 import server/auth
-import server/http { SignedIn, Staff }
+import server/http { MaybeStaff, SignedIn, Staff }
 import server/tables
 
 // ## Callers
@@ -39,6 +39,10 @@ pub fn sign_in(request: http.SignInRequest, admin_token: keys.Key) -> auth.SignI
   })
 }
 
+pub fn account_id(member: Member) -> Int {
+  member.id.to_int() else panic("sign_in names a caller by their account's id")
+}
+
 // ## Tables
 
 pub type Accounts {}
@@ -63,3 +67,17 @@ Bands is tables.Shared { name = "band" }
 
 pub fn bands() -> sql.Rows<Bands> { Bands.rows().read_only() }
 pub fn bands_to_edit(_: Warden) -> sql.Writable<Bands, sql.Everyone> { Bands.rows() }
+
+pub type Checks {}
+Checks is tables.Shared { name = "burrow_check" }
+
+pub fn checks() -> sql.Rows<Checks> { Checks.rows().where("withdrawn_at is null").read_only() }
+
+pub fn own_checks(member: Member) -> sql.Writable<Checks, sql.Everyone> {
+  Checks.rows().restrict_to("entered_by = {account_id(member)}")
+}
+
+// A warden may withdraw anyone's check, and a volunteer only their own.
+pub fn checks_to_withdraw(user: MaybeStaff<Text>) -> sql.Writable<Checks, sql.Everyone> {
+  if user.staff is none { own_checks(user.caller) } else { Checks.rows() }
+}

@@ -1,4 +1,4 @@
-// The island's dates.
+// The island's dates, and its breeding seasons.
 import error
 import time { Date }
 import zone
@@ -19,4 +19,13 @@ pub fn check_past(date: Date) {
   if date.year < first_year or date > island_date(Clock.now()) {
     fail error.with_field(error.bad_request("The date must be from {first_year} to today."), "date")
   }
+}
+
+// A season runs from 1 July to 30 June, and is named for the year in which it begins.
+pub type Season = Int
+
+pub const first_month = 7
+
+pub fn season_of(date: Date) -> Season {
+  if date.month >= first_month { date.year } else { date.year - 1 }
 }

@@ -55,5 +55,19 @@ pub Migrations is db.Schema {
       "not exists (select 1 from band where bird_id = bird.id and fitted_on > bird.died_on)",
       message: "A bird can't be given a band after its death.",
     ),
+    db.step(
+      "create_burrow_check",
+      """
+        create table burrow_check (
+          id bigserial primary key,
+          burrow text not null references burrow,
+          date date not null,
+          readings text[] not null,
+          note text not null,
+          entered_by bigint not null references account,
+          withdrawn_at timestamptz);
+        create index burrow_check_by_burrow on burrow_check (burrow, id)
+        """,
+    ),
   ]
 }

@@ -12,12 +12,14 @@ import ./access { Role }
 import ./account_routes
 import ./bird_routes
 import ./burrow_routes
+import ./check_routes
 import ./database
 
 fn add_routes(edit router: http.Router<Text>) {
   account_routes.add_routes(edit router)
   burrow_routes.add_routes(edit router)
   bird_routes.add_routes(edit router)
+  check_routes.add_routes(edit router)
   router.health("/healthz", () => true)
 }
 

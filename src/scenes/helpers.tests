@@ -51,3 +51,8 @@ pub fn replace_band(bird: Int, number: Str, date: Str) -> Reply {
 pub fn record_death(bird: Int, date: Str) -> Reply {
   warden().post("/birds/{bird}/death", json.object().text("date", date).finish())
 }
+
+pub fn enter_check(client: TestClient, burrow: Str, date: Str, readings: [Str]) -> Reply {
+  body = json.object().text("burrow", burrow).text("date", date).put("readings", readings)
+  client.post("/checks", body.finish())
+}
