@@ -14,12 +14,14 @@ import ./bird_routes
 import ./burrow_routes
 import ./check_routes
 import ./database
+import ./report_routes
 
 fn add_routes(edit router: http.Router<Text>) {
   account_routes.add_routes(edit router)
   burrow_routes.add_routes(edit router)
   bird_routes.add_routes(edit router)
   check_routes.add_routes(edit router)
+  report_routes.add_routes(edit router)
   router.health("/healthz", () => true)
 }
 

@@ -7,6 +7,8 @@ import server/http
 import ./access { Birds }
 import ./birds { Band, Bird, BirdId }
 import ./burrow { Burrow }
+import ./conclusions { Colony }
+import ./sightings { Check }
 
 data BirdRow is Row { id: BirdId, died_on: Date? }
 pub data BandRow is Row { bird_id: BirdId, band: Band }
@@ -29,6 +31,15 @@ pub fn load_birds(edit tx: Tx, rows: sql.Rows<Birds>) -> List<Bird> {
 pub fn find_bird(edit tx: Tx, id: BirdId) -> Bird? {
   var found = load_birds(edit tx, access.birds().where("id = {id}"))
   found.pop()
+}
+
+pub fn load_colony(edit tx: Tx) -> Colony {
+  Colony {
+    birds: load_birds(edit tx, access.birds()),
+    checks: tx.all<Check>(
+      "select id, burrow, date, readings from {access.checks()} order by date, id"
+    ),
+  }
 }
 
 // What a `change_then` route keeps, to make its reply from.

@@ -56,3 +56,9 @@ pub fn enter_check(client: TestClient, burrow: Str, date: Str, readings: [Str]) 
   body = json.object().text("burrow", burrow).text("date", date).put("readings", readings)
   client.post("/checks", body.finish())
 }
+
+pub fn see(burrow: Str, date: Str, readings: [Str]) {
+  expect enter_check(warden(), burrow, date, readings).status() == 201
+}
+
+pub fn report(path: Str) -> Text { warden().get(path).json_at("items") }

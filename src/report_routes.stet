@@ -1,0 +1,45 @@
+// The reports. Each is worked out afresh from all of the records, as they stood at one moment.
+import error
+import json { Json }
+import server/db
+import server/http
+import server/verbs { Verbs }
+import ./access { Member }
+import ./birds { BirdId }
+import ./burrow { Burrow }
+import ./calendar { Season }
+import ./conclusions { Conclusions }
+import ./records
+import ./sightings { Sighting }
+
+pub fn add_routes(edit router: http.Router<Text>) { router.read("GET /sightings", list_sightings) }
+
+data Report<T> { items: List<T> }
+Report<T: Json> is Json
+
+fn report<T: Copy + Owned>(
+  request: http.Request,
+  pick: pure fn(Conclusions) -> List<T>,
+) -> Report<T> {
+  colony = db.snapshot(tx => records.load_colony(edit tx))
+  Report { items: request.compute(() => pick(conclusions.conclude(colony))) }
+}
+
+// A conclusion is listed if it involves all that's given here.
+data Filter is http.Query { bird: BirdId? = none, burrow: Burrow? = none, season: Season? = none }
+
+fn Filter.allows(self, involved: [BirdId], burrows: [Burrow], seasons: [Season]) -> Bool {
+  if @bird is some(bird) and not involved.has(bird) { return false }
+  if @burrow is some(burrow) and not burrows.has(burrow) { return false }
+  if @season is some(season) and not seasons.has(season) { return false }
+  true
+}
+
+fn list_sightings(_: Member, request: http.Request, filter: Filter) -> Report<Sighting> {
+  // Unfiltered, this would be every reading that was ever entered.
+  error.check(filter != Filter {}, "Give a bird, a burrow or a season.")
+  report(request, found => found.sightings.filter(sighting => {
+    involved: List<BirdId> = if sighting.identity is :identified(known) { [known.bird] } else { [] }
+    filter.allows(involved, [sighting.burrow], [calendar.season_of(sighting.date)])
+  }))
+}

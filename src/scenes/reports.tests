@@ -1,0 +1,26 @@
+import keys
+import server/scenarios
+import ./helpers { add_burrows, band_bird, replace_band, report, see, warden, with_server }
+
+with scenarios
+with Keys, keys.KeyChecks = helpers.fake_keys()
+
+test "a bird's sightings follow it through a new band" {
+  with_server(() => {
+    add_burrows(["A1", "A2"])
+    (_, _) = (band_bird("E100"), band_bird("E101"))
+    _ = replace_band(1, "E200", "2021-10-01")
+    see("A2", "2021-11-01", ["E2*", "E10?"])
+    see("A1", "2020-11-01", ["E100", "E10?"])
+    see("A1", "2020-11-02", ["E100"])
+    expect warden().delete("/checks/3").status() == 204
+
+    seen = warden().get("/sightings?bird=1")
+    expect seen.int_at("items.size") == 2
+    expect seen.text_at("items.0.reading") == "E100" and seen.text_at("items.1.reading") == "E2*"
+    expect warden().get("/sightings?season=2020").text_at("items.1.identity.status") == "ambiguous"
+    expect warden().get("/sightings?burrow=A2").int_at("items.1.identity.bird") == 2
+    expect report("/sightings?burrow=A2&season=2020") == "[]"
+    expect warden().get("/sightings").status() == 400
+  })
+}
