@@ -9,10 +9,14 @@ import ./birds { BirdId }
 import ./burrow { Burrow }
 import ./calendar { Season }
 import ./conclusions { Conclusions }
+import ./pairings { Pairing }
 import ./records
 import ./sightings { Sighting }
 
-pub fn add_routes(edit router: http.Router<Text>) { router.read("GET /sightings", list_sightings) }
+pub fn add_routes(edit router: http.Router<Text>) {
+  router.read("GET /sightings", list_sightings)
+  router.read("GET /pairings", list_pairings)
+}
 
 data Report<T> { items: List<T> }
 Report<T: Json> is Json
@@ -42,4 +46,10 @@ fn list_sightings(_: Member, request: http.Request, filter: Filter) -> Report<Si
     involved: List<BirdId> = if sighting.identity is :identified(known) { [known.bird] } else { [] }
     filter.allows(involved, [sighting.burrow], [calendar.season_of(sighting.date)])
   }))
+}
+
+fn list_pairings(_: Member, request: http.Request, filter: Filter) -> Report<Pairing> {
+  report(request, found => {
+    found.pairings.filter(pair => filter.allows(pair.birds, pair.burrows, [pair.season]))
+  })
 }

@@ -24,3 +24,17 @@ test "a bird's sightings follow it through a new band" {
     expect warden().get("/sightings").status() == 400
   })
 }
+
+test "a bird that's banded in a burrow is paired with the one that's seen there" {
+  with_server(() => {
+    add_burrows(["A1", "A2"])
+    _ = warden().post("/birds", `{"number":"E100","date":"2020-11-01","burrow":"A1"}`)
+    _ = band_bird("E101")
+    see("A1", "2020-12-01", ["*01"])
+    expect report("/pairings?season=2020&bird=2&burrow=A1")
+      == `[{"season":2020,"birds":[1,2],"burrows":["A1"],"since":"2020-12-01"}]`
+    for filter in ["season=2021", "bird=3", "burrow=A2"] {
+      expect report("/pairings?{filter}") == "[]"
+    }
+  })
+}

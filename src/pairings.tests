@@ -1,0 +1,50 @@
+import ./samples { seen }
+import ./sightings { Check }
+
+fn pairs_from(checks: [Check]) -> Text {
+  found = samples.conclude(samples.adults(), checks).pairings
+  found.map(pair => "{pair.season} {pair.birds} {pair.burrows} {pair.since}").join("; ")
+}
+
+fn taking_turns() -> List<Check> {
+  [seen("A1", "2020-11-01", ["E12"]), seen("A1", "2021-01-10", ["E11"])]
+}
+
+test "two adults that take turns in a burrow are a pair" {
+  expect pairs_from(taking_turns()) == "2020 [1, 2] [A1] 2021-01-10"
+}
+
+test "a bird isn't paired with itself, or across seasons or burrows" {
+  expect pairs_from([seen("A1", "2020-11-01", ["E11", "E?1"])]) == ""
+  expect pairs_from([seen("A1", "2020-06-30", ["E11"]), seen("A1", "2020-07-01", ["E12"])]) == ""
+  expect pairs_from([seen("A1", "2020-11-01", ["E11"]), seen("A2", "2020-11-01", ["E12"])]) == ""
+}
+
+test "a third bird leaves a burrow unsettled, even if it isn't identified" {
+  expect pairs_from(taking_turns() + [seen("A1", "2020-12-01", [each("E23", "E2?")])]) == ""
+}
+
+test "a reading that could be a partner, or fits no bird, doesn't unsettle a pair" {
+  checks = taking_turns() + [seen("A1", "2020-12-01", [each("E1?", "E*", "X99")])]
+  expect pairs_from(checks) == "2020 [1, 2] [A1] 2021-01-10"
+}
+
+test "an ambiguous reading doesn't make a pair" {
+  expect pairs_from([seen("A1", "2020-11-01", ["E11", "E1?"])]) == ""
+}
+
+test "a bird that makes two couples in a season is paired in neither" {
+  expect pairs_from(taking_turns() + [seen("A2", "2020-12-01", ["E11", "E23"])]) == ""
+}
+
+test "a pair that uses two burrows is one pair" {
+  checks = taking_turns() + [seen("A2", "2020-12-01", ["E11", "E12"])]
+  expect pairs_from(checks) == "2020 [1, 2] [A1, A2] 2020-12-01"
+}
+
+test "a chick is neither a partner nor a third bird" {
+  flock = samples.adults() + [samples.chick(5, "E25", "A1", "2021-02-01")]
+  with_chick = seen("A1", "2021-03-01", ["E25", "E2?"])
+  expect samples.conclude(flock, [taking_turns()[0], with_chick]).pairings.is_empty()
+  expect samples.conclude(flock, taking_turns() + [with_chick]).pairings.size == 1
+}
