@@ -1,13 +1,26 @@
 // All that follows from the colony's records. None of it is saved, so none of it can go stale.
-import ./birds { Bird }
+import ./birds { Bird, BirdId }
+import ./calendar { Season }
+import ./lives
 import ./nests
 import ./pairings { Pairing }
+import ./partnerships { Partnership }
 import ./register { Register }
 import ./sightings { Check, Sighting }
 
 pub data Colony { birds: List<Bird>, checks: List<Check> }
 
-pub data Conclusions { sightings: List<Sighting>, pairings: List<Pairing> }
+pub data Conclusions {
+  sightings: List<Sighting>,
+  pairings: List<Pairing>,
+  partnerships: List<Partnership>,
+}
+
+spec fn was_alive_after(flock: [Bird], seen: [Sighting], bird: BirdId, season: Season) -> Bool {
+  any later: Season {
+    later > season and lives.was_alive_in(flock, seen, bird, later)
+  }
+}
 
 pub fn conclude(colony: Colony) -> Conclusions {
   claim every sighting in result.sightings {
@@ -18,9 +31,19 @@ pub fn conclude(colony: Colony) -> Conclusions {
     every other in result.pairings { not pairings.are_rivals(one, other) }
   }
 
+  // A pair is reported as separated only if both birds are known to have been alive afterward.
+  claim every pair in result.partnerships {
+    if pair.ending == :separated {
+      every bird in pair.birds {
+        was_alive_after(colony.birds, result.sightings, bird, pair.last_season)
+      }
+    }
+  }
+
   known = Register(colony.birds)
   seen = sightings.identify_all(known, colony.checks)
   found = nests.find_nests(colony.birds, seen)
   pairs = pairings.find_pairings(found)
-  Conclusions { sightings: seen, pairings: pairs }
+  periods = partnerships.find_partnerships(pairs, lives.find_lives(colony.birds, seen))
+  Conclusions { sightings: seen, pairings: pairs, partnerships: periods }
 }

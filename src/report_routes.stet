@@ -10,12 +10,14 @@ import ./burrow { Burrow }
 import ./calendar { Season }
 import ./conclusions { Conclusions }
 import ./pairings { Pairing }
+import ./partnerships { Partnership }
 import ./records
 import ./sightings { Sighting }
 
 pub fn add_routes(edit router: http.Router<Text>) {
   router.read("GET /sightings", list_sightings)
   router.read("GET /pairings", list_pairings)
+  router.read("GET /partnerships", list_partnerships)
 }
 
 data Report<T> { items: List<T> }
@@ -52,4 +54,18 @@ fn list_pairings(_: Member, request: http.Request, filter: Filter) -> Report<Pai
   report(request, found => {
     found.pairings.filter(pair => filter.allows(pair.birds, pair.burrows, [pair.season]))
   })
+}
+
+// For what isn't tied to a burrow.
+data BirdFilter is http.Query { bird: BirdId? = none, season: Season? = none }
+
+fn BirdFilter.allows(self, involved: [BirdId], seasons: [Season]) -> Bool {
+  Filter { bird: @bird, season: @season }.allows(involved, [], seasons)
+}
+
+fn list_partnerships(_: Member, request: http.Request, filter: BirdFilter) -> Report<Partnership> {
+  report(
+    request,
+    found => found.partnerships.filter(pair => filter.allows(pair.birds, pair.seasons)),
+  )
 }

@@ -38,3 +38,20 @@ test "a bird that's banded in a burrow is paired with the one that's seen there"
     }
   })
 }
+
+test "a pair isn't separated until the bird that was left turns up alive" {
+  with_server(() => {
+    add_burrows(["A1", "A2"])
+    for number in ["E100", "E101", "E102"] { _ = band_bird(number) }
+    see("A1", "2019-11-01", ["E100", "E101"])
+    _ = replace_band(1, "E200", "2020-10-01")
+    see("A1", "2020-11-01", ["E200", "E101"])
+    see("A1", "2021-11-01", ["E200", "E102"])
+    expect report("/partnerships?bird=2")
+      == `[{"birds":[1,2],"first_season":2019,"last_season":2020,"seasons":[2019,2020],"ending":"unknown"}]`
+
+    see("A2", "2024-11-01", ["*01"])
+    expect warden().get("/partnerships?season=2020").text_at("items.0.ending") == "separated"
+    expect warden().get("/partnerships?season=2021").text_at("items.0.ending") == "open"
+  })
+}

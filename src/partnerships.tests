@@ -1,0 +1,60 @@
+import ./birds { Bird }
+import ./samples { seen }
+import ./sightings { Check }
+
+fn periods_from(checks: [Check], flock: [Bird] = samples.adults()) -> Text {
+  found = samples.conclude(flock, checks).partnerships
+  found.map(pair => "{pair.birds} {pair.seasons} {pair.ending}").join("; ")
+}
+
+fn together(year: Int, one: Str, other: Str) -> Check { seen("A1", "{year}-11-01", [one, other]) }
+
+// Bird 1 is with bird 2 in 2018, and with bird 3 from 2020-11-01.
+fn ending_with(more: [Check], flock: [Bird] = samples.adults()) -> Ending {
+  checks = [together(2018, "E11", "E12"), together(2020, "E11", "E23")] + more
+  samples.conclude(flock, checks).partnerships[0].ending
+}
+
+fn with_death(date: Str) -> List<Bird> {
+  var flock = samples.adults()
+  flock[1].died_on = samples.day(date)
+  flock
+}
+
+test "a partnership lasts through seasons with no news" {
+  checks = [together(2022, "E11", "E12"), together(2018, "E12", "E11")]
+  expect periods_from(checks) == "[1, 2] [2018, 2022] open"
+  expect periods_from(checks, with_death("2023-01-01")) == "[1, 2] [2018, 2022] death"
+}
+
+test "a pair that reunites has two partnerships" {
+  checks = [
+    together(2018, "E11", "E12"),
+    together(2019, "E11", "E23"),
+    together(2020, "E11", "E12"),
+  ]
+  expect periods_from(checks)
+    == "[1, 2] [2018] separated; [1, 3] [2019] unknown; [1, 2] [2020] open"
+}
+
+test "a separation needs both birds alive once one has a new partner" {
+  expect ending_with([]) == :unknown
+  expect ending_with([seen("A2", "2020-06-30", ["E12"])]) == :unknown
+  expect ending_with([seen("A2", "2020-07-01", ["E12"])]) == :separated
+  expect ending_with([seen("A2", "2025-11-01", ["E1?"])]) == :unknown
+
+  var rebanded = samples.adults()
+  rebanded[1].bands.push(samples.band("E92", "2025-11-01"))
+  expect ending_with([], rebanded) == :separated
+}
+
+test "a body that's found later doesn't show that the bird was alive" {
+  expect ending_with([], with_death("2020-11-01")) == :death
+  expect ending_with([], with_death("2024-01-01")) == :unknown
+}
+
+test "a bird that's widowed early in a season hasn't separated" {
+  early = [seen("A2", "2020-09-01", ["E12"])]
+  expect ending_with(early, with_death("2020-10-01")) == :death
+  expect ending_with(early, with_death("2020-11-02")) == :separated
+}
