@@ -4,7 +4,7 @@ import ./calendar { Season }
 import ./lives
 import ./nests
 import ./pairings { Pairing }
-import ./partnerships { Partnership }
+import ./partnerships { PartnerChange, Partnership }
 import ./register { Register }
 import ./sightings { Check, Sighting }
 
@@ -14,6 +14,7 @@ pub data Conclusions {
   sightings: List<Sighting>,
   pairings: List<Pairing>,
   partnerships: List<Partnership>,
+  partner_changes: List<PartnerChange>,
 }
 
 spec fn was_alive_after(flock: [Bird], seen: [Sighting], bird: BirdId, season: Season) -> Bool {
@@ -40,10 +41,24 @@ pub fn conclude(colony: Colony) -> Conclusions {
     }
   }
 
+  claim every change in result.partner_changes {
+    if change.cause == :separated {
+      was_alive_after(colony.birds, result.sightings, change.bird, change.last_season_together)
+        and was_alive_after(
+          colony.birds, result.sightings, change.former_partner, change.last_season_together,
+        )
+    }
+  }
+
   known = Register(colony.birds)
   seen = sightings.identify_all(known, colony.checks)
   found = nests.find_nests(colony.birds, seen)
   pairs = pairings.find_pairings(found)
   periods = partnerships.find_partnerships(pairs, lives.find_lives(colony.birds, seen))
-  Conclusions { sightings: seen, pairings: pairs, partnerships: periods }
+  Conclusions {
+    sightings: seen,
+    pairings: pairs,
+    partnerships: periods,
+    partner_changes: partnerships.find_changes(periods),
+  }
 }

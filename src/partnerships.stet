@@ -1,4 +1,4 @@
-// Periods of partnership, and how each one ended.
+// Periods of partnership, how each one ended, and the changes of partner between them.
 import json { Json }
 import time { Date }
 import ./birds { BirdId }
@@ -104,4 +104,47 @@ pub fn find_partnerships(pairs: [Pairing], known: Lives) -> List<Partnership> {
     seasons: period.seasons,
     ending: period.ending(known),
   })
+}
+
+pub data PartnerChange is Json {
+  bird: BirdId,
+  season: Season,
+  new_partner: BirdId,
+  former_partner: BirdId,
+  last_season_together: Season,
+  cause: Ending,
+}
+
+pub spec fn follows(change: PartnerChange, former: Partnership) -> Bool {
+  change.cause == former.ending
+    and change.last_season_together == former.last_season
+    and (former.birds == [change.bird, change.former_partner]
+      or former.birds == [change.former_partner, change.bird])
+}
+
+// A bird that returns to its last partner, after that one's time with another, hasn't changed.
+pub fn find_changes(all: [Partnership]) -> List<PartnerChange> {
+  claim every change in result {
+    any former in all { follows(change, former) }
+  }
+
+  var changes = List<PartnerChange>(), latest = Map<BirdId, Size>()
+  for at, current in all {
+    for bird in current.birds {
+      previous = latest.get(bird)
+      latest[bird] = at
+      former = all[previous else continue]
+      if former.birds == current.birds { continue }
+      changes.push(PartnerChange {
+        bird,
+        season: current.first_season,
+        new_partner: partner_of(bird, current.birds),
+        former_partner: partner_of(bird, former.birds),
+        last_season_together: former.last_season,
+        cause: former.ending,
+      })
+    }
+  }
+
+  changes
 }

@@ -58,3 +58,28 @@ test "a bird that's widowed early in a season hasn't separated" {
   expect ending_with(early, with_death("2020-10-01")) == :death
   expect ending_with(early, with_death("2020-11-02")) == :separated
 }
+
+fn changes_from(checks: [Check]) -> Text {
+  found = samples.conclude(samples.adults(), checks).partner_changes
+  found
+    .map(it => "{it.season} {it.bird}: {it.former_partner} to {it.new_partner}, {it.cause}")
+    .join("; ")
+}
+
+test "each bird of a separated pair has its own change of partner" {
+  checks = [
+    together(2018, "E11", "E12"),
+    together(2019, "E11", "E23"),
+    together(2022, "E12", "E24"),
+  ]
+  expect changes_from(checks) == "2019 1: 2 to 3, separated; 2022 2: 1 to 4, separated"
+}
+
+test "a bird that waited for its partner to come back hasn't changed" {
+  checks = [
+    together(2018, "E11", "E12"),
+    together(2019, "E11", "E23"),
+    together(2020, "E11", "E12"),
+  ]
+  expect changes_from(checks) == "2019 1: 2 to 3, separated; 2020 1: 3 to 2, unknown"
+}

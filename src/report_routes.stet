@@ -10,7 +10,7 @@ import ./burrow { Burrow }
 import ./calendar { Season }
 import ./conclusions { Conclusions }
 import ./pairings { Pairing }
-import ./partnerships { Partnership }
+import ./partnerships { PartnerChange, Partnership }
 import ./records
 import ./sightings { Sighting }
 
@@ -18,6 +18,7 @@ pub fn add_routes(edit router: http.Router<Text>) {
   router.read("GET /sightings", list_sightings)
   router.read("GET /pairings", list_pairings)
   router.read("GET /partnerships", list_partnerships)
+  router.read("GET /partner-changes", list_changes)
 }
 
 data Report<T> { items: List<T> }
@@ -68,4 +69,10 @@ fn list_partnerships(_: Member, request: http.Request, filter: BirdFilter) -> Re
     request,
     found => found.partnerships.filter(pair => filter.allows(pair.birds, pair.seasons)),
   )
+}
+
+fn list_changes(_: Member, request: http.Request, filter: BirdFilter) -> Report<PartnerChange> {
+  report(request, found => {
+    found.partner_changes.filter(change => filter.allows([change.bird], [change.season]))
+  })
 }

@@ -1,6 +1,8 @@
 import keys
 import server/scenarios
-import ./helpers { add_burrows, band_bird, replace_band, report, see, warden, with_server }
+import ./helpers {
+  add_burrows, band_bird, record_death, replace_band, report, see, warden, with_server,
+}
 
 with scenarios
 with Keys, keys.KeyChecks = helpers.fake_keys()
@@ -53,5 +55,18 @@ test "a pair isn't separated until the bird that was left turns up alive" {
     see("A2", "2024-11-01", ["*01"])
     expect warden().get("/partnerships?season=2020").text_at("items.0.ending") == "separated"
     expect warden().get("/partnerships?season=2021").text_at("items.0.ending") == "open"
+  })
+}
+
+test "a change of partner says what became of the last one" {
+  with_server(() => {
+    add_burrows(["A1"])
+    for number in ["E100", "E101", "E102"] { _ = band_bird(number) }
+    see("A1", "2019-11-01", ["E100", "E101"])
+    _ = record_death(2, "2020-03-01")
+    see("A1", "2021-11-01", ["E100", "E102"])
+    expect report("/partner-changes?bird=1&season=2021")
+      == `[{"bird":1,"season":2021,"new_partner":3,"former_partner":2,"last_season_together":2019,"cause":"death"}]`
+    expect report("/partner-changes?bird=3") == "[]"
   })
 }
