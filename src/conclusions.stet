@@ -3,6 +3,7 @@ import ./birds { Bird, BirdId }
 import ./calendar { Season }
 import ./lives
 import ./nests
+import ./occupancy { Occupancy }
 import ./pairings { Pairing }
 import ./partnerships { PartnerChange, Partnership }
 import ./register { Register }
@@ -15,6 +16,7 @@ pub data Conclusions {
   pairings: List<Pairing>,
   partnerships: List<Partnership>,
   partner_changes: List<PartnerChange>,
+  occupancy: List<Occupancy>,
 }
 
 spec fn was_alive_after(flock: [Bird], seen: [Sighting], bird: BirdId, season: Season) -> Bool {
@@ -60,5 +62,6 @@ pub fn conclude(colony: Colony) -> Conclusions {
     pairings: pairs,
     partnerships: periods,
     partner_changes: partnerships.find_changes(periods),
+    occupancy: occupancy.find_occupancy(found, pairs),
   }
 }

@@ -9,6 +9,7 @@ import ./birds { BirdId }
 import ./burrow { Burrow }
 import ./calendar { Season }
 import ./conclusions { Conclusions }
+import ./occupancy { Occupancy }
 import ./pairings { Pairing }
 import ./partnerships { PartnerChange, Partnership }
 import ./records
@@ -19,6 +20,7 @@ pub fn add_routes(edit router: http.Router<Text>) {
   router.read("GET /pairings", list_pairings)
   router.read("GET /partnerships", list_partnerships)
   router.read("GET /partner-changes", list_changes)
+  router.read("GET /occupancy", list_occupancy)
 }
 
 data Report<T> { items: List<T> }
@@ -54,6 +56,12 @@ fn list_sightings(_: Member, request: http.Request, filter: Filter) -> Report<Si
 fn list_pairings(_: Member, request: http.Request, filter: Filter) -> Report<Pairing> {
   report(request, found => {
     found.pairings.filter(pair => filter.allows(pair.birds, pair.burrows, [pair.season]))
+  })
+}
+
+fn list_occupancy(_: Member, request: http.Request, filter: Filter) -> Report<Occupancy> {
+  report(request, found => {
+    found.occupancy.filter(period => filter.allows([period.bird], [period.burrow], period.seasons))
   })
 }
 

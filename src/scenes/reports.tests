@@ -70,3 +70,15 @@ test "a change of partner says what became of the last one" {
     expect report("/partner-changes?bird=3") == "[]"
   })
 }
+
+test "a new band doesn't begin a new period in a burrow" {
+  with_server(() => {
+    add_burrows(["A1"])
+    _ = replace_band(band_bird("E100"), "E200", "2020-10-01")
+    see("A1", "2019-11-01", ["E100"])
+    see("A1", "2020-11-01", ["E200"])
+    expect report("/occupancy?burrow=A1")
+      == `[{"bird":1,"burrow":"A1","first_seen":"2019-11-01","last_seen":"2020-11-01","seasons":[2019,2020]}]`
+    expect report("/occupancy?season=2021") == "[]"
+  })
+}

@@ -1,0 +1,59 @@
+// The periods for which each adult used a burrow.
+import json { Json }
+import time { Date }
+import ./birds { BirdId }
+import ./burrow { Burrow }
+import ./calendar { Season }
+import ./nests { Nest }
+import ./pairings { Pairing }
+
+// `seasons` has those in which the bird was found there.
+pub data Occupancy is Json {
+  bird: BirdId,
+  burrow: Burrow,
+  first_seen: Date,
+  last_seen: Date,
+  seasons: List<Season>,
+}
+
+// A season with no news doesn't end a period. One in which the bird was only found elsewhere does,
+// as does one in which another pair had the burrow. The nests have to be in order of season.
+pub fn find_occupancy(found: [Nest], pairs: [Pairing]) -> List<Occupancy> {
+  var in_a_burrow = Set<(BirdId, Season)>(), held_by_a_pair = Set<(Burrow, Season)>()
+  for nest in found {
+    for stay in nest.adults { in_a_burrow.add((stay.bird, nest.season)) }
+  }
+
+  for pair in pairs {
+    for burrow in pair.burrows { held_by_a_pair.add((burrow, pair.season)) }
+  }
+
+  var periods = List<Occupancy>(), latest = Map<(BirdId, Burrow), Size>()
+  for nest in found {
+    for stay in nest.adults {
+      if latest.get((stay.bird, nest.burrow)) is some(at) {
+        edit period = periods[at]
+        has_left = any season in calendar.season_of(period.last_seen) + 1..nest.season {
+          in_a_burrow.has((stay.bird, season)) or held_by_a_pair.has((nest.burrow, season))
+        }
+
+        if not has_left {
+          period.last_seen = stay.last_seen
+          period.seasons.push(nest.season)
+          continue
+        }
+      }
+
+      latest[(stay.bird, nest.burrow)] = periods.size
+      periods.push(Occupancy {
+        bird: stay.bird,
+        burrow: nest.burrow,
+        first_seen: stay.first_seen,
+        last_seen: stay.last_seen,
+        seasons: [nest.season],
+      })
+    }
+  }
+
+  periods
+}
