@@ -5,6 +5,7 @@ import ./lives
 import ./nests
 import ./occupancy { Occupancy }
 import ./pairings { Pairing }
+import ./parents { Parentage }
 import ./partnerships { PartnerChange, Partnership }
 import ./register { Register }
 import ./sightings { Check, Sighting }
@@ -17,6 +18,7 @@ pub data Conclusions {
   partnerships: List<Partnership>,
   partner_changes: List<PartnerChange>,
   occupancy: List<Occupancy>,
+  chicks: List<Parentage>,
 }
 
 spec fn was_alive_after(flock: [Bird], seen: [Sighting], bird: BirdId, season: Season) -> Bool {
@@ -63,5 +65,6 @@ pub fn conclude(colony: Colony) -> Conclusions {
     partnerships: periods,
     partner_changes: partnerships.find_changes(periods),
     occupancy: occupancy.find_occupancy(found, pairs),
+    chicks: parents.find_parents(colony.birds, found, pairs),
   }
 }

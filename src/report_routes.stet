@@ -11,6 +11,7 @@ import ./calendar { Season }
 import ./conclusions { Conclusions }
 import ./occupancy { Occupancy }
 import ./pairings { Pairing }
+import ./parents { Parentage }
 import ./partnerships { PartnerChange, Partnership }
 import ./records
 import ./sightings { Sighting }
@@ -21,6 +22,7 @@ pub fn add_routes(edit router: http.Router<Text>) {
   router.read("GET /partnerships", list_partnerships)
   router.read("GET /partner-changes", list_changes)
   router.read("GET /occupancy", list_occupancy)
+  router.read("GET /chicks", list_chicks)
 }
 
 data Report<T> { items: List<T> }
@@ -63,6 +65,14 @@ fn list_occupancy(_: Member, request: http.Request, filter: Filter) -> Report<Oc
   report(request, found => {
     found.occupancy.filter(period => filter.allows([period.bird], [period.burrow], period.seasons))
   })
+}
+
+// A bird finds its own parents, and the chicks that it's likely to have had.
+fn list_chicks(_: Member, request: http.Request, filter: Filter) -> Report<Parentage> {
+  report(request, found => found.chicks.filter(chick => {
+    burrows: List<Burrow> = if chick.burrow is some(burrow) { [burrow] } else { [] }
+    filter.allows(chick.likely_parents + [chick.chick], burrows, [chick.season])
+  }))
 }
 
 // For what isn't tied to a burrow.

@@ -82,3 +82,18 @@ test "a new band doesn't begin a new period in a burrow" {
     expect report("/occupancy?season=2021") == "[]"
   })
 }
+
+test "a chick is found by its own id or a parent's" {
+  with_server(() => {
+    add_burrows(["A1"])
+    for number in ["E100", "E101", "E102"] { _ = band_bird(number) }
+    see("A1", "2020-11-01", ["E100", "E101"])
+    _ = warden().post("/birds", `{"number":"C1","date":"2021-02-01","burrow":"A1","is_chick":true}`)
+    for filter in ["bird=4", "bird=2", "burrow=A1&season=2020"] {
+      expect report("/chicks?{filter}")
+        == `[{"chick":4,"season":2020,"burrow":"A1","likely_parents":[1,2],"other_adults":[]}]`
+    }
+
+    expect report("/chicks?bird=3") == "[]"
+  })
+}
