@@ -130,7 +130,17 @@ pub fn find_changes(all: [Partnership]) -> List<PartnerChange> {
 
   var changes = List<PartnerChange>(), latest = Map<BirdId, Size>()
   for at, current in all {
+    invariant every id, i in latest { i < all.size and all[i].birds.has(id) }
+    invariant every change in changes {
+      any former in all { follows(change, former) }
+    }
+
     for bird in current.birds {
+      invariant every id, i in latest { i < all.size and all[i].birds.has(id) }
+      invariant every change in changes {
+        any former in all { follows(change, former) }
+      }
+
       previous = latest.get(bird)
       latest[bird] = at
       former = all[previous else continue]
