@@ -10,8 +10,6 @@ import ./partnerships { PartnerChange, Partnership }
 import ./register { Register }
 import ./sightings { Check, Sighting }
 
-pub data Colony { birds: List<Bird>, checks: List<Check> }
-
 pub data Conclusions {
   sightings: List<Sighting>,
   pairings: List<Pairing>,
@@ -27,9 +25,9 @@ spec fn was_alive_after(flock: [Bird], seen: [Sighting], bird: BirdId, season: S
   }
 }
 
-pub fn conclude(colony: Colony) -> Conclusions {
+pub fn conclude(flock: [Bird], checks: [Check]) -> Conclusions {
   claim every sighting in result.sightings {
-    register.is_identity(colony.birds, sighting.reading, sighting.date, sighting.identity)
+    register.is_identity(flock, sighting.reading, sighting.date, sighting.identity)
   }
 
   claim every one in result.pairings {
@@ -40,31 +38,31 @@ pub fn conclude(colony: Colony) -> Conclusions {
   claim every pair in result.partnerships {
     if pair.ending == :separated {
       every bird in pair.birds {
-        was_alive_after(colony.birds, result.sightings, bird, pair.last_season)
+        was_alive_after(flock, result.sightings, bird, pair.last_season)
       }
     }
   }
 
   claim every change in result.partner_changes {
     if change.cause == :separated {
-      was_alive_after(colony.birds, result.sightings, change.bird, change.last_season_together)
+      was_alive_after(flock, result.sightings, change.bird, change.last_season_together)
         and was_alive_after(
-          colony.birds, result.sightings, change.former_partner, change.last_season_together,
+          flock, result.sightings, change.former_partner, change.last_season_together,
         )
     }
   }
 
-  known = Register(colony.birds)
-  seen = sightings.identify_all(known, colony.checks)
-  found = nests.find_nests(colony.birds, seen)
+  known = Register(flock)
+  seen = sightings.identify_all(known, checks)
+  found = nests.find_nests(flock, seen)
   pairs = pairings.find_pairings(found)
-  periods = partnerships.find_partnerships(pairs, lives.find_lives(colony.birds, seen))
+  periods = partnerships.find_partnerships(pairs, lives.find_lives(flock, seen))
   Conclusions {
     sightings: seen,
     pairings: pairs,
     partnerships: periods,
     partner_changes: partnerships.find_changes(periods),
     occupancy: occupancy.find_occupancy(found, pairs),
-    chicks: parents.find_parents(colony.birds, found, pairs),
+    chicks: parents.find_parents(flock, found, pairs),
   }
 }

@@ -1,8 +1,9 @@
+import ./conclusions { conclude }
 import ./samples { seen }
 import ./sightings { Check }
 
 fn pairs_from(checks: [Check]) -> Text {
-  found = samples.conclude(samples.adults(), checks).pairings
+  found = conclude(samples.adults(), checks).pairings
   found.map(pair => "{pair.season} {pair.birds} {pair.burrows} {pair.since}").join("; ")
 }
 
@@ -45,6 +46,6 @@ test "a pair that uses two burrows is one pair" {
 test "a chick is neither a partner nor a third bird" {
   flock = samples.adults() + [samples.chick(5, "E25", "A1", "2021-02-01")]
   with_chick = seen("A1", "2021-03-01", ["E25", "E2?"])
-  expect samples.conclude(flock, [taking_turns()[0], with_chick]).pairings.is_empty()
-  expect samples.conclude(flock, taking_turns() + [with_chick]).pairings.size == 1
+  expect conclude(flock, [taking_turns()[0], with_chick]).pairings.is_empty()
+  expect conclude(flock, taking_turns() + [with_chick]).pairings.size == 1
 }

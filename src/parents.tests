@@ -1,10 +1,11 @@
+import ./conclusions { conclude }
 import ./samples { seen }
 import ./sightings { Check }
 
 // Gives the likely parents and the other adults of a chick that's banded in A1 in the 2020 season.
 fn parents_from(checks: [Check]) -> Text {
   flock = samples.adults() + [samples.chick(5, "C5", "A1", "2021-02-01")]
-  [chick] = samples.conclude(flock, checks).chicks else panic("there's one chick")
+  [chick] = conclude(flock, checks).chicks else panic("there's one chick")
   "{chick.likely_parents} {chick.other_adults}"
 }
 
@@ -30,7 +31,7 @@ test "a chick isn't its own parent" {
 
 test "a chick that was banded outside any burrow is listed without parents" {
   band = birds.Band { ..samples.band("C5", "2021-02-01"), is_chick: true }
-  expect samples.conclude([samples.bird(5, [band])], []).chicks == [
+  expect conclude([samples.bird(5, [band])], []).chicks == [
     Parentage {
       chick: BirdId(5),
       season: 2020,

@@ -7,7 +7,6 @@ import server/http
 import ./access { Birds }
 import ./birds { Band, Bird, BirdId }
 import ./burrow { Burrow }
-import ./conclusions { Colony }
 import ./sightings { Check }
 
 data BirdRow is Row { id: BirdId, died_on: Date? }
@@ -33,13 +32,8 @@ pub fn find_bird(edit tx: Tx, id: BirdId) -> Bird? {
   found.pop()
 }
 
-pub fn load_colony(edit tx: Tx) -> Colony {
-  Colony {
-    birds: load_birds(edit tx, access.birds()),
-    checks: tx.all<Check>(
-      "select id, burrow, date, readings from {access.checks()} order by date, id"
-    ),
-  }
+pub fn load_checks(edit tx: Tx) -> List<Check> {
+  tx.all<Check>("select id, burrow, date, readings from {access.checks()} order by date, id")
 }
 
 // What a `change_then` route keeps, to make its reply from.

@@ -32,8 +32,11 @@ fn report<T: Copy + Owned>(
   request: http.Request,
   pick: pure fn(Conclusions) -> List<T>,
 ) -> Report<T> {
-  colony = db.snapshot(tx => records.load_colony(edit tx))
-  Report { items: request.compute(() => pick(conclusions.conclude(colony))) }
+  (flock, checks) = db.snapshot(tx => {
+    (records.load_birds(edit tx, access.birds()), records.load_checks(edit tx))
+  })
+
+  Report { items: request.compute(() => pick(conclusions.conclude(flock, checks))) }
 }
 
 // A conclusion is listed if it involves all that's given here.

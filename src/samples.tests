@@ -2,7 +2,6 @@
 import time { Date }
 import ./birds { Band, Bird, BirdId }
 import ./burrow { Burrow }
-import ./conclusions { Colony, Conclusions }
 import ./numbers { Number, Reading }
 import ./sightings { Check }
 
@@ -37,8 +36,4 @@ pub fn adults() -> List<Bird> {
 
 pub fn seen(burrow: Str, date: Str, readings: [Str]) -> Check {
   Check { id: 0, burrow: burrow_named(burrow), date: day(date), readings: readings.map(reading) }
-}
-
-pub fn conclude(flock: [Bird], checks: [Check]) -> Conclusions {
-  conclusions.conclude(Colony { birds: flock, checks })
 }
