@@ -39,8 +39,8 @@ pub fn sign_in(request: http.SignInRequest, admin_token: keys.Key) -> auth.SignI
   })
 }
 
-pub fn account_id(member: Member) -> Int {
-  member.id.to_int() else panic("sign_in names a caller by their account's id")
+pub fn account_id(caller_id: Str) -> Int {
+  caller_id.to_int() else panic("sign_in names a caller by their account's id")
 }
 
 // ## Tables
@@ -74,10 +74,19 @@ Checks is tables.Shared { name = "burrow_check" }
 pub fn checks() -> sql.Rows<Checks> { Checks.rows().where("withdrawn_at is null").read_only() }
 
 pub fn own_checks(member: Member) -> sql.Writable<Checks, sql.Everyone> {
-  Checks.rows().restrict_to("entered_by = {account_id(member)}")
+  Checks.rows().restrict_to("entered_by = {account_id(member.id)}")
 }
 
 // A warden may withdraw anyone's check, and a volunteer only their own.
 pub fn checks_to_withdraw(user: MaybeStaff<Text>) -> sql.Writable<Checks, sql.Everyone> {
   if user.staff is none { own_checks(user.caller) } else { Checks.rows() }
+}
+
+pub type Corrections {}
+Corrections is tables.Shared { name = "correction" }
+
+pub fn corrections() -> sql.Rows<Corrections> { Corrections.rows().read_only() }
+
+pub fn corrections_to_add(_: Warden) -> sql.Writable<Corrections, sql.Everyone> {
+  Corrections.rows()
 }

@@ -29,11 +29,7 @@ pub fn add_routes(edit router: http.Router<Text>) {
 data Banding is Json { number: Number, date: Date, burrow: Burrow? = none, is_chick: Bool = false }
 
 fn band_new_bird(warden: Warden, edit tx: Tx, banding: Banding) -> Saved<BirdId> {
-  id = row.required(
-    tx.execute_one<BirdId>(
-      "insert into {access.birds_to_edit(warden)} (died_on) values (null) returning id"
-    )
-  )
+  id = records.add_bird(warden, edit tx)
   add_band(warden, edit tx, id, banding)
   records.saved(id)
 }
@@ -57,14 +53,11 @@ fn replace_band(warden: Warden, edit tx: Tx, id: BirdId, new: Replacement) -> Sa
 fn add_band(warden: Warden, edit tx: Tx, bird: BirdId, banding: Banding) {
   calendar.check_past(banding.date)
   if banding.burrow is some(burrow) { records.check_burrow(edit tx, burrow) }
-  added = tx.execute_and_count("""
+  records.check_unused(edit tx, banding.number)
+  tx.execute("""
     insert into {access.bands_to_edit(warden)} (bird_id, number, fitted_on, burrow, is_chick)
     values ({bird}, {banding.number}, {banding.date}, {banding.burrow}, {banding.is_chick})
-    on conflict (number) do nothing
     """)
-  if added == 0 {
-    fail error.conflict("That number is already on record.", code: "number_taken")
-  }
 }
 
 data Death is Json { date: Date }

@@ -33,7 +33,7 @@ fn add_check(member: Member, edit tx: Tx, new: NewCheck) -> Saved<Int> {
   records.check_burrow(edit tx, new.burrow)
   records.saved(row.required(tx.execute_one<Int>("""
     insert into {access.own_checks(member)} (burrow, date, readings, note, entered_by)
-    values ({new.burrow}, {new.date}, {new.readings}::text[], {new.note}, {access.account_id(member)})
+    values ({new.burrow}, {new.date}, {new.readings}::text[], {new.note}, {access.account_id(member.id)})
     returning id
     """)))
 }

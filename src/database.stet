@@ -69,5 +69,31 @@ pub Migrations is db.Schema {
         create index burrow_check_by_burrow on burrow_check (burrow, id)
         """,
     ),
+    // A correction outlasts a band that's withdrawn, so band_id isn't a foreign key.
+    db.step(
+      "create_correction",
+      """
+        create table correction (
+          id bigserial primary key,
+          band_id bigint not null,
+          reason text not null,
+          made_by bigint not null references account,
+          made_at timestamptz not null default now(),
+          before jsonb not null,
+          after jsonb,
+          affected text not null);
+        create index correction_by_band on correction (band_id, id)
+        """,
+    ),
+    db_rules.always(
+      "chick_band_comes_first",
+      "band",
+      """
+        not is_chick or not exists (
+          select 1 from band earlier
+          where earlier.bird_id = band.bird_id and earlier.fitted_on < band.fitted_on)
+        """,
+      message: "Only a bird's first band can be fitted to it as a chick.",
+    ),
   ]
 }

@@ -13,6 +13,7 @@ import ./account_routes
 import ./bird_routes
 import ./burrow_routes
 import ./check_routes
+import ./correction_routes
 import ./database
 import ./report_routes
 
@@ -22,6 +23,7 @@ fn add_routes(edit router: http.Router<Text>) {
   bird_routes.add_routes(edit router)
   check_routes.add_routes(edit router)
   report_routes.add_routes(edit router)
+  correction_routes.add_routes(edit router)
   router.health("/healthz", () => true)
 }
 

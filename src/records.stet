@@ -1,16 +1,19 @@
-// Reads the tables into the plain values that the rules work on.
+// The statements that several routes share. They read the tables into the plain values that the
+// rules work on.
 import error
 import sql { Row }
 import time { Date }
 import server/db { Tx }
 import server/http
-import ./access { Birds }
+import server/row
+import ./access { Birds, Warden }
 import ./birds { Band, Bird, BirdId }
 import ./burrow { Burrow }
+import ./numbers { Number }
 import ./sightings { Check }
 
 data BirdRow is Row { id: BirdId, died_on: Date? }
-pub data BandRow is Row { bird_id: BirdId, band: Band }
+data BandRow is Row { bird_id: BirdId, band: Band }
 
 // The birds come in order of id, and each one's bands in order of date.
 pub fn load_birds(edit tx: Tx, rows: sql.Rows<Birds>) -> List<Bird> {
@@ -18,12 +21,12 @@ pub fn load_birds(edit tx: Tx, rows: sql.Rows<Birds>) -> List<Bird> {
   band_rows = tx.all<BandRow>("""
     select * from {access.bands()} where bird_id in (select id from {rows}) order by fitted_on
     """)
-  for row in take band_rows { bands.get_or_insert(row.bird_id, []).push(row.band) }
+  for found in take band_rows { bands.get_or_insert(found.bird_id, []).push(found.band) }
 
-  tx.all<BirdRow>("select * from {rows} order by id").map(row => Bird {
-    id: row.id,
-    bands: bands.swap_remove(row.id) else panic("the database gives every bird a band"),
-    died_on: row.died_on,
+  tx.all<BirdRow>("select * from {rows} order by id").map(bird => Bird {
+    id: bird.id,
+    bands: bands.swap_remove(bird.id) else panic("the database gives every bird a band"),
+    died_on: bird.died_on,
   })
 }
 
@@ -36,6 +39,15 @@ pub fn load_checks(edit tx: Tx) -> List<Check> {
   tx.all<Check>("select id, burrow, date, readings from {access.checks()} order by date, id")
 }
 
+// The transaction has to give it a band.
+pub fn add_bird(warden: Warden, edit tx: Tx) -> BirdId {
+  row.required(
+    tx.execute_one<BirdId>(
+      "insert into {access.birds_to_edit(warden)} (died_on) values (null) returning id"
+    )
+  )
+}
+
 // What a `change_then` route keeps, to make its reply from.
 pub type Saved<Id> = http.Noted<db.NoNote, Id>
 
@@ -45,5 +57,11 @@ pub fn check_burrow(edit tx: Tx, burrow: Burrow) {
   if tx.one<Burrow>("select name from {access.burrows()} where name = {burrow}") is none {
     refusal = error.bad_request("There's no burrow of that name.", code: "unknown_burrow")
     fail error.with_field(refusal, "burrow")
+  }
+}
+
+pub fn check_unused(edit tx: Tx, number: Number) {
+  if tx.one<Int>("select id from {access.bands()} where number = {number}") is not none {
+    fail error.conflict("That number is already on record.", code: "number_taken")
   }
 }

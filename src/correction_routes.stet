@@ -1,0 +1,179 @@
+// Wardens correct band records. Each correction is kept, with the conclusions that it affected.
+import error
+import format
+import json { Json }
+import sql { Row }
+import time { Date }
+import server/db { Page, Tx }
+import server/http { Created }
+import server/owned
+import server/row
+import server/verbs { Verbs }
+import ./access { Member, Warden }
+import ./affected
+import ./birds { Bird, BirdId }
+import ./burrow { Burrow }
+import ./calendar
+import ./numbers { Number }
+import ./records { Saved }
+
+pub fn add_routes(edit router: http.Router<Text>) {
+  router.change_then("POST /bands/:id/corrections", correct_band, created_correction)
+  router.change_then("POST /bands/:id/withdrawal", withdraw_band, created_correction)
+  router.read("GET /corrections", list_corrections)
+  router.query("GET /corrections/:id", show_correction)
+}
+
+data BandRecord { bird: BirdId, number: Number, date: Date, burrow: Burrow?, is_chick: Bool }
+
+BandRecord is Json {
+  writes_null = true
+  is_saved = true
+}
+
+BandRecord is Row {
+  bird as "bird_id"
+  date as "fitted_on"
+}
+
+fn load_band(edit tx: Tx, id: Int) -> BandRecord {
+  error.found(tx.one<BandRecord>("select * from {access.bands()} where id = {id}"))
+}
+
+type Reason = Text where 1 <= it.char_count() <= 1000
+
+// A field that's left out stays as it is. `bird` moves the band to another bird, as when a
+// replacement was entered as a new banding, and `is_new_bird` mends the opposite slip.
+data Amendment {
+  reason: Reason,
+  number: Number? = none,
+  date: Date? = none,
+  burrow: Burrow?? = none,
+  is_chick: Bool? = none,
+  bird: BirdId? = none,
+  is_new_bird: Bool = false,
+}
+
+Amendment is Json { null_is_none = false }
+
+fn correct_band(warden: Warden, edit tx: Tx, id: Int, amendment: Amendment) -> Saved<Int> {
+  before = load_band(edit tx, id)
+  old_birds = records.load_birds(edit tx, access.birds())
+  after = BandRecord {
+    bird: choose_bird(warden, edit tx, amendment) else before.bird,
+    number: amendment.number else before.number,
+    date: amendment.date else before.date,
+    burrow: amendment.burrow else before.burrow,
+    is_chick: amendment.is_chick else before.is_chick,
+  }
+
+  error.check(after != before, "That wouldn't change the record.", code: "no_change")
+  calendar.check_past(after.date)
+  if after.burrow is some(burrow) { records.check_burrow(edit tx, burrow) }
+  if after.number != before.number { records.check_unused(edit tx, after.number) }
+  tx.must_change("""
+    update {access.bands_to_edit(warden)}
+    set bird_id = {after.bird}, number = {after.number}, fitted_on = {after.date},
+      burrow = {after.burrow}, is_chick = {after.is_chick}
+    where id = {id}
+    """)
+  finish(warden, edit tx, Edit { band_id: id, reason: amendment.reason, before, after }, old_birds)
+}
+
+fn choose_bird(warden: Warden, edit tx: Tx, amendment: Amendment) -> BirdId? {
+  if amendment.is_new_bird {
+    error.check(amendment.bird is none, "Give bird or is_new_bird, and not both.")
+    return records.add_bird(warden, edit tx)
+  }
+
+  bird = try amendment.bird
+  error.check(
+    records.find_bird(edit tx, bird) is not none,
+    "There's no such bird.",
+    code: "unknown_bird",
+  )
+  bird
+}
+
+data Withdrawal is Json { reason: Reason }
+
+fn withdraw_band(warden: Warden, edit tx: Tx, id: Int, withdrawal: Withdrawal) -> Saved<Int> {
+  before = load_band(edit tx, id)
+  old_birds = records.load_birds(edit tx, access.birds())
+  tx.must_change("delete from {access.bands_to_edit(warden)} where id = {id}")
+  finish(
+    warden,
+    edit tx,
+    Edit { band_id: id, reason: withdrawal.reason, before, after: none },
+    old_birds,
+  )
+}
+
+data Edit { band_id: Int, reason: Text, before: BandRecord, after: BandRecord? }
+
+// This is in the edit's own transaction, so no other write is taken for one of its effects.
+fn finish(warden: Warden, edit tx: Tx, done: Edit, old_birds: [Bird]) -> Saved<Int> {
+  remove_if_bandless(warden, edit tx, done.before.bird)
+  new_birds = records.load_birds(edit tx, access.birds())
+  found = affected.find_affected(records.load_checks(edit tx), old_birds, new_birds)
+  after = done.after.map(record => json.AsText(record))
+  records.saved(row.required(tx.execute_one<Int>("""
+    insert into {access.corrections_to_add(warden)} (band_id, reason, made_by, before, after, affected)
+    values ({done.band_id}, {done.reason}, {access.account_id(warden.id)},
+      {json.AsText(done.before)}, {after}, {json.encode(found)})
+    returning id
+    """)))
+}
+
+// A bird is only known by its bands, so it goes with the last of them.
+fn remove_if_bandless(warden: Warden, edit tx: Tx, bird: BirdId) {
+  was_dead = tx.execute_one<Bool>("""
+    delete from {access.birds_to_edit(warden)}
+    where id = {bird} and not exists (select 1 from {access.bands()} where band.bird_id = {bird})
+    returning died_on is not null
+    """)
+  if was_dead == true {
+    fail error.conflict("That would lose the bird's death. Withdraw that first.", code: "has_death")
+  }
+}
+
+data Correction {
+  id: Int,
+  band_id: Int,
+  reason: Text,
+  made_by: Int,
+  made_at: Moment,
+  before: json.AsText<BandRecord>,
+  after: json.AsText<BandRecord>?,
+}
+
+Correction is Json { writes_null = true }
+Correction is Row
+
+data Filter is http.Query { band: Int? = none }
+
+fn list_corrections(_: Member, filter: Filter, paging: owned.Wanted<100>) -> Page<Correction> {
+  var rows = access.corrections()
+  if filter.band is some(band) { rows = rows.where("band_id = {band}") }
+  db.page<Correction>(rows, "id", paging.page())
+}
+
+// `affected` is as it was written at the time, whatever has been recorded since.
+data Reported is Json { correction: format.Flat<Correction>, affected: json.RawJson }
+data Stored is Row { correction: Correction, affected: Text }
+
+fn find_correction(edit tx: Tx, id: Int) -> Reported? {
+  stored = try tx.find<Stored>(access.corrections(), id)
+  Reported {
+    correction: format.Flat(stored.correction),
+    affected: json.RawJson.read_json(stored.affected) else panic("`finish` saves JSON"),
+  }
+}
+
+fn created_correction(_: Warden, edit tx: Tx, id: Int) -> Created<Reported>? {
+  Created(try find_correction(edit tx, id))
+}
+
+fn show_correction(_: Member, edit tx: Tx, id: Int) -> Reported {
+  error.found(find_correction(edit tx, id))
+}

@@ -1,0 +1,107 @@
+import keys
+import server/scenarios { Reply }
+import ./helpers {
+  add_burrows, band_bird, record_death, replace_band, report, see, warden, with_server,
+}
+
+with scenarios
+with Keys, keys.KeyChecks = helpers.fake_keys()
+
+fn correct(band: Int, fields: Str) -> Reply {
+  warden().post("/bands/{band}/corrections", `{"reason":"See the field book.",` + fields + "}")
+}
+
+fn withdraw(band: Int) -> Reply {
+  warden().post("/bands/{band}/withdrawal", `{"reason":"Not fitted."}`)
+}
+
+test "a replacement that was entered as a new bird is put right, and a change of partner goes" {
+  with_server(() => {
+    add_burrows(["A1"])
+    (_, _, _) = (band_bird("E100"), band_bird("E101"), band_bird("E200", "2020-10-01"))
+    see("A1", "2019-11-01", ["E100", "E101"])
+    see("A1", "2020-11-01", ["E100", "E200"])
+    _ = warden().post("/birds", `{"number":"C1","date":"2021-02-01","burrow":"A1","is_chick":true}`)
+
+    made = correct(3, `"bird":2`)
+    expect made.status() == 201
+      and made.int_at("before.bird") == 3
+      and made.int_at("after.bird") == 2
+    expect made.int_at("affected.birds_before") == 4 and made.int_at("affected.birds_after") == 3
+    expect made.int_at("affected.sightings.size") == 1
+    expect made.json_at("affected.sightings.0.candidates") == `{"removed":[3],"added":[2]}`
+    expect made.json_at("affected.pairings.added.0.birds") == "[1,2]"
+    expect made.int_at("affected.partnerships.removed.size") == 2
+    expect made.json_at("affected.partnerships.added.0.seasons") == "[2019,2020]"
+    expect made.int_at("affected.partner_changes.removed.0.new_partner") == 3
+    expect made.json_at("affected.occupancy.added.0.seasons") == "[2019,2020]"
+    expect made.json_at("affected.chicks.removed.0.likely_parents") == "[1,3]"
+    expect made.json_at("affected.chicks.added.0.likely_parents") == "[1,2]"
+    expect report("/partner-changes") == "[]" and warden().get("/birds/3").status() == 404
+
+    // The opposite correction makes a bird again, and the first one's report stays as it was.
+    expect correct(3, `"is_new_bird":true`).int_at("affected.partner_changes.added.0.new_partner")
+      == 5
+    expect warden().get("/corrections/1").body == made.body
+    expect warden().get("/corrections?band=3").int_at("items.size") == 2
+    expect report("/corrections?band=1") == "[]"
+  })
+}
+
+test "a corrected number can take away the evidence of a separation, though it's another bird's" {
+  with_server(() => {
+    add_burrows(["A1", "A2"])
+    for number in ["E100", "E101", "E102", "E555"] { _ = band_bird(number) }
+    see("A1", "2019-11-01", ["E100", "E101"])
+    see("A1", "2020-11-01", ["E100", "E102"])
+    see("A2", "2020-11-01", ["*01"])
+    made = correct(4, `"number":"E501"`)
+    expect made.text_at("affected.sightings.0.after.status") == "ambiguous"
+    expect made.text_at("affected.partnerships.removed.0.ending") == "separated"
+    expect made.text_at("affected.partnerships.added.0.ending") == "unknown"
+  })
+}
+
+test "a correction changes only the fields that it gives" {
+  with_server(() => {
+    add_burrows(["A1"])
+    _ = band_bird("E100")
+    expect correct(1, `"burrow":"A1","is_chick":true`).int_at("affected.chicks.added.size") == 1
+    expect correct(1, `"date":"2016-02-01"`).json_at("after")
+      == `{"bird":1,"number":"E100","date":"2016-02-01","burrow":"A1","is_chick":true}`
+    expect correct(1, `"burrow":null`).json_at("after.burrow") == "null"
+  })
+}
+
+test "a withdrawn replacement leaves the old band on, and a bird goes with its last band" {
+  with_server(() => {
+    add_burrows(["A1"])
+    _ = replace_band(band_bird("E100"), "E200", "2020-10-01")
+    see("A1", "2020-11-01", ["E100"])
+    made = withdraw(2)
+    expect made.json_at("after") == "null" and made.int_at("affected.sightings.0.after.bird") == 1
+    expect withdraw(2).status() == 404
+    expect withdraw(1).int_at("affected.birds_after") == 0
+    expect warden().get("/census").body == `{"birds":0,"dead":0,"bands":0}`
+  })
+}
+
+test "a correction that would make a bird's record impossible changes nothing" {
+  with_server(() => {
+    _ = replace_band(band_bird("E100"), "E200", "2020-10-01")
+    _ = record_death(band_bird("E101"), "2018-01-01")
+    before = report("/birds")
+    expect correct(1, `"number":"E101"`).text_at("code") == "number_taken"
+    expect correct(1, `"number":"e-100"`).text_at("code") == "no_change"
+    expect correct(1, `"date":"2020-10-01"`).text_at("error").contains("on one day")
+    expect correct(1, `"date":"2030-01-01"`).text_at("field") == "date"
+    expect correct(1, `"burrow":"A1"`).text_at("code") == "unknown_burrow"
+    expect correct(1, `"bird":9`).text_at("code") == "unknown_bird"
+    expect correct(1, `"bird":2,"is_new_bird":true`).status() == 400
+    expect correct(2, `"bird":2`).text_at("error").contains("after its death")
+    expect correct(2, `"is_chick":true`).text_at("error").contains("as a chick")
+    expect withdraw(3).text_at("code") == "has_death"
+    expect correct(9, `"bird":1`).status() == 404
+    expect report("/birds") == before and report("/corrections") == "[]"
+  })
+}
