@@ -55,8 +55,9 @@ pub fn conclude(flock: [Bird], checks: [Check]) -> Conclusions {
   known = Register(flock)
   seen = sightings.identify_all(known, checks)
   found = nests.find_nests(flock, seen)
-  pairs = pairings.find_pairings(found)
-  periods = partnerships.find_partnerships(pairs, lives.find_lives(flock, seen))
+  fates = lives.find_lives(flock, seen)
+  pairs = pairings.find_pairings(found, fates.deaths)
+  periods = partnerships.find_partnerships(pairs, fates)
   Conclusions {
     sightings: seen,
     pairings: pairs,

@@ -137,7 +137,12 @@ fn Model.couple(self, burrow: Str, season: Int) -> List<BirdId> {
       })
   })
 
-  if adults.size == 2 and not has_stranger { adults } else { [] }
+  had_died = adults.any(id => {
+    @bird(id).died_on is some(died)
+      and adults.any(other => died < @dates_in(other, burrow, season)[0])
+  })
+
+  if adults.size == 2 and not has_stranger and not had_died { adults } else { [] }
 }
 
 fn Model.pair(self, burrow: Str, season: Int) -> List<BirdId> {
@@ -162,25 +167,17 @@ fn Model.mates(self, id: BirdId) -> List<Mate> {
 }
 
 fn Model.ending(self, pair: [BirdId; 2], last_together: Int) -> Text {
-  var moves = List<(Mate, BirdId)>()
-  for (mover, left) in [(pair[0], pair[1]), (pair[1], pair[0])] {
-    if @mates(mover).first_where(mate => mate.season > last_together and mate.partner != left)
-        is some(mate) {
-      moves.push((mate, left))
-    }
-  }
+  moves = pair.flat_map(id => {
+    @mates(id).filter(mate => mate.season > last_together and not pair.has(mate.partner))
+  })
 
+  deaths = pair.filter_map(id => @bird(id).died_on)
   if moves.is_empty() {
-    return if pair.any(id => @bird(id).died_on is not none) { "death" } else { "open" }
+    return if deaths.is_empty() { "open" } else { "death" }
   }
 
-  first = moves.map(move => move.0.since).sorted()[0]
-  if moves.any(
-    ((mate, left)) => mate.since == first and @bird(left).died_on is some(died) and died <= first
-  ) {
-    return "death"
-  }
-
+  first = moves.map(move => move.since).sorted()[0]
+  if deaths.any(died => died <= first) { return "death" }
   are_alive = pair.all(id => {
     @encounters.any(met => met.could_be == [id] and season_of(met.date) >= season_of(first))
   })

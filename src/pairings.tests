@@ -49,3 +49,11 @@ test "a chick is neither a partner nor a third bird" {
   expect conclude(flock, [taking_turns()[0], with_chick]).pairings.is_empty()
   expect conclude(flock, taking_turns() + [with_chick]).pairings.size == 1
 }
+
+test "a bird isn't paired with one that was first seen after its death" {
+  var flock = samples.adults()
+  flock[1].died_on = samples.day("2021-01-09")
+  expect conclude(flock, taking_turns()).pairings.is_empty()
+  flock[1].died_on = samples.day("2021-01-10")
+  expect conclude(flock, taking_turns()).pairings.size == 1
+}

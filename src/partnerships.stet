@@ -21,8 +21,8 @@ pub data Partnership is Json {
   ending: Ending,
 }
 
-// The first pairing that either partner made with another bird, and the partner that it left.
-data Successor { season: Season, since: Date, left: BirdId }
+// The first pairing that either partner made with another bird.
+data Successor { season: Season, since: Date }
 
 data Period {
   birds: [BirdId; 2],
@@ -47,8 +47,7 @@ fn find_periods(pairs: [Pairing]) -> List<Period> {
 
     for bird in pair.birds {
       if latest.get(bird) is some(at) and periods[at].successor is none {
-        left = partner_of(bird, periods[at].birds)
-        periods[at].successor = Successor { season: pair.season, since: pair.since, left }
+        periods[at].successor = Successor { season: pair.season, since: pair.since }
       }
 
       latest[bird] = periods.size
@@ -78,13 +77,18 @@ fn Period.ending(self, known: Lives) -> Ending {
   }
 
   // A bird whose partner was already dead is never said to have left it.
-  claim if @successor is some(next) and known.deaths.get(next.left) is some(died_on) {
-    if died_on <= next.since { result == :death }
+  claim every bird in @birds {
+    if @successor is some(next) and known.deaths.get(bird) is some(died_on) {
+      if died_on <= next.since { result == :death }
+    }
   }
 
   next = @successor
     else return if @birds.any(bird => known.deaths.has(bird)) { :death } else { :open }
-  if known.deaths.get(next.left) is some(died_on) and died_on <= next.since { return :death }
+  if @birds.any(bird => known.deaths.get(bird) is some(died_on) and died_on <= next.since) {
+    return :death
+  }
+
   if @birds.all(bird => known.last_alive[bird] >= next.season) { :separated } else { :unknown }
 }
 

@@ -84,3 +84,13 @@ test "a bird that waited for its partner to come back hasn't changed" {
   ]
   expect changes_from(checks) == "2019 1: 2 to 3, separated; 2020 1: 3 to 2, unknown"
 }
+
+test "a newcomer to a dead bird's burrow doesn't separate it from its partner" {
+  checks = [
+    together(2019, "E11", "E12"),
+    seen("A1", "2020-09-01", ["E12"]),
+    seen("A1", "2021-02-01", ["E23"]),
+    seen("A2", "2021-11-01", ["E11"]),
+  ]
+  expect periods_from(checks, with_death("2020-10-01")) == "[1, 2] [2019] death"
+}
