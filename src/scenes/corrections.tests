@@ -1,4 +1,5 @@
 import keys
+import tasks
 import server/scenarios { Reply }
 import ./helpers {
   add_burrows, band_bird, record_death, replace_band, report, see, warden, with_server,
@@ -103,5 +104,34 @@ test "a correction that would make a bird's record impossible changes nothing" {
     expect withdraw(3).text_at("code") == "has_death"
     expect correct(9, `"bird":1`).status() == 404
     expect report("/birds") == before and report("/corrections") == "[]"
+  })
+}
+
+test "corrections that are made at once each report their own effects" {
+  with_server(() => {
+    add_burrows(["A1"])
+    (_, _) = (band_bird("E100"), band_bird("E101"))
+    see("A1", "2020-11-01", ["E200", "E201"])
+    made =
+      simulate(only: [], () => tasks.map_index(2, i => correct(i + 1, "\"number\":\"E20{i}\"")))
+    for i, reply in made {
+      expect reply.int_at("affected.sightings.size") == 1
+      expect reply.int_at("affected.sightings.0.after.bird") == i + 1
+    }
+
+    // It takes both to make the pair, so whichever is second has to report it.
+    expect made.sum(reply => reply.int_at("affected.pairings.added.size")) == 1
+  })
+}
+
+test "a correction is saved once, with its report, whatever fails" {
+  with_server(() => {
+    (_, _) = (band_bird("E100"), band_bird("E200", "2020-10-01"))
+    client = warden().with_header("idempotency-key", "k")
+    body = `{"reason":"It was a replacement.","bird":1}`
+    _ = simulate(() => client.post("/bands/2/corrections", body))
+    expect client.post("/bands/2/corrections", body).int_at("affected.birds_before") == 2
+    expect warden().get("/corrections").int_at("items.size") == 1
+    expect warden().get("/census").int_at("birds") == 1
   })
 }
