@@ -18,8 +18,11 @@ import ./numbers { Number }
 import ./records { Saved }
 
 pub fn add_routes(edit router: http.Router<Text>) {
-  router.change_then("POST /bands/:id/corrections", correct_band, created_correction)
-  router.change_then("POST /bands/:id/withdrawal", withdraw_band, created_correction)
+  router.with(records.whole_colony, group => {
+    group.change_then("POST /bands/:id/corrections", correct_band, created_correction)
+    group.change_then("POST /bands/:id/withdrawal", withdraw_band, created_correction)
+  })
+
   router.read("GET /corrections", list_corrections)
   router.query("GET /corrections/:id", show_correction)
 }

@@ -35,6 +35,9 @@ pub fn find_bird(edit tx: Tx, id: BirdId) -> Bird? {
   found.pop()
 }
 
+// The limits for a route that loads every check.
+pub const whole_colony = http.Options { cpu: 20s, memory: 2 << 30, time_limit: 60s }
+
 pub fn load_checks(edit tx: Tx) -> List<Check> {
   tx.all<Check>("select id, burrow, date, readings from {access.checks()} order by date, id")
 }

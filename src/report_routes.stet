@@ -3,6 +3,7 @@ import error
 import json { Json }
 import server/db
 import server/http
+import server/slots
 import server/verbs { Verbs }
 import ./access { Member }
 import ./birds { BirdId }
@@ -17,12 +18,14 @@ import ./records
 import ./sightings { Sighting }
 
 pub fn add_routes(edit router: http.Router<Text>) {
-  router.read("GET /sightings", list_sightings)
-  router.read("GET /pairings", list_pairings)
-  router.read("GET /partnerships", list_partnerships)
-  router.read("GET /partner-changes", list_changes)
-  router.read("GET /occupancy", list_occupancy)
-  router.read("GET /chicks", list_chicks)
+  router.with(records.whole_colony, group => {
+    group.read("GET /sightings", list_sightings)
+    group.read("GET /pairings", list_pairings)
+    group.read("GET /partnerships", list_partnerships)
+    group.read("GET /partner-changes", list_changes)
+    group.read("GET /occupancy", list_occupancy)
+    group.read("GET /chicks", list_chicks)
+  })
 }
 
 data Report<T> { items: List<T> }
@@ -32,11 +35,16 @@ fn report<T: Copy + Owned>(
   request: http.Request,
   pick: pure fn(Conclusions) -> List<T>,
 ) -> Report<T> {
-  (flock, checks) = db.snapshot(tx => {
-    (records.load_birds(edit tx, access.birds()), records.load_checks(edit tx))
+  // Each report holds the whole colony in memory, so a crowd of them has to take turns.
+  items = slots.run_when_free("reports", () => 2, 20s, () => {
+    (flock, checks) = db.snapshot(tx => {
+      (records.load_birds(edit tx, access.birds()), records.load_checks(edit tx))
+    })
+
+    request.compute(() => pick(conclusions.conclude(flock, checks)))
   })
 
-  Report { items: request.compute(() => pick(conclusions.conclude(flock, checks))) }
+  Report { items: items else fail error.unavailable("Too many reports are waiting.", code: "busy") }
 }
 
 // A conclusion is listed if it involves all that's given here.
