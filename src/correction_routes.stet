@@ -63,7 +63,7 @@ fn correct_band(warden: Warden, edit tx: Tx, id: Int, amendment: Amendment) -> S
   before = load_band(edit tx, id)
   old_birds = records.load_birds(edit tx, access.birds())
   after = BandRecord {
-    bird: choose_bird(warden, edit tx, amendment) else before.bird,
+    bird: choose_bird(warden, edit tx, before.bird, amendment),
     number: amendment.number else before.number,
     date: amendment.date else before.date,
     burrow: amendment.burrow else before.burrow,
@@ -83,13 +83,16 @@ fn correct_band(warden: Warden, edit tx: Tx, id: Int, amendment: Amendment) -> S
   finish(warden, edit tx, Edit { band_id: id, reason: amendment.reason, before, after }, old_birds)
 }
 
-fn choose_bird(warden: Warden, edit tx: Tx, amendment: Amendment) -> BirdId? {
+fn choose_bird(warden: Warden, edit tx: Tx, wearer: BirdId, amendment: Amendment) -> BirdId {
   if amendment.is_new_bird {
     error.check(amendment.bird is none, "Give bird or is_new_bird, and not both.")
-    return records.add_bird(warden, edit tx)
+
+    // With no other band, it's a bird of its own already, and keeps its id.
+    current = records.find_bird(edit tx, wearer) else panic("a band's bird is on record")
+    if current.bands.size > 1 { return records.add_bird(warden, edit tx) }
   }
 
-  bird = try amendment.bird
+  bird = amendment.bird else return wearer
   error.check(
     records.find_bird(edit tx, bird) is not none,
     "There's no such bird.",

@@ -94,6 +94,7 @@ test "a correction that would make a bird's record impossible changes nothing" {
     before = report("/birds")
     expect correct(1, `"number":"E101"`).text_at("code") == "number_taken"
     expect correct(1, `"number":"e-100"`).text_at("code") == "no_change"
+    expect correct(3, `"is_new_bird":true`).text_at("code") == "no_change"
     expect correct(1, `"date":"2020-10-01"`).text_at("error").contains("on one day")
     expect correct(1, `"date":"2030-01-01"`).text_at("field") == "date"
     expect correct(1, `"burrow":"A1"`).text_at("code") == "unknown_burrow"
