@@ -21,6 +21,14 @@ fn set_up(name: Str) -> Customer {
     _ = enter_check(client, tag, "2020-11-01", ["{tag}2", "{tag}3"])
   }
 
+  first_band = keeper.get("/birds/{bird}").int_at("bands.0.id")
+  as_chick = `{"reason":"A slip.","is_chick":true,"is_new_bird":false}`
+  _ = keeper.post("/bands/{first_band}/corrections", as_chick)
+  helpers.add_burrows(["{tag}-2"])
+  for list in ["/burrows", "/corrections"] {
+    _ = volunteer.get("{list}?after={volunteer.get("{list}?limit=1").text_at("next")}")
+  }
+
   _ = volunteer.get("/sightings?bird={bird}")
   _ = volunteer.get("/candidates?reading={tag}1&date=2020-01-01")
   Customer {
