@@ -136,3 +136,11 @@ test "a correction is saved once, with its report, whatever fails" {
     expect warden().get("/census").int_at("birds") == 1
   })
 }
+
+test "a volunteer can read a correction, and can't make one" {
+  with_server(() => {
+    (_, ann) = (band_bird("E100"), helpers.add_account("ann"))
+    expect ann.post("/bands/1/corrections", `{"reason":"A slip.","number":"E101"}`).status() == 403
+    expect correct(1, `"number":"E101"`).body == ann.get("/corrections/1").body
+  })
+}
