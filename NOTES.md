@@ -21,3 +21,21 @@ SPEC.md is a brief, so these were decided here. Each would change what the servi
 5. After a band record is corrected, no report rests on the old record, and the warden is told every
    conclusion that changed.
 6. Only wardens change the record of bands and deaths.
+
+## Other rules
+- Case, spaces and hyphens aren't part of a band's number, which has up to 12 letters or digits.
+- A reading needs one legible character. A bird that was unbanded or wholly illegible goes in the
+  check's note, and counts for nothing. Nor does a reading that fits no bird.
+- Each reading is matched alone. One isn't settled by ruling out a bird that another identified.
+- A date has to be from 1900 to today, by New Zealand's clocks.
+- A check or a banding has to name a burrow that a warden has listed. Case doesn't matter in its name.
+- A bird that's banded as a chick is no adult in that season, wherever it's seen. A chick that's never
+  banded isn't on record.
+- A replacement may be entered late, between two of a bird's bands, but not before its first.
+- A death is accepted even if there are later sightings, which then stop matching that bird.
+- A bird goes when its last band is moved or withdrawn. That's refused while it has a death on record.
+- A correction moves one band. The bird's other bands and its death stay where they are.
+- A correction's report is kept as it was at the time. It lists each sighting that gained or lost a
+  candidate. Any other conclusion that was altered is in both `removed` and `added`.
+- Only corrections and withdrawals of bands report what they affect. Deaths and late entries don't.
+- Two reports run at a time. One that has waited 20 seconds for its turn gets 503.

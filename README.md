@@ -1,3 +1,98 @@
 # Bands, Burrows and Partners
 
-An HTTP service on Postgres that follows a seabird colony's birds through replaced leg bands.
+An HTTP service for a seabird colony, with its data in Postgres. Wardens record bandings, replaced
+bands and deaths, and volunteers enter burrow checks, even with only part of a number. The service
+finds which birds each sighting could be, and reports pairings, partnerships, changes of partner,
+burrow occupancy and each chick's likely parents. Reports are worked out from the records on each
+request, so a late entry or a correction shows in all of them at once.
+
+## Running it
+
+    stet build
+    export ADMIN_TOKEN=$(openssl rand -hex 16)    # the first warden's token
+    kit/bin/with-database tmp/main &              # on a development database
+
+It listens on 127.0.0.1:8080, or on `HOST` and `PORT`, and needs Postgres 14 or later. For real use,
+set `DATABASE_URL`, list the server's names in `HOSTS`, and run the program itself.
+
+    api() { curl -s -w '\n' -H "Authorization: Bearer $ADMIN_TOKEN" "127.0.0.1:8080$1" ${2:+--json "$2"}; }
+    api /burrows '{"name": "A12"}'
+    api /birds '{"number": "E-10234", "date": "2015-11-02"}'
+    api /birds '{"number": "E-10567", "date": "2016-11-20"}'
+    api /birds/1/replacements '{"number": "E-88001", "date": "2024-10-15"}'
+    api /checks '{"burrow": "A12", "date": "2024-12-01", "readings": ["E88*", "E10???"]}'
+    api '/pairings?season=2024'
+    api /bands/3/corrections '{"date": "2025-10-15", "reason": "Wrong year in the field book."}'
+
+Bird 1 no longer wore E10234 on the day of the check, so `E10???` can only be bird 2, and the two are
+a pair. The correction then reports that `E88*` fits no bird, `E10???` fits both, and the pair is gone.
+
+## Routes
+
+Each takes a bearer token. Anyone with one may read the colony's records and enter checks, and the
+other writes and the accounts are for wardens. A write may be retried safely under the same
+`Idempotency-Key` header. Fields in brackets are optional.
+
+| Route | Takes |
+|-|-|
+| `POST /accounts`, `GET /accounts` | `name`, `role` (`volunteer` or `warden`) |
+| `POST` or `DELETE /accounts/:id/token` | Gives a new token, or revokes it |
+| `POST /burrows`, `GET /burrows` | `name` |
+| `POST /birds` | A first banding: `number`, `date`, [`burrow`, `is_chick`] |
+| `POST /birds/:id/replacements` | `number`, `date`, [`burrow`] |
+| `POST` or `DELETE /birds/:id/death` | `date`, which is the day it died or was found dead |
+| `GET /birds`, `GET /birds/:id`, `GET /census` | `?number=` finds a bird by any band it has worn |
+| `GET /candidates?reading=&date=` | The birds that a reading could be |
+| `POST /checks` | `burrow`, `date`, `readings` (up to 10, one for each bird), [`note`] |
+| `GET /checks`, `GET /checks/:id` | `?burrow=&season=`. A single check has each reading's candidates |
+| `DELETE /checks/:id` | Withdraws it. A volunteer may only withdraw their own |
+| `POST /bands/:id/corrections` | `reason`, and any of `number`, `date`, `burrow`, `is_chick`, and either `bird` to move the band or `is_new_bird` to split it off |
+| `POST /bands/:id/withdrawal` | `reason` |
+| `GET /corrections`, `GET /corrections/:id` | `?band=`. A single correction has the conclusions that it `affected` |
+| `GET /pairings`, `/occupancy`, `/chicks` | `?bird=&burrow=&season=` |
+| `GET /sightings` | The same, and needs at least one |
+| `GET /partnerships`, `/partner-changes` | `?bird=&season=` |
+
+The reports in the last three rows come whole, in `items`. Other lists are paged, so pass a page's
+`next` as `?after=`. With 20,000 birds and 300,000 checks, a report takes about a second, and a
+correction about two.
+
+## How conclusions are drawn
+
+- **Readings.** `?` is one illegible character, and `*` at either end is a part that was out of
+  sight. A bird is a candidate if a band that it wore that day fits. It wears a band from the day of
+  fitting to the day of its next band or its death, counting both days. A sighting is `identified`
+  if it has one candidate, and otherwise `ambiguous` or `unmatched`.
+- **Seasons** run from 1 July to 30 June, and are named for their first year.
+- **Pairings.** Two adults that were identified or banded in a burrow in a season are a pair. They
+  aren't if a third was there too, if either makes another couple that season, or if one was dead
+  before the other turned up. An ambiguous reading is a third bird if it can't be either of them or a
+  chick that was banded there.
+- **Partnerships** last until either bird has another partner. The ending is then `death` if one had
+  died by that date, `separated` if both were alive in that season or a later one, and otherwise
+  `unknown`. With no new partner, it's `death` or still `open`. A change of partner gives the last
+  partnership's ending as its `cause`.
+- **Occupancy** lasts until a season in which the bird was found only elsewhere, or another pair had
+  the burrow.
+- **Likely parents** are the pair in the burrow where the chick was banded that season. Failing that,
+  it's the only adult found there, unless that one was paired elsewhere.
+
+## What's proved, and what's tested
+
+Proved, for any records:
+- A sighting is identified when exactly one bird fits its reading on its date, and only then. The
+  candidates that are listed are exactly the birds that fit.
+- A partnership or a change of partner says `separated` only if each bird was given a band, or
+  identified in a sighting, in a season after their last together. One step of that, that a new
+  partner comes in a later season, is checked on every call.
+- No bird has two partners in one season.
+- Replacing a band never asks for write access to the table of birds, whose rows are the bird count.
+
+The database checks at each commit that a number is on record only once, and that each bird has a
+band, no two from one day, none from after its death, and a chick's band only as its first.
+
+The rest is only tested: parsing readings, the seasons' dates, the SQL, the reports' filters, who
+may do what, and what a correction affects. So is finding all the pairs, separations, periods and
+parents that there are, and that no chick is its own parent, which are tried against a plain model on
+generated colonies. Other tests cover races, lost replies, crashes, and a large colony in the built
+program.

@@ -1,5 +1,16 @@
 // A seabird colony's records, as an HTTP API on Postgres. Any number of copies can share the
-// database. database.stet has the tables, and access.stet says who may do what.
+// database. database.stet has the tables, and access.stet says who may do what. The *_routes
+// modules are the API, and conclusions.stet works out every report from the records.
+//
+// What must never happen, and what stops it:
+// - A reading identifies a bird when another fits too. birds.stet and register.stet claim it can't.
+// - Replacing a band adds a bird. `replace_band` claims that it never writes to their table.
+// - A pair is called separated when one may have died, or a bird has two partners in a season.
+//   `conclude` claims that neither happens.
+// - A chick is its own parent. nests.stet never counts it as an adult, and model.tests tries that.
+// - A report rests on a record that has been corrected. No conclusion is saved for reports to use.
+// - A volunteer changes a band or a death. access.stet only gives those rows to a warden, and
+//   scenes/access.tests tries each route.
 
 import cores
 import keys
