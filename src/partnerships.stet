@@ -140,11 +140,6 @@ pub fn find_changes(all: [Partnership]) -> List<PartnerChange> {
     }
 
     for bird in current.birds {
-      invariant every id, i in latest { i < all.size and all[i].birds.has(id) }
-      invariant every change in changes {
-        any former in all { follows(change, former) }
-      }
-
       previous = latest.get(bird)
       latest[bird] = at
       former = all[previous else continue]

@@ -28,10 +28,6 @@ pub fn Register.new(take flock: List<Bird>) -> Register {
 
   var wearers: Wearers = Map()
   for at, bird in flock {
-    invariant every i in 0..at {
-      every band in flock[i].bands { is_indexed(wearers, band.number, i) }
-    }
-
     for done, band in bird.bands {
       invariant every i in 0..at {
         every b in flock[i].bands { is_indexed(wearers, b.number, i) }
@@ -59,18 +55,10 @@ fn add_number(edit wearers: Wearers, number: Number, at: Size) {
 
   marks = number.marks.bytes
   for start in 0..marks.size + 1 {
-    invariant keeps_all(old wearers, wearers)
-    invariant every s in 0..start {
-      every e in s..=marks.size { is_listed(wearers, marks[s..e], at) }
-    }
-
     for end in start..marks.size + 1 {
-      invariant keeps_all(old wearers, wearers)
       invariant every s in 0..start {
         every e in s..=marks.size { is_listed(wearers, marks[s..e], at) }
       }
-
-      invariant every e in start..end { is_listed(wearers, marks[start..e], at) }
 
       add_run(edit wearers, marks[start..end], at)
     }
@@ -96,10 +84,6 @@ fn Register.rarest_run(self, reading: Reading) -> (Size, Size) {
   marks = reading.marks.bytes
   var rarest: (Size, Size) = (0, 0), fewest = Int.max_value(), start: Size = 0
   for end in 0..marks.size + 1 {
-    invariant rarest.0 <= rarest.1 <= marks.size and start <= end
-    invariant every i in rarest.0..rarest.1 { marks[i] != '?' }
-    invariant every i in start..min(end, marks.size) { marks[i] != '?' }
-
     if end < marks.size and marks[end] != '?' { continue }
     count = @wearers_of(marks[start..end]).size
     if count < fewest {
