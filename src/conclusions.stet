@@ -26,6 +26,7 @@ spec fn was_alive_after(flock: [Bird], seen: [Sighting], bird: BirdId, season: S
 }
 
 pub fn conclude(flock: [Bird], checks: [Check]) -> Conclusions {
+  claim sightings.are_all_readings(result.sightings, checks)
   claim every sighting in result.sightings {
     register.is_identity(flock, sighting.reading, sighting.date, sighting.identity)
   }

@@ -17,16 +17,35 @@ pub data Sighting is Json {
   identity: Identity,
 }
 
+spec fn as_entered(sighting: Sighting) -> (Int, Burrow, Date, Reading) {
+  (sighting.check_id, sighting.burrow, sighting.date, sighting.reading)
+}
+
+spec fn readings_of(entry: Check) -> [(Int, Burrow, Date, Reading)] {
+  entry.readings.map(reading => (entry.id, entry.burrow, entry.date, reading))
+}
+
+// Each reading is one sighting, with its check's burrow and date, and there are no others.
+pub spec fn are_all_readings(seen: [Sighting], checks: [Check]) -> Bool {
+  seen.map(as_entered) == checks.flat_map(readings_of)
+}
+
 // They're in the order of the checks. Each reading stands alone, so one isn't settled by ruling out
 // the bird that another identified.
 pub fn identify_all(known: Register, checks: [Check]) -> List<Sighting> {
+  claim are_all_readings(result, checks)
   claim every sighting in result {
     register.is_identity(known.birds, sighting.reading, sighting.date, sighting.identity)
   }
 
   var sightings = List<Sighting>()
-  for entry in checks {
-    for reading in entry.readings {
+  for at, entry in checks {
+    invariant are_all_readings(sightings, checks[..at])
+
+    for done, reading in entry.readings {
+      invariant sightings.map(as_entered)
+        == checks[..at].flat_map(readings_of) + readings_of(entry)[..done]
+
       identity = known.identify(reading, entry.date)
       sightings.push(Sighting {
         check_id: entry.id,
