@@ -16,6 +16,12 @@ pub Band is Row
 pub data Bird { id: BirdId, bands: List<Band>, died_on: Date? }
 pub Bird is Json { writes_null = true }
 
+pub spec fn have_own_ids(flock: [Bird]) -> Bool {
+  every i, one in flock {
+    every j, other in flock { one.id != other.id or i == j }
+  }
+}
+
 // A band is worn from the day it's fitted until the day of the next band, or of the bird's death.
 // That last day counts, since the bird may have been seen earlier on it.
 pub spec fn wore(bird: Bird, band: Band, date: Date) -> Bool {

@@ -26,6 +26,8 @@ spec fn was_alive_after(flock: [Bird], seen: [Sighting], bird: BirdId, season: S
 }
 
 pub fn conclude(flock: [Bird], checks: [Check]) -> Conclusions {
+  require every at in 1..flock.size { flock[at - 1].id < flock[at].id }
+
   claim sightings.are_all_readings(result.sightings, checks)
   claim every sighting in result.sightings {
     register.is_identity(flock, sighting.reading, sighting.date, sighting.identity)

@@ -1,0 +1,83 @@
+// What the records say about each burrow, in the terms that the claims use. None of this is built,
+// and the code that it judges calls none of it.
+import time { Date }
+import ./birds { Bird, BirdId }
+import ./burrow { Burrow }
+import ./calendar { Season, season_of }
+import ./sightings { Sighting }
+
+// It was given a band there that day, or a sighting identified it.
+pub spec fn was_found(
+  flock: [Bird],
+  seen: [Sighting],
+  id: BirdId,
+  burrow: Burrow,
+  date: Date,
+) -> Bool {
+  (any bird in flock {
+    bird.id == id
+      and any band in bird.bands { band.burrow == some(burrow) and band.fitted_on == date }
+  })
+    or any sighting in seen {
+      sighting.identity is :identified(known)
+        and known.bird == id
+        and sighting.burrow == burrow
+        and sighting.date == date
+    }
+}
+
+pub spec fn is_chick_in(flock: [Bird], id: BirdId, season: Season) -> Bool {
+  any bird in flock {
+    bird.id == id
+      and any band in bird.bands { band.is_chick and season_of(band.fitted_on) == season }
+  }
+}
+
+pub spec fn was_adult_on(
+  flock: [Bird],
+  seen: [Sighting],
+  id: BirdId,
+  burrow: Burrow,
+  date: Date,
+) -> Bool {
+  was_found(flock, seen, id, burrow, date) and not is_chick_in(flock, id, season_of(date))
+}
+
+pub spec fn was_adult_in(
+  flock: [Bird],
+  seen: [Sighting],
+  id: BirdId,
+  burrow: Burrow,
+  season: Season,
+) -> Bool {
+  any date: Date {
+    season_of(date) == season and was_adult_on(flock, seen, id, burrow, date)
+  }
+}
+
+pub spec fn hatched_in(flock: [Bird], id: BirdId, burrow: Burrow, season: Season) -> Bool {
+  any bird in flock {
+    bird.id == id and any band in bird.bands {
+      band.is_chick and band.burrow == some(burrow) and season_of(band.fitted_on) == season
+    }
+  }
+}
+
+// It can't have been one of the adults that were found there that season, or one of their chicks.
+pub spec fn is_stranger(flock: [Bird], seen: [Sighting], sighting: Sighting) -> Bool {
+  season = season_of(sighting.date)
+  sighting.identity == :ambiguous and every bird in flock {
+    if birds.is_candidate(bird, sighting.reading, sighting.date) {
+      not was_adult_in(flock, seen, bird.id, sighting.burrow, season)
+        and not hatched_in(flock, bird.id, sighting.burrow, season)
+    }
+  }
+}
+
+pub spec fn had_stranger(flock: [Bird], seen: [Sighting], burrow: Burrow, season: Season) -> Bool {
+  any sighting in seen {
+    sighting.burrow == burrow
+      and season_of(sighting.date) == season
+      and is_stranger(flock, seen, sighting)
+  }
+}
