@@ -1,6 +1,7 @@
 // All that follows from the colony's records. None of it is saved, so none of it can go stale.
 import ./birds { Bird, BirdId }
 import ./calendar { Season }
+import ./evidence
 import ./lives
 import ./nests
 import ./occupancy { Occupancy }
@@ -33,6 +34,21 @@ pub fn conclude(flock: [Bird], checks: [Check]) -> Conclusions {
     register.is_identity(flock, sighting.reading, sighting.date, sighting.identity)
   }
 
+  // The pairings are the pairs that the records give, each once, and all of them.
+  claim pairings.are_all_pairs(flock, result.sightings, result.pairings)
+  claim result.pairings.all_distinct(pair => (pair.season, pair.birds))
+
+  // Nobody is paired with itself, with a chick, or in a burrow where it wasn't found that season.
+  claim every pair in result.pairings {
+    pair.birds[0] != pair.birds[1]
+      and not pair.burrows.is_empty()
+      and every burrow in pair.burrows {
+        every bird in pair.birds {
+          evidence.was_adult_in(flock, result.sightings, bird, burrow, pair.season)
+        }
+      }
+  }
+
   claim every one in result.pairings {
     every other in result.pairings { not pairings.are_rivals(one, other) }
   }
@@ -60,6 +76,7 @@ pub fn conclude(flock: [Bird], checks: [Check]) -> Conclusions {
   found = nests.find_nests(flock, seen)
   fates = lives.find_lives(flock, seen)
   pairs = pairings.find_pairings(found, fates.deaths)
+  proof pairings.pairs_are_true(flock, seen, found, fates.deaths, pairs)
   periods = partnerships.find_partnerships(pairs, fates)
   Conclusions {
     sightings: seen,

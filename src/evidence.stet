@@ -81,3 +81,51 @@ pub spec fn had_stranger(flock: [Bird], seen: [Sighting], burrow: Burrow, season
       and is_stranger(flock, seen, sighting)
   }
 }
+
+// By that date, each of the two had been found there as an adult that season.
+pub spec fn had_both_by(
+  flock: [Bird],
+  seen: [Sighting],
+  pair: [BirdId; 2],
+  burrow: Burrow,
+  season: Season,
+  date: Date,
+) -> Bool {
+  every id in pair {
+    any day: Date {
+      day <= date and season_of(day) == season and was_adult_on(flock, seen, id, burrow, day)
+    }
+  }
+}
+
+// They're two different adults, nobody else was there, and neither died before both had turned up.
+pub spec fn is_couple(
+  flock: [Bird],
+  seen: [Sighting],
+  pair: [BirdId; 2],
+  burrow: Burrow,
+  season: Season,
+) -> Bool {
+  pair[0] < pair[1]
+    and (every id: BirdId {
+      was_adult_in(flock, seen, id, burrow, season) == pair.has(id)
+    })
+    and not had_stranger(flock, seen, burrow, season)
+    and every bird in flock {
+      if pair.has(bird.id) and bird.died_on is some(died_on) {
+        had_both_by(flock, seen, pair, burrow, season, died_on)
+      }
+    }
+}
+
+// They're a couple in some burrow, and neither is in another couple that season.
+pub spec fn is_pair(flock: [Bird], seen: [Sighting], pair: [BirdId; 2], season: Season) -> Bool {
+  (any burrow: Burrow { is_couple(flock, seen, pair, burrow, season) })
+    and every other: [BirdId; 2] {
+      every burrow: Burrow {
+        if is_couple(flock, seen, other, burrow, season) {
+          other == pair or not (other.has(pair[0]) or other.has(pair[1]))
+        }
+      }
+    }
+}

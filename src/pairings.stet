@@ -1,10 +1,15 @@
 // Which birds were a pair in each season.
+part proofs/pairings
+
 import json { Json }
 import time { Date }
-import ./birds { BirdId }
+import ./birds { Bird, BirdId }
 import ./burrow { Burrow }
-import ./calendar { Season }
+import ./calendar { Season, season_of }
+import ./evidence
+import ./lives
 import ./nests { Nest }
+import ./sightings { Sighting }
 
 // `birds` has the lower id first. By the date `since`, both had been found in one of the burrows.
 pub data Pairing is Json { season: Season, birds: [BirdId; 2], burrows: List<Burrow>, since: Date }
@@ -12,6 +17,11 @@ pub data Pairing is Json { season: Season, birds: [BirdId; 2], burrows: List<Bur
 // Partners take turns at the nest, so they needn't have been seen on the same day. But one
 // that was dead before the other turned up may only have left it the burrow.
 fn couple_in(nest: Nest, deaths: Map<BirdId, Date>) -> Pairing? {
+  claim (result is not none) == has_couple(nest, deaths)
+  claim if result is some(couple) {
+    is_home_of(nest, deaths, couple) and couple.since == met_on(nest)
+  }
+
   [one, other] = nest.adults else return none
   if nest.has_stranger { return none }
   since = max(one.first_seen, other.first_seen)
@@ -24,8 +34,22 @@ fn couple_in(nest: Nest, deaths: Map<BirdId, Date>) -> Pairing? {
 
 // A couple that used several burrows in a season is listed once.
 fn find_couples(found: [Nest], deaths: Map<BirdId, Date>) -> List<Pairing> {
+  claim are_couples(found, deaths, result)
+  claim result.all_distinct(couple => (couple.season, couple.birds))
+  claim is_by_date(result)
+
   var couples = Map<(Season, [BirdId; 2]), Pairing>()
-  for nest in found {
+  for at, nest in found {
+    invariant every key, couple in couples {
+      key == (couple.season, couple.birds) and is_borne_out(found, deaths, couple)
+    }
+
+    invariant every done in found[..at] {
+      if has_couple(done, deaths) {
+        couples.get((done.season, pair_in(done))) is some(couple) and covers(couple, done)
+      }
+    }
+
     couple = couple_in(nest, deaths) else continue
     edit merged =
       couples.get_or_insert((couple.season, couple.birds), Pairing { ..couple, burrows: [] })
@@ -45,21 +69,77 @@ pub spec fn are_rivals(one: Pairing, other: Pairing) -> Bool {
 // A bird that's in two couples in a season may have been visiting in either, so neither is a pair.
 // The pairs are in order of `since`.
 pub fn find_pairings(found: [Nest], deaths: Map<BirdId, Date>) -> List<Pairing> {
+  proved require every nest in found {
+    nest.adults.strictly_sorted((one, other) => one.bird < other.bird)
+  }
+
+  claim are_pairs_of(found, deaths, result)
+  claim result.all_distinct(couple => (couple.season, couple.birds))
+  claim is_by_date(result)
+
   // No bird has two partners in one season.
   claim every one in result {
     every other in result { not are_rivals(one, other) }
   }
 
-  couples = find_couples(found, deaths)
+  without_rivals(find_couples(found, deaths))
+}
+
+fn without_rivals(couples: [Pairing]) -> List<Pairing> {
+  proved require couples.all_distinct(couple => (couple.season, couple.birds))
+  proved require every couple in couples { couple.birds[0] != couple.birds[1] }
+  claim result == couples.filter(couple => not couples.any(other => are_rivals(couple, other)))
+
   var only_couple = Map<(Season, BirdId), [BirdId; 2]?>()
-  for couple in couples {
+  for at, couple in couples {
+    invariant is_tally(only_couple, couples[..at])
+
     for bird in couple.birds {
       key = (couple.season, bird)
       only_couple[key] = if only_couple.has(key) { none } else { some(couple.birds) }
     }
   }
 
+  prove every couple in couples {
+    couple.birds.all(bird => only_couple[(couple.season, bird)] == some(couple.birds))
+      == not couples.any(other => are_rivals(couple, other))
+  }
+
   couples.filter(
     couple => couple.birds.all(bird => only_couple[(couple.season, bird)] == some(couple.birds))
   )
+}
+
+pub spec fn is_by_date(pairs: [Pairing]) -> Bool {
+  every j in 0..pairs.size {
+    every i in 0..j {
+      pairs[i].season < pairs[j].season
+        or (pairs[i].season == pairs[j].season and pairs[i].since <= pairs[j].since)
+    }
+  }
+}
+
+// They're a pair, `burrows` has those in which they're a couple, and `since` is when they first
+// were.
+pub spec fn is_true(flock: [Bird], seen: [Sighting], pair: Pairing) -> Bool {
+  evidence.is_pair(flock, seen, pair.birds, pair.season)
+    and (every burrow: Burrow {
+      pair.burrows.has(burrow) == evidence.is_couple(flock, seen, pair.birds, burrow, pair.season)
+    })
+    and season_of(pair.since) == pair.season
+    and every date: Date {
+      (pair.since <= date) == any burrow in pair.burrows {
+        evidence.had_both_by(flock, seen, pair.birds, burrow, pair.season, date)
+      }
+    }
+}
+
+pub spec fn are_all_pairs(flock: [Bird], seen: [Sighting], pairs: [Pairing]) -> Bool {
+  (every pair in pairs { is_true(flock, seen, pair) }) and every two: [BirdId; 2] {
+    every season: Season {
+      if evidence.is_pair(flock, seen, two, season) {
+        any pair in pairs { pair.birds == two and pair.season == season }
+      }
+    }
+  }
 }

@@ -1,0 +1,288 @@
+// Why the pairings are those that the records give. The code is proved to find the nests' couples,
+// and the lemmas go from the nests back to the records.
+part of pairings
+
+spec fn pair_in(nest: Nest) -> [BirdId; 2] {
+  require nest.adults.size == 2
+
+  [nest.adults[0].bird, nest.adults[1].bird]
+}
+
+spec fn met_on(nest: Nest) -> Date {
+  require nest.adults.size == 2
+
+  if nest.adults[0].first_seen < nest.adults[1].first_seen {
+    nest.adults[1].first_seen
+  } else {
+    nest.adults[0].first_seen
+  }
+}
+
+spec fn has_couple(nest: Nest, deaths: Map<BirdId, Date>) -> Bool {
+  nest.adults.size == 2 and not nest.has_stranger and every id in pair_in(nest) {
+    if deaths.get(id) is some(died_on) { met_on(nest) <= died_on }
+  }
+}
+
+spec fn is_home_of(nest: Nest, deaths: Map<BirdId, Date>, couple: Pairing) -> Bool {
+  has_couple(nest, deaths)
+    and nest.season == couple.season
+    and pair_in(nest) == couple.birds
+    and couple.burrows.has(nest.burrow)
+}
+
+spec fn is_borne_out(found: [Nest], deaths: Map<BirdId, Date>, couple: Pairing) -> Bool {
+  (every burrow in couple.burrows {
+    any nest in found { is_home_of(nest, deaths, couple) and nest.burrow == burrow }
+  })
+    and any nest in found {
+      is_home_of(nest, deaths, couple) and met_on(nest) == couple.since
+    }
+}
+
+spec fn covers(couple: Pairing, nest: Nest) -> Bool {
+  nest.adults.size == 2
+    and couple.season == nest.season
+    and couple.birds == pair_in(nest)
+    and couple.burrows.has(nest.burrow)
+    and couple.since <= met_on(nest)
+}
+
+spec fn are_couples(found: [Nest], deaths: Map<BirdId, Date>, couples: [Pairing]) -> Bool {
+  (every couple in couples { is_borne_out(found, deaths, couple) }) and every nest in found {
+    if has_couple(nest, deaths) {
+      any couple in couples { covers(couple, nest) }
+    }
+  }
+}
+
+spec fn is_tally(only_couple: Map<(Season, BirdId), [BirdId; 2]?>, done: [Pairing]) -> Bool {
+  (every couple in done {
+    every id in couple.birds {
+      only_couple.get((couple.season, id)) is some(only)
+        and (only is none or only == some(couple.birds))
+    }
+  })
+    and every key, only in only_couple {
+      any one in done {
+        one.season == key.0
+          and one.birds.has(key.1)
+          and (only is not none or any other in done {
+            other.season == key.0 and other.birds.has(key.1) and other.birds != one.birds
+          })
+      }
+    }
+}
+
+spec fn has_rival(
+  found: [Nest],
+  deaths: Map<BirdId, Date>,
+  pair: [BirdId; 2],
+  season: Season,
+) -> Bool {
+  any nest in found {
+    has_couple(nest, deaths)
+      and nest.season == season
+      and pair_in(nest) != pair
+      and (pair_in(nest).has(pair[0]) or pair_in(nest).has(pair[1]))
+  }
+}
+
+pub spec fn are_pairs_of(found: [Nest], deaths: Map<BirdId, Date>, pairs: [Pairing]) -> Bool {
+  (every pair in pairs {
+    is_borne_out(found, deaths, pair) and not has_rival(found, deaths, pair.birds, pair.season)
+  })
+    and every nest in found {
+      if has_couple(nest, deaths) and not has_rival(found, deaths, pair_in(nest), nest.season) {
+        any pair in pairs { covers(pair, nest) }
+      }
+    }
+}
+
+proof fn met_by(flock: [Bird], seen: [Sighting], nest: Nest) {
+  require nests.is_true(flock, seen, nest), nest.adults.size == 2
+  claim season_of(met_on(nest)) == nest.season
+  claim every date: Date {
+    (met_on(nest) <= date)
+      == evidence.had_both_by(flock, seen, pair_in(nest), nest.burrow, nest.season, date)
+  }
+}
+
+proof fn couple_is_true(
+  flock: [Bird],
+  seen: [Sighting],
+  deaths: Map<BirdId, Date>,
+  nest: Nest,
+  pair: [BirdId; 2],
+) {
+  require nests.is_true(flock, seen, nest), lives.are_deaths(flock, deaths)
+  claim evidence.is_couple(flock, seen, pair, nest.burrow, nest.season)
+    == (has_couple(nest, deaths) and pair_in(nest) == pair)
+
+  prove every id: BirdId {
+    evidence.was_adult_in(flock, seen, id, nest.burrow, nest.season)
+      == any stay in nest.adults { stay.bird == id }
+  }
+
+  if nest.adults.size == 2 { met_by(flock, seen, nest) }
+  if evidence.is_couple(flock, seen, pair, nest.burrow, nest.season) {
+    prove every stay in nest.adults { pair.has(stay.bird) }
+    prove any stay in nest.adults { stay.bird == pair[0] }
+    prove any stay in nest.adults { stay.bird == pair[1] }
+    prove if nest.adults.size > 2 {
+      nest.adults[0].bird < nest.adults[1].bird < nest.adults[2].bird
+    }
+
+    prove nest.adults.size == 2 and pair_in(nest) == pair
+  }
+}
+
+spec fn has_home(
+  found: [Nest],
+  deaths: Map<BirdId, Date>,
+  pair: [BirdId; 2],
+  burrow: Burrow,
+  season: Season,
+) -> Bool {
+  any nest in found {
+    nest.burrow == burrow
+      and nest.season == season
+      and has_couple(nest, deaths)
+      and pair_in(nest) == pair
+  }
+}
+
+spec fn couples_match(
+  flock: [Bird],
+  seen: [Sighting],
+  found: [Nest],
+  deaths: Map<BirdId, Date>,
+) -> Bool {
+  (every nest in found {
+    if has_couple(nest, deaths) {
+      evidence.is_couple(flock, seen, pair_in(nest), nest.burrow, nest.season)
+    }
+  })
+    and every pair: [BirdId; 2] {
+      every burrow: Burrow {
+        every season: Season {
+          if evidence.is_couple(flock, seen, pair, burrow, season) {
+            has_home(found, deaths, pair, burrow, season)
+          }
+        }
+      }
+    }
+}
+
+proof fn couples_are_true(
+  flock: [Bird],
+  seen: [Sighting],
+  found: [Nest],
+  deaths: Map<BirdId, Date>,
+) {
+  require nests.are_all_nests(flock, seen, found), lives.are_deaths(flock, deaths)
+  claim couples_match(flock, seen, found, deaths)
+
+  prove every nest in found {
+    every pair: [BirdId; 2] {
+      evidence.is_couple(flock, seen, pair, nest.burrow, nest.season)
+        == (has_couple(nest, deaths) and pair_in(nest) == pair)
+    }
+  } by {
+    couple_is_true(flock, seen, deaths, nest, pair)
+  }
+
+  prove every nest in found {
+    if has_couple(nest, deaths) {
+      evidence.is_couple(flock, seen, pair_in(nest), nest.burrow, nest.season)
+    }
+  } by {
+    couple_is_true(flock, seen, deaths, nest, pair_in(nest))
+  }
+
+  prove every pair: [BirdId; 2] {
+    every burrow: Burrow {
+      every season: Season {
+        if evidence.is_couple(flock, seen, pair, burrow, season) {
+          has_home(found, deaths, pair, burrow, season)
+        }
+      }
+    }
+  } by {
+    prove evidence.was_adult_in(flock, seen, pair[0], burrow, season)
+  }
+}
+
+proof fn rivals_are_true(
+  flock: [Bird],
+  seen: [Sighting],
+  found: [Nest],
+  deaths: Map<BirdId, Date>,
+  pair: [BirdId; 2],
+  season: Season,
+) {
+  require couples_match(flock, seen, found, deaths)
+  claim evidence.is_pair(flock, seen, pair, season)
+    == (not has_rival(found, deaths, pair, season) and any nest in found {
+      has_couple(nest, deaths) and nest.season == season and pair_in(nest) == pair
+    })
+}
+
+proof fn pair_is_true(
+  flock: [Bird],
+  seen: [Sighting],
+  found: [Nest],
+  deaths: Map<BirdId, Date>,
+  pair: Pairing,
+) {
+  require couples_match(flock, seen, found, deaths),
+    every nest in found { nests.is_true(flock, seen, nest) }
+  require is_borne_out(found, deaths, pair), not has_rival(found, deaths, pair.birds, pair.season)
+  require every nest in found {
+    if has_couple(nest, deaths) and nest.season == pair.season and pair_in(nest) == pair.birds {
+      covers(pair, nest)
+    }
+  }
+
+  claim is_true(flock, seen, pair)
+
+  rivals_are_true(flock, seen, found, deaths, pair.birds, pair.season)
+  prove every nest in found {
+    if is_home_of(nest, deaths, pair) {
+      season_of(met_on(nest)) == pair.season and every date: Date {
+        (met_on(nest) <= date)
+          == evidence.had_both_by(flock, seen, pair.birds, nest.burrow, pair.season, date)
+      }
+    }
+  } by {
+    met_by(flock, seen, nest)
+  }
+}
+
+pub proof fn pairs_are_true(
+  flock: [Bird],
+  seen: [Sighting],
+  found: [Nest],
+  deaths: Map<BirdId, Date>,
+  pairs: [Pairing],
+) {
+  require nests.are_all_nests(flock, seen, found), lives.are_deaths(flock, deaths)
+  require are_pairs_of(found, deaths, pairs),
+    pairs.all_distinct(couple => (couple.season, couple.birds))
+  claim are_all_pairs(flock, seen, pairs)
+
+  couples_are_true(flock, seen, found, deaths)
+  prove every pair in pairs { is_true(flock, seen, pair) } by {
+    pair_is_true(flock, seen, found, deaths, pair)
+  }
+
+  prove every two: [BirdId; 2] {
+    every season: Season {
+      if evidence.is_pair(flock, seen, two, season) {
+        any pair in pairs { pair.birds == two and pair.season == season }
+      }
+    }
+  } by {
+    rivals_are_true(flock, seen, found, deaths, two, season)
+  }
+}
