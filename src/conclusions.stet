@@ -1,8 +1,11 @@
 // All that follows from the colony's records. None of it is saved, so none of it can go stale.
+part proofs/conclusions
+
+import time { Date }
 import ./birds { Bird, BirdId }
 import ./calendar { Season }
 import ./evidence
-import ./lives
+import ./lives { Lives }
 import ./nests
 import ./occupancy { Occupancy }
 import ./pairings { Pairing }
@@ -23,6 +26,29 @@ pub data Conclusions {
 spec fn was_alive_after(flock: [Bird], seen: [Sighting], bird: BirdId, season: Season) -> Bool {
   any later: Season {
     later > season and lives.was_alive_in(flock, seen, bird, later)
+  }
+}
+
+spec fn had_died(flock: [Bird], id: BirdId, date: Date) -> Bool {
+  any bird in flock {
+    bird.id == id and bird.died_on is some(died_on) and died_on <= date
+  }
+}
+
+// After their last season together, one of the two had a new partner. Neither had died by then, and
+// both were alive in that season or a later one.
+spec fn have_parted(
+  flock: [Bird],
+  seen: [Sighting],
+  pairs: [Pairing],
+  one: BirdId,
+  other: BirdId,
+  last_season: Season,
+) -> Bool {
+  any next in pairs {
+    partnerships.is_move(next, one, other, last_season) and every bird in [one, other] {
+      lives.was_alive_from(flock, seen, bird, next.season) and not had_died(flock, bird, next.since)
+    }
   }
 }
 
@@ -53,7 +79,28 @@ pub fn conclude(flock: [Bird], checks: [Check]) -> Conclusions {
     every other in result.pairings { not pairings.are_rivals(one, other) }
   }
 
-  // A pair is reported as separated only if both birds are known to have been alive afterward.
+  claim partnerships.are_all_partnerships(result.pairings, result.partnerships)
+
+  // A pair is reported as separated when both were alive once one had a new partner, and only then.
+  claim every pair in result.partnerships {
+    (pair.ending == :separated) == have_parted(
+      flock,
+      result.sightings,
+      result.pairings,
+      pair.birds[0],
+      pair.birds[1],
+      pair.last_season,
+    )
+  }
+
+  claim every change in result.partner_changes {
+    (change.cause == :separated) == have_parted(
+      flock, result.sightings, result.pairings, change.bird, change.former_partner,
+      change.last_season_together,
+    )
+  }
+
+  // Whatever counts as a new partner, a bird that was never found again isn't called separated.
   claim every pair in result.partnerships {
     if pair.ending == :separated {
       every bird in pair.birds {
@@ -77,7 +124,9 @@ pub fn conclude(flock: [Bird], checks: [Check]) -> Conclusions {
   fates = lives.find_lives(flock, seen)
   pairs = pairings.find_pairings(found, fates.deaths)
   proof pairings.pairs_are_true(flock, seen, found, fates.deaths, pairs)
+  proof pairs_are_a_history(flock, seen, pairs)
   periods = partnerships.find_partnerships(pairs, fates)
+  proof separations_are_true(flock, seen, pairs, fates, periods)
   Conclusions {
     sightings: seen,
     pairings: pairs,

@@ -1,9 +1,11 @@
 // Periods of partnership, how each one ended, and the changes of partner between them.
+part proofs/partnerships
+
 import json { Json }
 import time { Date }
 import ./birds { BirdId }
 import ./calendar { Season }
-import ./lives { Lives }
+import ./lives { Lives, reaches }
 import ./pairings { Pairing }
 
 pub type Ending =
@@ -37,8 +39,16 @@ fn partner_of(bird: BirdId, pair: [BirdId; 2]) -> BirdId {
 }
 
 fn find_periods(pairs: [Pairing]) -> List<Period> {
+  proved require is_history(pairs)
+  claim every period in result { is_period_of(pairs, pairs.size, period) }
+  claim has_all(result, pairs)
+
   var periods = List<Period>(), latest = Map<BirdId, Size>()
-  for pair in pairs {
+  for done, pair in pairs {
+    invariant every period in periods { is_period_of(pairs, done, period) }
+    invariant has_all(periods, pairs[..done])
+    invariant is_index(latest, periods)
+
     if latest.get(pair.birds[0]) is some(at) and latest.get(pair.birds[1]) == some(at) {
       periods[at].last_season = pair.season
       periods[at].seasons.push(pair.season)
@@ -64,16 +74,43 @@ fn find_periods(pairs: [Pairing]) -> List<Period> {
   periods
 }
 
-pub spec fn outlived(known: Lives, bird: BirdId, season: Season) -> Bool {
-  known.last_alive.get(bird) is some(last_alive) and last_alive > season
+// One of the two has another partner in it, after their last season together.
+pub spec fn is_move(next: Pairing, one: BirdId, other: BirdId, last_season: Season) -> Bool {
+  next.season > last_season and next.birds.has(one) != next.birds.has(other)
+}
+
+spec fn had_died(known: Lives, bird: BirdId, date: Date) -> Bool {
+  known.deaths.get(bird) is some(died_on) and died_on <= date
+}
+
+// The comments on Ending, in terms of all the pairings. What's none of these three is unknown.
+pub spec fn is_ending(
+  pairs: [Pairing],
+  known: Lives,
+  two: [BirdId; 2],
+  last_season: Season,
+  ending: Ending,
+) -> Bool {
+  (ending == :separated) == (any next in pairs {
+    is_move(next, two[0], two[1], last_season) and every bird in two {
+      reaches(known.last_alive, bird, next.season) and not had_died(known, bird, next.since)
+    }
+  })
+    and (ending == :death) == (any bird in two {
+      known.deaths.has(bird) and every next in pairs {
+        if is_move(next, two[0], two[1], last_season) { had_died(known, bird, next.since) }
+      }
+    })
+    and (ending == :open)
+      == (not any bird in two { known.deaths.has(bird) }
+        and not any next in pairs { is_move(next, two[0], two[1], last_season) })
 }
 
 fn Period.ending(self, known: Lives) -> Ending {
-  // A bird has one partner in a season, so a successor comes in a later one.
-  require if @successor is some(next) { next.season > @last_season }
-
-  claim if result == :separated {
-    outlived(known, @birds[0], @last_season) and outlived(known, @birds[1], @last_season)
+  claim every pairs: List<Pairing> {
+    if is_period_of(pairs, pairs.size, self) {
+      is_ending(pairs, known, @birds, @last_season, result)
+    }
   }
 
   // A bird whose partner was already dead is never said to have left it.
@@ -92,13 +129,69 @@ fn Period.ending(self, known: Lives) -> Ending {
   if @birds.all(bird => known.last_alive[bird] >= next.season) { :separated } else { :unknown }
 }
 
-// The pairings have to be in order of date, and the partnerships are in the order that they began.
-pub fn find_partnerships(pairs: [Pairing], known: Lives) -> List<Partnership> {
-  claim every found in result {
-    if found.ending == :separated {
-      outlived(known, found.birds[0], found.last_season)
-        and outlived(known, found.birds[1], found.last_season)
+// The pairings are in order of date, and each bird's are in different seasons.
+pub spec fn is_history(pairs: [Pairing]) -> Bool {
+  (every pair in pairs { pair.birds[0] < pair.birds[1] }) and every j in 0..pairs.size {
+    every i in 0..j {
+      pairs[i].season <= pairs[j].season
+        and pairs[i].since <= pairs[j].since
+        and (pairs[i].season < pairs[j].season or not involves(pairs[i], pairs[j].birds))
     }
+  }
+}
+
+spec fn involves(pair: Pairing, two: [BirdId; 2]) -> Bool {
+  pair.birds.has(two[0]) or pair.birds.has(two[1])
+}
+
+// The two were paired in each of those seasons, and in no other way from the first to the last.
+spec fn is_run(
+  pairs: [Pairing],
+  two: [BirdId; 2],
+  first: Season,
+  last: Season,
+  seasons: [Season],
+) -> Bool {
+  two[0] < two[1]
+    and seasons.has(first)
+    and seasons.has(last)
+    and (every season in seasons {
+      first <= season <= last and any pair in pairs { pair.birds == two and pair.season == season }
+    })
+    and every pair in pairs {
+      if involves(pair, two) and first <= pair.season <= last {
+        pair.birds == two and seasons.has(pair.season)
+      }
+    }
+}
+
+// If they were paired again later, one of them had another partner in between.
+spec fn is_whole(pairs: [Pairing], two: [BirdId; 2], last: Season) -> Bool {
+  every pair in pairs {
+    if pair.birds == two and pair.season > last {
+      any next in pairs {
+        is_move(next, two[0], two[1], last) and next.season <= pair.season
+      }
+    }
+  }
+}
+
+pub spec fn are_all_partnerships(pairs: [Pairing], all: [Partnership]) -> Bool {
+  (every found in all {
+    is_run(pairs, found.birds, found.first_season, found.last_season, found.seasons)
+      and is_whole(pairs, found.birds, found.last_season)
+  })
+    and every pair in pairs {
+      any found in all { found.birds == pair.birds and found.seasons.has(pair.season) }
+    }
+}
+
+// The partnerships are in the order that they began.
+pub fn find_partnerships(pairs: [Pairing], known: Lives) -> List<Partnership> {
+  proved require is_history(pairs)
+  claim are_all_partnerships(pairs, result)
+  claim every found in result {
+    is_ending(pairs, known, found.birds, found.last_season, found.ending)
   }
 
   find_periods(pairs).map(period => Partnership {

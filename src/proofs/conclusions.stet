@@ -1,0 +1,42 @@
+// What each stage of `conclude` claims, put in the terms that the next one needs.
+part of conclusions
+
+proof fn pairs_are_a_history(flock: [Bird], seen: [Sighting], pairs: [Pairing]) {
+  require every pair in pairs { pairings.is_true(flock, seen, pair) }
+  require pairings.is_by_date(pairs), pairs.all_distinct(pair => (pair.season, pair.birds))
+  require every one in pairs {
+    every other in pairs { not pairings.are_rivals(one, other) }
+  }
+
+  claim partnerships.is_history(pairs)
+
+  prove every pair in pairs {
+    pair.birds[0] < pair.birds[1] and calendar.season_of(pair.since) == pair.season
+  }
+}
+
+proof fn separations_are_true(
+  flock: [Bird],
+  seen: [Sighting],
+  pairs: [Pairing],
+  fates: Lives,
+  all: [Partnership],
+) {
+  require lives.are_deaths(flock, fates.deaths)
+  require every id: BirdId {
+    every season: Season {
+      lives.reaches(fates.last_alive, id, season) == lives.was_alive_from(flock, seen, id, season)
+    }
+  }
+
+  require every pair in all {
+    partnerships.is_ending(pairs, fates, pair.birds, pair.last_season, pair.ending)
+  }
+
+  claim every pair in all {
+    (pair.ending == :separated)
+        == have_parted(flock, seen, pairs, pair.birds[0], pair.birds[1], pair.last_season)
+      and (pair.ending == :separated)
+        == have_parted(flock, seen, pairs, pair.birds[1], pair.birds[0], pair.last_season)
+  }
+}

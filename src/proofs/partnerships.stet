@@ -1,0 +1,46 @@
+// What's true of the periods once some of the pairings have been read.
+part of partnerships
+
+spec fn is_period_of(pairs: [Pairing], done: Int, period: Period) -> Bool {
+  0 <= done <= pairs.size
+    and is_run(pairs, period.birds, period.first_season, period.last_season, period.seasons)
+    and (every i in done..pairs.size {
+      if involves(pairs[i], period.birds) { pairs[i].season > period.last_season }
+    })
+    and match period.successor {
+      none => every i in 0..done {
+        if involves(pairs[i], period.birds) { pairs[i].season <= period.last_season }
+      }
+      some(next) => is_successor(pairs, period, next)
+    }
+}
+
+spec fn is_successor(pairs: [Pairing], period: Period, next: Successor) -> Bool {
+  (any pair in pairs {
+    is_move(pair, period.birds[0], period.birds[1], period.last_season)
+      and pair.season == next.season
+      and pair.since == next.since
+  })
+    and every pair in pairs {
+      if involves(pair, period.birds) and pair.season > period.last_season {
+        next.season <= pair.season and next.since <= pair.since
+      }
+    }
+}
+
+spec fn has_all(periods: [Period], done: [Pairing]) -> Bool {
+  every pair in done {
+    any period in periods {
+      period.birds == pair.birds and period.seasons.has(pair.season)
+    }
+  }
+}
+
+// A period has no successor for as long as it's the latest of both its birds.
+spec fn is_index(latest: Map<BirdId, Size>, periods: [Period]) -> Bool {
+  (every id, at in latest { at < periods.size and periods[at].birds.has(id) })
+    and every at, period in periods {
+      (period.successor is none)
+        == (latest.get(period.birds[0]) == some(at) and latest.get(period.birds[1]) == some(at))
+    }
+}
