@@ -118,6 +118,18 @@ pub fn conclude(flock: [Bird], checks: [Check]) -> Conclusions {
     }
   }
 
+  claim parents.are_all_chicks(flock, result.chicks)
+  claim every chick in result.chicks {
+    parents.has_likely_parents(flock, result.sightings, result.pairings, chick)
+  }
+
+  // No chick is its own parent, or the parent of another from its season.
+  claim every chick in result.chicks {
+    every other in result.chicks {
+      other.season != chick.season or not other.likely_parents.has(chick.chick)
+    }
+  }
+
   known = Register(flock)
   seen = sightings.identify_all(known, checks)
   found = nests.find_nests(flock, seen)
@@ -127,12 +139,20 @@ pub fn conclude(flock: [Bird], checks: [Check]) -> Conclusions {
   proof pairs_are_a_history(flock, seen, pairs)
   periods = partnerships.find_partnerships(pairs, fates)
   proof separations_are_true(flock, seen, pairs, fates, periods)
+  chicks = parents.find_parents(flock, found, pairs)
+  prove every chick in chicks {
+    parents.has_likely_parents(flock, seen, pairs, chick)
+      and every id in chick.likely_parents { not evidence.is_chick_in(flock, id, chick.season) }
+  } by {
+    parents.parents_are_true(flock, seen, found, pairs, chick)
+  }
+
   Conclusions {
     sightings: seen,
     pairings: pairs,
     partnerships: periods,
     partner_changes: partnerships.find_changes(periods),
     occupancy: occupancy.find_occupancy(found, pairs),
-    chicks: parents.find_parents(flock, found, pairs),
+    chicks,
   }
 }

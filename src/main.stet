@@ -7,7 +7,7 @@
 // - Replacing a band adds a bird. `replace_band` claims that it never writes to their table.
 // - A pair is called separated when one may have died, or a bird has two partners in a season.
 //   `conclude` claims that neither happens.
-// - A chick is its own parent. nests.stet never counts it as an adult, and model.tests tries that.
+// - A chick is its own parent. `conclude` claims that none is.
 // - A report rests on a record that has been corrected. No conclusion is saved for reports to use.
 // - A volunteer changes a band or a death. access.stet only gives those rows to a warden, and
 //   scenes/access.tests tries each route.

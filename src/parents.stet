@@ -1,10 +1,14 @@
 // Each chick's likely parents.
+part proofs/parents
+
 import json { Json }
 import ./birds { Bird, BirdId }
 import ./burrow { Burrow }
-import ./calendar { Season }
+import ./calendar { Season, season_of }
+import ./evidence { was_adult_in }
 import ./nests { Nest }
 import ./pairings { Pairing }
+import ./sightings { Sighting }
 
 // `other_adults` are the rest of those that were found in the burrow that season.
 pub data Parentage {
@@ -17,21 +21,83 @@ pub data Parentage {
 
 pub Parentage is Json { writes_null = true }
 
+spec fn is_likely_parent(
+  flock: [Bird],
+  seen: [Sighting],
+  pairs: [Pairing],
+  id: BirdId,
+  burrow: Burrow,
+  season: Season,
+) -> Bool {
+  (any pair in pairs {
+    pair.season == season and pair.burrows.has(burrow) and pair.birds.has(id)
+  })
+    or ((every other: BirdId {
+      was_adult_in(flock, seen, other, burrow, season) == (other == id)
+    }) and not any pair in pairs { pair.season == season and pair.birds.has(id) })
+}
+
+spec fn is_of(chick: Parentage, bird: Bird) -> Bool {
+  chick.chick == bird.id and any band in bird.bands {
+    band.is_chick and season_of(band.fitted_on) == chick.season and band.burrow == chick.burrow
+  }
+}
+
+pub spec fn are_all_chicks(flock: [Bird], chicks: [Parentage]) -> Bool {
+  (every chick in chicks {
+    any bird in flock { is_of(chick, bird) }
+  })
+    and every bird in flock {
+      if any band in bird.bands { band.is_chick } {
+        any chick in chicks { is_of(chick, bird) }
+      }
+    }
+}
+
+pub spec fn has_likely_parents(
+  flock: [Bird],
+  seen: [Sighting],
+  pairs: [Pairing],
+  chick: Parentage,
+) -> Bool {
+  every id: BirdId {
+    chick.likely_parents.has(id)
+      == (chick.burrow is some(burrow)
+        and is_likely_parent(flock, seen, pairs, id, burrow, chick.season))
+  }
+}
+
 // The likely parents are the pair that had the burrow. Failing that, it's the only adult that was
 // found there, unless that one was paired elsewhere.
 pub fn find_parents(flock: [Bird], found: [Nest], pairs: [Pairing]) -> List<Parentage> {
+  claim are_all_chicks(flock, result)
+  claim every chick in result { is_from_nests(found, pairs, chick) }
+
   adults_in =
     Map.of(found, nest => ((nest.season, nest.burrow), nest.adults.map(stay => stay.bird)))
   var held_by_a_pair = Set<(Season, Burrow)>(), paired = Set<(Season, BirdId)>()
-  for pair in pairs {
+  for at, pair in pairs {
+    invariant every key: (Season, Burrow) {
+      held_by_a_pair.has(key)
+        == any done in pairs[..at] { done.season == key.0 and done.burrows.has(key.1) }
+    }
+
+    invariant every key: (Season, BirdId) {
+      paired.has(key) == any done in pairs[..at] { done.season == key.0 and done.birds.has(key.1) }
+    }
+
     for burrow in pair.burrows { held_by_a_pair.add((pair.season, burrow)) }
-    for bird in pair.birds { paired.add((pair.season, bird)) }
+    paired.add((pair.season, pair.birds[0]))
+    paired.add((pair.season, pair.birds[1]))
   }
 
   var chicks = List<Parentage>()
-  for bird in flock {
+  for at, bird in flock {
+    invariant are_all_chicks(flock[..at], chicks)
+    invariant every chick in chicks { is_from_nests(found, pairs, chick) }
+
     band = bird.bands.first_where(band => band.is_chick) else continue
-    season = calendar.season_of(band.fitted_on)
+    season = season_of(band.fitted_on)
     var chick = Parentage {
       chick: bird.id,
       season,

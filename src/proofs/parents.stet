@@ -1,0 +1,54 @@
+// The code is proved to take each chick's parents from its nest, and the lemma goes from the nests
+// back to the records.
+part of parents
+
+pub spec fn is_from_nests(found: [Nest], pairs: [Pairing], chick: Parentage) -> Bool {
+  burrow = chick.burrow else return chick.likely_parents.is_empty()
+  any nest in found {
+    nest.season == chick.season
+      and nest.burrow == burrow
+      and if (any pair in pairs { pair.season == nest.season and pair.burrows.has(burrow) })
+          or (nest.adults.size == 1 and not any pair in pairs {
+            pair.season == nest.season and pair.birds.has(nest.adults[0].bird)
+          }) {
+            chick.likely_parents == nest.adults.map(stay => stay.bird)
+          } else {
+            chick.likely_parents.is_empty()
+          }
+  }
+}
+
+pub proof fn parents_are_true(
+  flock: [Bird],
+  seen: [Sighting],
+  found: [Nest],
+  pairs: [Pairing],
+  chick: Parentage,
+) {
+  require every nest in found { nests.is_true(flock, seen, nest) }
+  require every pair in pairs { pairings.is_true(flock, seen, pair) }
+  require is_from_nests(found, pairs, chick)
+  claim has_likely_parents(flock, seen, pairs, chick)
+  claim every id in chick.likely_parents {
+    chick.burrow is some(burrow) and was_adult_in(flock, seen, id, burrow, chick.season)
+  }
+
+  prove every nest in found {
+    every id: BirdId {
+      nest.adults.map(stay => stay.bird).has(id)
+        == was_adult_in(flock, seen, id, nest.burrow, nest.season)
+    }
+  }
+
+  prove every pair in pairs {
+    every burrow in pair.burrows {
+      every id: BirdId {
+        pair.birds.has(id) == was_adult_in(flock, seen, id, burrow, pair.season)
+      }
+    }
+  }
+
+  prove every nest in found {
+    if nest.adults.size > 1 { nest.adults[0].bird != nest.adults[1].bird }
+  }
+}
