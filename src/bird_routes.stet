@@ -3,7 +3,7 @@ import error
 import json { Json }
 import sql { Row }
 import time { Date }
-import server/db { Page, Tx }
+import server/db { Db, Page, Tx }
 import server/http { Created }
 import server/owned
 import server/row
@@ -40,6 +40,22 @@ data Replacement is Json { number: Number, date: Date, burrow: Burrow? = none }
 fn replace_band(warden: Warden, edit tx: Tx, id: BirdId, new: Replacement) -> Saved<BirdId> {
   // Replacing a band never adds a bird, since that's the only way to write to their table.
   claim access.birds_to_edit never called
+
+  // It can't touch a check either. Nor can it lose or alter a band, since the database only allows
+  // that to a transaction that saves a correction.
+  claim access.own_checks never called and access.checks_to_withdraw never called
+  claim access.corrections_to_add never called
+
+  // All that it writes is the band that was asked for, on the bird that was named.
+  claim never uses Db.write except [add_band]
+  claim add_band.calls.size <= 1 and if succeeds { add_band returned _ }
+  claim before add_band(_, _, wearer, banding) {
+    wearer == id
+      and banding.number == new.number
+      and banding.date == new.date
+      and banding.burrow == new.burrow
+      and not banding.is_chick
+  }
 
   bird = error.found(records.find_bird(edit tx, id))
   if bird.bands.all(band => new.date < band.fitted_on) {

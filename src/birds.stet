@@ -16,6 +16,10 @@ pub Band is Row
 pub data Bird { id: BirdId, bands: List<Band>, died_on: Date? }
 pub Bird is Json { writes_null = true }
 
+pub fn are_in_order(flock: [Bird]) -> Bool {
+  every at in 1..flock.size { flock[at - 1].id < flock[at].id }
+}
+
 pub spec fn have_own_ids(flock: [Bird]) -> Bool {
   every i, one in flock {
     every j, other in flock { one.id != other.id or i == j }

@@ -53,7 +53,7 @@ spec fn have_parted(
 }
 
 pub fn conclude(flock: [Bird], checks: [Check]) -> Conclusions {
-  require every at in 1..flock.size { flock[at - 1].id < flock[at].id }
+  require birds.are_in_order(flock)
 
   claim sightings.are_all_readings(result.sightings, checks)
   claim every sighting in result.sightings {

@@ -95,5 +95,20 @@ pub Migrations is db.Schema {
         """,
       message: "Only a bird's first band can be fitted to it as a chick.",
     ),
+
+    // A band is only altered or removed by a transaction that saves a correction of it. That's told
+    // by `made_at`, since now() is the same throughout a transaction.
+    db_rules.on_update(
+      "band_changes_by_correction",
+      "band",
+      "exists (select 1 from correction where band_id = old.id and made_at = now())",
+    ),
+    db_rules.on_delete(
+      "band_goes_by_correction",
+      "band",
+      "exists (select 1 from correction where band_id = old.id and made_at = now())",
+    ),
+    db_rules.on_update("correction_is_final", "correction", "false"),
+    db_rules.on_delete("correction_is_kept", "correction", "false"),
   ]
 }

@@ -5,6 +5,8 @@
 // What must never happen, and what stops it:
 // - A reading identifies a bird when another fits too. birds.stet and register.stet claim it can't.
 // - Replacing a band adds a bird. `replace_band` claims that it never writes to their table.
+// - Replacing a band loses a bird's history. The database only lets a correction alter or remove a
+//   band, and replacement.stet proves that one more band leaves the earlier sightings as they were.
 // - A pair is called separated when one may have died, or a bird has two partners in a season.
 //   `conclude` claims that neither happens.
 // - A chick is its own parent. `conclude` claims that none is.

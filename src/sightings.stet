@@ -59,3 +59,14 @@ pub fn identify_all(known: Register, checks: [Check]) -> List<Sighting> {
 
   sightings
 }
+
+// Whatever the birds, the same checks give the same sightings in the same order, but for
+// identities.
+pub proof fn same_readings(was: [Sighting], now: [Sighting], checks: [Check]) {
+  require are_all_readings(was, checks), are_all_readings(now, checks)
+  claim now.size == was.size
+    and every i, sighting in was { now[i] == Sighting { ..sighting, identity: now[i].identity } }
+
+  prove was.map(as_entered).size == now.map(as_entered).size
+  prove every i in 0..was.size { was.map(as_entered)[i] == now.map(as_entered)[i] }
+}

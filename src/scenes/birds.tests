@@ -2,7 +2,8 @@ import keys
 import tasks
 import server/scenarios
 import ./helpers {
-  add_account, add_burrows, band_bird, banding, record_death, replace_band, warden, with_server,
+  add_account, add_burrows, band_bird, banding, record_death, replace_band, report, see, warden,
+  with_server,
 }
 
 with scenarios
@@ -70,6 +71,28 @@ test "a bird is one bird through all of its bands" {
     expect warden().get("/birds?number=E100").int_at("items.0.bands.size") == 3
     expect warden().post("/birds", banding("E300", "2020-11-01")).status() == 409
   })
+}
+
+test "a late replacement keeps the bird's bands, and its sightings from outside the new band's time" {
+  with_server(() => {
+    add_burrows(["A1"])
+    bird = band_bird("E100", "2010-11-01")
+    bands = replace_band(bird, "E300", "2020-11-01")
+    for date in ["2015-10-31", "2015-11-01", "2015-11-02"] { see("A1", date, ["E100"]) }
+    for number in ["E200", "E300"] { see("A1", "2020-11-01", [number]) }
+    checks = report("/checks")
+    expect identified_checks(bird) == [1, 2, 3, 5]
+
+    replaced = replace_band(bird, "E200", "2015-11-01")
+    expect replaced.json_at("bands.0") == bands.json_at("bands.0")
+    expect replaced.json_at("bands.2") == bands.json_at("bands.1")
+    expect report("/checks") == checks and identified_checks(bird) == [1, 2, 4, 5]
+  })
+}
+
+fn identified_checks(bird: Int) -> List<Int> {
+  seen = warden().get("/sightings?bird={bird}")
+  List.filled_by(seen.int_at("items.size"), at => seen.int_at("items.{at}.check_id"))
 }
 
 test "a replacement has to fall within the bird's banded life" {

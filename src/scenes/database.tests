@@ -1,0 +1,37 @@
+// The database's own rules, against statements that no route sends today.
+import keys
+import sql
+import server/db { Db }
+import server/scenarios
+import server/test_db
+import ./helpers { band_bird, replace_band, report, warden, with_server }
+
+with scenarios
+with Keys, keys.KeyChecks = helpers.fake_keys()
+
+// Says why the database refuses the statement.
+fn refusal(statement: sql.Statement) -> Text {
+  with Db = test_db.of_scene() {
+    db.transaction(tx => tx.execute(statement)) catch e { return "{e}" }
+  }
+
+  "nothing"
+}
+
+test "no statement loses a bird's band, or rewrites a correction" {
+  with_server(() => {
+    _ = replace_band(band_bird("E100"), "E200", "2020-10-01")
+    expect warden().post("/bands/2/corrections", `{"reason":"A slip.","number":"E201"}`).status()
+      == 201
+    before = (report("/birds"), warden().get("/corrections/1").body)
+
+    // An earlier correction of the band doesn't cover a later change.
+    expect refusal("update band set number = 'E202' where id = 2")
+      .contains("band_changes_by_correction")
+    expect refusal("delete from band where id = 2").contains("band_goes_by_correction")
+    expect refusal("update correction set affected = ''").contains("correction_is_final")
+    expect refusal("delete from correction").contains("correction_is_kept")
+    expect refusal("insert into bird (died_on) values (null)").contains("bird_has_a_band")
+    expect (report("/birds"), warden().get("/corrections/1").body) == before
+  })
+}
