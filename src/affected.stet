@@ -1,23 +1,34 @@
 // Which conclusions differ between two states of the bird register.
+part proofs/affected
+
 import json { Json }
 import time { Date }
-import ./birds { Bird, BirdId, Identity }
+import ./birds { Bird, BirdId, Identity, is_candidate }
 import ./burrow { Burrow }
-import ./conclusions
+import ./conclusions { conclude }
 import ./numbers { Reading }
 import ./occupancy { Occupancy }
 import ./pairings { Pairing }
 import ./parents { Parentage }
 import ./partnerships { PartnerChange, Partnership }
+import ./register
 import ./sightings { Check, Sighting }
 
 // One that was altered is in both lists, as it was and as it is.
 pub data Difference<T> { removed: List<T>, added: List<T> }
 pub Difference<T: Json> is Json
 
+pub spec fn is_difference<T: Key + Copy + Owned>(
+  found: Difference<T>,
+  before: [T],
+  after: [T],
+) -> Bool {
+  found.removed == before.filter(item => not after.has(item))
+    and found.added == after.filter(item => not before.has(item))
+}
+
 fn difference<T: Key + Copy + Owned>(before: [T], after: [T]) -> Difference<T> {
-  claim result.removed == before.filter(item => not after.has(item))
-  claim result.added == after.filter(item => not before.has(item))
+  claim is_difference(result, before, after)
 
   (was, is_now) = (Set.of(before), Set.of(after))
   Difference {
@@ -36,19 +47,79 @@ pub data SightingChange is Json {
   candidates: Difference<BirdId>,
 }
 
+spec fn could_be(flock: [Bird], id: BirdId, sighting: Sighting) -> Bool {
+  any bird in flock {
+    bird.id == id and is_candidate(bird, sighting.reading, sighting.date)
+  }
+}
+
+spec fn is_about(change: SightingChange, was: Sighting, now: Sighting) -> Bool {
+  change.check_id == was.check_id
+    and change.burrow == was.burrow
+    and change.date == was.date
+    and change.reading == was.reading
+    and change.before == was.identity
+    and change.after == now.identity
+}
+
+// It lists the candidates that the sighting lost and gained, and no others.
+spec fn has_candidates(
+  change: SightingChange,
+  sighting: Sighting,
+  old_birds: [Bird],
+  new_birds: [Bird],
+) -> Bool {
+  every id: BirdId {
+    change.candidates.removed.has(id)
+        == (could_be(old_birds, id, sighting) and not could_be(new_birds, id, sighting))
+      and change.candidates.added.has(id)
+        == (could_be(new_birds, id, sighting) and not could_be(old_birds, id, sighting))
+  }
+}
+
+// Each sighting that lost or gained a candidate is listed, and each change is true of some
+// sighting.
+pub spec fn are_all_changes(
+  changes: [SightingChange],
+  was: [Sighting],
+  now: [Sighting],
+  old_birds: [Bird],
+  new_birds: [Bird],
+) -> Bool {
+  was.size <= now.size
+    and (every at, sighting in was {
+      (every id: BirdId {
+        could_be(old_birds, id, sighting) == could_be(new_birds, id, sighting)
+      }) or any change in changes { is_about(change, sighting, now[at]) }
+    })
+    and every change in changes {
+      any at, sighting in was {
+        is_about(change, sighting, now[at])
+          and has_candidates(change, sighting, old_birds, new_birds)
+      }
+    }
+}
+
 // A sighting is affected if it gains or loses a candidate, even if it stays ambiguous. Only a bird
 // whose record changed can be such a candidate.
 fn changed_sightings(
   before: [Sighting],
   after: [Sighting],
-  flock: Difference<Bird>,
+  old_birds: [Bird],
+  new_birds: [Bird],
 ) -> List<SightingChange> {
   require before.size == after.size
+  proved require birds.have_own_ids(old_birds), birds.have_own_ids(new_birds)
+  claim are_all_changes(result, before, after, old_birds, new_birds)
 
+  flock = difference(old_birds, new_birds)
   var changes = List<SightingChange>()
   for at, sighting in before {
+    invariant are_all_changes(changes, before[..at], after, old_birds, new_birds)
+
     lost = birds.find_match(flock.removed, sighting.reading, sighting.date).candidates
     gained = birds.find_match(flock.added, sighting.reading, sighting.date).candidates
+    proof only_changed_birds_count(old_birds, new_birds, flock, sighting, lost, gained)
     if lost == gained { continue }
     changes.push(SightingChange {
       check_id: sighting.check_id,
@@ -75,12 +146,43 @@ pub data Affected is Json {
   chicks: Difference<Parentage>,
 }
 
-// Both lists of birds have to be in order of id.
 pub fn find_affected(checks: [Check], old_birds: [Bird], new_birds: [Bird]) -> Affected {
-  before = conclusions.conclude(old_birds, checks)
-  after = conclusions.conclude(new_birds, checks)
+  require birds.are_in_order(old_birds), birds.are_in_order(new_birds)
 
-  // A new kind of conclusion won't compile until it's listed here.
+  claim result.birds_before == old_birds.size and result.birds_after == new_birds.size
+
+  // The warden is told every conclusion that changed.
+  claim if conclude(old_birds, checks) returns was and conclude(new_birds, checks) returns now {
+    are_all_changes(result.sightings, was.sightings, now.sightings, old_birds, new_birds)
+      and is_difference(result.pairings, was.pairings, now.pairings)
+      and is_difference(result.partnerships, was.partnerships, now.partnerships)
+      and is_difference(result.partner_changes, was.partner_changes, now.partner_changes)
+      and is_difference(result.occupancy, was.occupancy, now.occupancy)
+      and is_difference(result.chicks, was.chicks, now.chicks)
+  }
+
+  // No sighting is put down to another bird, or to none, without the warden hearing of it.
+  claim if conclude(old_birds, checks) returns was and conclude(new_birds, checks) returns now {
+    was.sightings.size == now.sightings.size and every at, sighting in was.sightings {
+      now.sightings[at] == sighting
+        or any change in result.sightings { is_about(change, sighting, now.sightings[at]) }
+    }
+  }
+
+  before = conclude(old_birds, checks)
+  after = conclude(new_birds, checks)
+  proof sightings.same_readings(before.sightings, after.sightings, checks)
+  prove every at, sighting in before.sightings {
+    if every id: BirdId {
+      could_be(old_birds, id, sighting) == could_be(new_birds, id, sighting)
+    } {
+      after.sightings[at] == sighting
+    }
+  } by {
+    same_candidates(old_birds, new_birds, sighting, after.sightings[at].identity)
+  }
+
+  // A new kind of conclusion won't compile until it's listed here. Add it to the claims too.
   conclusions.Conclusions {
     sightings: _,
     pairings: _,
@@ -93,11 +195,7 @@ pub fn find_affected(checks: [Check], old_birds: [Bird], new_birds: [Bird]) -> A
   Affected {
     birds_before: old_birds.size,
     birds_after: new_birds.size,
-    sightings: changed_sightings(
-      before.sightings,
-      after.sightings,
-      difference(old_birds, new_birds),
-    ),
+    sightings: changed_sightings(before.sightings, after.sightings, old_birds, new_birds),
     pairings: difference(before.pairings, after.pairings),
     partnerships: difference(before.partnerships, after.partnerships),
     partner_changes: difference(before.partner_changes, after.partner_changes),
