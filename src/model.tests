@@ -1,60 +1,10 @@
 // A slow, plain version of the rules in README.md, which is compared with `conclude` on small
 // colonies. It shares only the records' types with the code.
-import random { Rng }
 import time { Date }
 import ./birds { Band, Bird, BirdId }
+import ./colonies { Colony, burrows, first_season, last_season, some_colony }
 import ./conclusions { conclude }
 import ./samples
-import ./sightings { Check }
-
-const first_season = 2018
-const last_season = 2022
-const burrows: List<Text> = ["A", "B", "C"]
-
-data Colony { flock: List<Bird>, checks: List<Check> }
-
-// There are few dates, so that many fall together, and they include each season's first and last.
-fn some_date(edit rng: Rng) -> Date {
-  season = first_season + rng.below(last_season - first_season + 1)
-  samples.day(["{season}-07-01", "{season}-12-01", "{season + 1}-06-30"][rng.below(3)])
-}
-
-fn some_bird(edit rng: Rng, id: Int) -> Bird {
-  var first = samples.band("E1{id}", "2010-01-01")
-  if rng.below(3) == 0 {
-    burrow = samples.burrow_named(burrows[rng.below(3)])
-    first = Band { ..first, fitted_on: some_date(edit rng), burrow, is_chick: rng.below(2) == 0 }
-  }
-
-  var bird = samples.bird(id, [first])
-  (replaced_on, died_on) = (some_date(edit rng), some_date(edit rng))
-  if rng.below(3) == 0 and replaced_on > first.fitted_on {
-    bird.bands.push(samples.band("E2{7 - id}", "{replaced_on}"))
-  }
-
-  if rng.below(3) == 0 and bird.bands.all(band => band.fitted_on <= died_on) {
-    bird.died_on = died_on
-  }
-
-  bird
-}
-
-fn some_reading(edit rng: Rng) -> Text {
-  digit = 1 + rng.below(6)
-  ["E1{digit}", "E1{digit}", "E1{digit}", "E2{digit}", "E?{digit}", "*{digit}", "E2*"][rng.below(7)]
-}
-
-fn some_colony(seed: u64) -> Colony {
-  var rng = random.new(seed), colony = Colony { flock: [], checks: [] }
-  for id in 1..=6 { colony.flock.push(some_bird(edit rng, id)) }
-  for _ in 0..8 + rng.below(16) {
-    (burrow, date) = (burrows[rng.below(3)], some_date(edit rng))
-    readings = [some_reading(edit rng), some_reading(edit rng)]
-    colony.checks.push(samples.seen(burrow, "{date}", [readings[0], readings[1]]))
-  }
-
-  colony
-}
 
 fn season_of(date: Date) -> Int {
   if "{date}" < "{date.year}-07-01" { date.year - 1 } else { date.year }
@@ -68,9 +18,9 @@ fn fits(reading: [u8], number: [u8]) -> Bool {
   (mark == '?' or mark == number[0]) and fits(reading[1..], number[1..])
 }
 
-fn Colony.candidates(self, reading: Str, date: Date) -> List<BirdId> {
+pub fn candidates(flock: [Bird], reading: Str, date: Date) -> List<BirdId> {
   var found = List<BirdId>()
-  for bird in @flock {
+  for bird in flock {
     for at, band in bird.bands {
       until = bird.bands.get(at + 1)?.fitted_on else bird.died_on else date
       if band.fitted_on <= date <= until and fits(reading, "{band.number}") {
@@ -86,27 +36,29 @@ fn Colony.candidates(self, reading: Str, date: Date) -> List<BirdId> {
 data Encounter { burrow: Text, date: Date, could_be: List<BirdId> }
 data Model { flock: List<Bird>, encounters: List<Encounter> }
 
-fn Colony.model(self) -> Model {
+fn Model.new(colony: Colony) -> Model {
   var encounters = List<Encounter>()
-  for bird in @flock {
+  for bird in colony.flock {
     for band in bird.bands {
       burrow = band.burrow.map(name => "{name}") else ""
       encounters.push(Encounter { burrow, date: band.fitted_on, could_be: [bird.id] })
     }
   }
 
-  for entry in @checks {
+  for entry in colony.checks {
     for reading in entry.readings {
-      could_be = @candidates("{reading}", entry.date)
+      could_be = candidates(colony.flock, "{reading}", entry.date)
       if could_be.is_empty() { continue }
       encounters.push(Encounter { burrow: "{entry.burrow}", date: entry.date, could_be })
     }
   }
 
-  Model { flock: @flock, encounters }
+  Model { flock: colony.flock, encounters }
 }
 
-fn Model.bird(self, id: BirdId) -> Bird { @flock[Int(id) - 1] }
+fn Model.bird(self, id: BirdId) -> Bird {
+  @flock.first_where(bird => bird.id == id) else panic("a bird of the colony")
+}
 
 fn Model.is_chick(self, id: BirdId, season: Int) -> Bool {
   first = @bird(id).bands[0]
@@ -216,7 +168,10 @@ fn Model.occupancy_lines(self, id: BirdId, burrow: Str) -> List<Text> {
     }
   }
 
-  periods.filter_map(dates => "occupancy {id} {burrow} {try dates.first()} {try dates.last()}")
+  periods.filter_map(dates => {
+    seasons = Set.of(dates.map(season_of)).keys()
+    "occupancy {id} {burrow} {try dates.first()} {try dates.last()} {seasons}"
+  })
 }
 
 fn Model.parents(self, band: Band) -> List<BirdId> {
@@ -225,18 +180,28 @@ fn Model.parents(self, band: Band) -> List<BirdId> {
   if @mates(only).any(mate => mate.season == season) { [] } else { [only] }
 }
 
+fn Model.other_adults(self, band: Band) -> List<BirdId> {
+  adults = @adults("{band.burrow else return []}", season_of(band.fitted_on))
+  adults.filter(id => not @parents(band).has(id))
+}
+
 fn Model.lines(self) -> List<Text> {
   var lines = List<Text>()
   for bird in @flock {
     lines.append(@partner_lines(bird.id))
     for burrow in burrows { lines.append(@occupancy_lines(bird.id, burrow)) }
-    if bird.bands[0].is_chick { lines.push("chick {bird.id} {@parents(bird.bands[0])}") }
+    first = bird.bands[0]
+    if first.is_chick {
+      lines.push("chick {bird.id} {@parents(first)} {@other_adults(first)}")
+    }
   }
 
   lines.sorted()
 }
 
-fn lines_of(found: conclusions.Conclusions) -> List<Text> {
+pub fn expected_lines(colony: Colony) -> List<Text> { Model(colony).lines() }
+
+pub fn lines_of(found: conclusions.Conclusions) -> List<Text> {
   var lines = List<Text>()
   for side in 0..2 {
     for pair in found.pairings {
@@ -256,10 +221,15 @@ fn lines_of(found: conclusions.Conclusions) -> List<Text> {
   }
 
   for stay in found.occupancy {
-    lines.push("occupancy {stay.bird} {stay.burrow} {stay.first_seen} {stay.last_seen}")
+    lines.push(
+      "occupancy {stay.bird} {stay.burrow} {stay.first_seen} {stay.last_seen} {stay.seasons}"
+    )
   }
 
-  for chick in found.chicks { lines.push("chick {chick.chick} {chick.likely_parents}") }
+  for chick in found.chicks {
+    lines.push("chick {chick.chick} {chick.likely_parents} {chick.other_adults}")
+  }
+
   lines.sorted()
 }
 
@@ -269,7 +239,7 @@ test "the conclusions agree with a plain model" {
   for seed in 0..400 {
     colony = some_colony(u64(seed))
     lines = lines_of(conclude(colony.flock, colony.checks))
-    expect (seed, lines) == (seed, colony.model().lines())
+    expect (seed, lines) == (seed, expected_lines(colony))
     for line in lines {
       if line.starts_with("change") { kinds.add(line.words().last() else continue) }
     }
