@@ -1,0 +1,239 @@
+// Generated colonies are entered through the API, and then their bands are corrected.
+// What the server says is compared with a plain list of birds, and with its own earlier reports.
+import json
+import keys
+import random { Rng }
+import server/scenarios { Reply }
+import /src/affected { Affected, Difference, SightingChange }
+import /src/birds { Band, Bird, BirdId }
+import /src/colonies { Colony, some_colony, some_date }
+import /src/conclusions { Conclusions }
+import /src/model
+import /src/samples
+import /src/sightings { Sighting }
+import ./helpers { report, warden, with_server }
+
+with scenarios
+with Keys, keys.KeyChecks = helpers.fake_keys()
+
+fn banding(band: Band) -> json.Writer {
+  body = json.object().put("number", band.number).put("date", band.fitted_on)
+  body.put("burrow", band.burrow else return body)
+}
+
+fn enter(colony: Colony) {
+  helpers.add_burrows(["A", "B", "C"])
+  for bird in colony.flock {
+    first = banding(bird.bands[0]).put("is_chick", bird.bands[0].is_chick)
+    expect warden().post("/birds", first.finish()).status() == 201
+    for band in bird.bands[1..] { expect replace(bird.id, band).status() == 201 }
+    if bird.died_on is some(date) {
+      expect helpers.record_death(Int(bird.id), "{date}").status() == 201
+    }
+  }
+
+  for entry in colony.checks {
+    readings = entry.readings.map(reading => "{reading}")
+    helpers.see("{entry.burrow}", "{entry.date}", readings.map(reading => reading[..]))
+  }
+}
+
+fn replace(bird: BirdId, band: Band) -> Reply {
+  warden().post("/birds/{bird}/replacements", banding(band).finish())
+}
+
+fn listed<T: json.Json + Owned>(path: Str) -> List<T> { json.decode<List<T>>(report(path)) }
+
+data Served { flock: List<Bird>, found: Conclusions }
+
+// Reads the birds and every report, which have to be those that the plain model gives.
+fn served(colony: Colony) -> Served {
+  seen = colonies.burrows.flat_map(burrow => listed<Sighting>("/sightings?burrow={burrow}"))
+  found = Conclusions {
+    sightings: seen.sorted_by(sighting => (sighting.date, sighting.check_id)),
+    pairings: listed("/pairings"),
+    partnerships: listed("/partnerships"),
+    partner_changes: listed("/partner-changes"),
+    occupancy: listed("/occupancy"),
+    chicks: listed("/chicks"),
+  }
+
+  flock = listed<Bird>("/birds")
+  expect without_band_ids(flock) == without_band_ids(colony.flock)
+  expect model.lines_of(found) == model.expected_lines(colony)
+  expect seen.size == colony.checks.sum(entry => entry.readings.size)
+  Served { flock, found }
+}
+
+fn without_band_ids(flock: [Bird]) -> List<Bird> {
+  flock.map(bird => Bird { ..bird, bands: bird.bands.map(band => Band { ..band, id: 0 }) })
+}
+
+// The birds as they'd be without one band, and with another on `wearer`. It's none if no colony
+// could have those records.
+fn edited(flock: [Bird], removed: Band?, added: Band?, wearer: BirdId) -> List<Bird>? {
+  var after = copy flock
+  if not after.any(bird => bird.id == wearer) { after.push(samples.bird(Int(wearer), [])) }
+  for edit bird in after {
+    bird.bands.retain(band => some(band) != removed)
+    if bird.id == wearer and added is some(band) { bird.bands.push(band) }
+    bird.bands.sort_by(band => band.fitted_on)
+  }
+
+  after.retain(bird => not bird.bands.is_empty() or bird.died_on is not none)
+  numbers = after.flat_map(bird => bird.bands.map(band => "{band.number}"))
+  if Set.of(numbers).size == numbers.size and after.all(is_possible) { after } else { none }
+}
+
+fn is_possible(bird: Bird) -> Bool {
+  last = bird.bands.last() else return false
+  last.fitted_on <= (bird.died_on else last.fitted_on) and every at in 1..bird.bands.size {
+    bird.bands[at - 1].fitted_on < bird.bands[at].fitted_on and not bird.bands[at].is_chick
+  }
+}
+
+// ## Corrections
+
+type Slip = number | date | burrow | chick | other_bird | new_bird | never_fitted
+
+// `flock` has the birds that it should leave.
+data Accepted { told: Affected, flock: List<Bird> }
+
+fn outcome(reply: Reply, expected: List<Bird>?) -> Accepted? {
+  expect reply.status() == if expected is none { 409 } else { 201 }
+  Accepted { flock: try expected, told: json.decode<Affected>(reply.json_at("affected")) }
+}
+
+// Sends a correction of some band, which has to be accepted if it leaves records that are possible.
+fn correct(edit rng: Rng, slip: Slip, flock: [Bird], new_id: BirdId) -> Accepted? {
+  bird = flock[rng.below(flock.size)]
+  was = bird.bands[rng.below(bird.bands.size)]
+  var band = copy was, wearer = bird.id, body = json.object().text("reason", "A slip.")
+  match slip {
+    :number => {
+      band.number = samples.band("E{1 + rng.below(3)}{1 + rng.below(6)}", "2010-01-01").number
+      body = body.put("number", band.number)
+    }
+    :date => {
+      band.fitted_on = some_date(edit rng)
+      body = body.put("date", band.fitted_on)
+    }
+    :burrow => {
+      burrow = colonies.some_burrow(edit rng)
+      band = Band { ..band, burrow, fitted_on: some_date(edit rng) }
+      body = body.put("burrow", burrow).put("date", band.fitted_on)
+    }
+    :chick => {
+      band.is_chick = not band.is_chick
+      body = body.put("is_chick", band.is_chick)
+    }
+    :other_bird => {
+      wearer = flock[rng.below(flock.size)].id
+      body = body.put("bird", wearer)
+    }
+    :new_bird => {
+      if bird.bands.size > 1 { wearer = new_id }
+      body = body.put("is_new_bird", true)
+    }
+    :never_fitted => {
+      reply = warden().post("/bands/{was.id}/withdrawal", body.finish())
+      return outcome(reply, edited(flock, was, none, wearer))
+    }
+  }
+
+  reply = warden().post("/bands/{was.id}/corrections", body.finish())
+  if band == was and wearer == bird.id {
+    expect reply.text_at("code") == "no_change"
+    return none
+  }
+
+  outcome(reply, edited(flock, was, band, wearer))
+}
+
+fn compared<T: Equal + Copy + Owned>(before: [T], after: [T]) -> Difference<T> {
+  Difference {
+    removed: before.filter(item => not after.has(item)),
+    added: after.filter(item => not before.has(item)),
+  }
+}
+
+// What a warden would find by reading every report before and after.
+fn expected_report(before: Served, after: Served) -> Affected {
+  (was, now) = (before.found, after.found)
+  var changes = List<SightingChange>()
+  for at, sighting in was.sightings {
+    candidates = compared(
+      model.candidates(before.flock, "{sighting.reading}", sighting.date),
+      model.candidates(after.flock, "{sighting.reading}", sighting.date),
+    )
+    if candidates.removed.is_empty() and candidates.added.is_empty() {
+      expect now.sightings[at] == sighting
+      continue
+    }
+
+    changes.push(SightingChange {
+      check_id: sighting.check_id,
+      burrow: sighting.burrow,
+      date: sighting.date,
+      reading: sighting.reading,
+      before: sighting.identity,
+      after: now.sightings[at].identity,
+      candidates,
+    })
+  }
+
+  Affected {
+    birds_before: before.flock.size,
+    birds_after: after.flock.size,
+    sightings: changes,
+    pairings: compared(was.pairings, now.pairings),
+    partnerships: compared(was.partnerships, now.partnerships),
+    partner_changes: compared(was.partner_changes, now.partner_changes),
+    occupancy: compared(was.occupancy, now.occupancy),
+    chicks: compared(was.chicks, now.chicks),
+  }
+}
+
+// Returns the reports of those that were accepted.
+fn try_corrections(seed: u64, slips: [Slip]) -> List<(Slip, Affected)> {
+  var colony = some_colony(seed), rng = random.new(~seed), made = List<(Slip, Affected)>()
+  enter(colony)
+  var before = served(colony), last_id = colony.flock.size
+  for slip in slips {
+    if before.flock.is_empty() { break }
+    accepted = correct(edit rng, slip, before.flock, BirdId(last_id + 1))
+    if accepted is some(done) { colony.flock = done.flock }
+    after = served(colony)
+    told = accepted?.told else continue
+    expect told == expected_report(before, after)
+    made.push((slip, told))
+    if told.birds_after > told.birds_before { last_id += 1 }
+    before = after
+  }
+
+  made
+}
+
+test "a correction tells the warden just what changed in the reports" (seed: u64) {
+  set_time_limit(120s)
+  with_server(() => { _ = try_corrections(seed, Slip.all) })
+}
+
+fn has_both<T>(lists: [Difference<T>]) -> Bool {
+  lists.any(list => not list.removed.is_empty()) and lists.any(list => not list.added.is_empty())
+}
+
+// This keeps the test above from passing on lists that are always empty. If the generator changes,
+// it may need another seed.
+test "generated corrections are of every kind, and both take from each list and add to it" {
+  set_time_limit(120s)
+  with_server(() => {
+    made = try_corrections(11, Slip.all[..] + Slip.all)
+    expect Set.of(made.map(one => one.0)) == Set.of(Slip.all)
+    told = made.map(one => one.1)
+    expect has_both(told.flat_map(it => it.sightings.map(change => change.candidates)))
+    expect has_both(told.map(it => it.pairings)) and has_both(told.map(it => it.partnerships))
+    expect has_both(told.map(it => it.partner_changes))
+    expect has_both(told.map(it => it.occupancy)) and has_both(told.map(it => it.chicks))
+  })
+}
