@@ -1,8 +1,9 @@
-// Generated colonies are entered through the API, and then their bands are corrected.
+// Generated colonies are entered through the API, and then their bands are corrected or replaced.
 // What the server says is compared with a plain list of birds, and with its own earlier reports.
 import json
 import keys
 import random { Rng }
+import time { Date }
 import server/scenarios { Reply }
 import /src/affected { Affected, Difference, SightingChange }
 import /src/birds { Band, Bird, BirdId }
@@ -65,6 +66,9 @@ fn served(colony: Colony) -> Served {
   Served { flock, found }
 }
 
+// Some are on record already, and most are like another that is.
+fn some_number(edit rng: Rng) -> Text { "E{1 + rng.below(3)}{1 + rng.below(6)}" }
+
 fn without_band_ids(flock: [Bird]) -> List<Bird> {
   flock.map(bird => Bird { ..bird, bands: bird.bands.map(band => Band { ..band, id: 0 }) })
 }
@@ -92,6 +96,39 @@ fn is_possible(bird: Bird) -> Bool {
   }
 }
 
+// ## Replacements
+
+test "a replacement adds one band to its bird, and keeps the birds and their history" (seed: u64) {
+  set_time_limit(120s)
+  with_server(() => {
+    var colony = some_colony(seed), rng = random.new(~seed)
+    enter(colony)
+    var before = served(colony)
+    for _ in 0..4 {
+      bird = before.flock[rng.below(before.flock.size)]
+      var band = samples.band(some_number(edit rng), "{some_date(edit rng)}")
+      if rng.below(2) == 0 { band.burrow = colonies.some_burrow(edit rng) }
+      is_banded = bird.bands[0].fitted_on <= band.fitted_on
+      expected = if is_banded { edited(before.flock, none, band, bird.id) } else { none }
+      expect replace(bird.id, band).status() == if expected is none { 409 } else { 201 }
+      if expected is some(flock) { colony.flock = flock }
+
+      after = served(colony)
+      expect warden().get("/census").int_at("birds") == before.flock.size
+      expect after.sightings_before(band.fitted_on) == before.sightings_before(band.fitted_on)
+      for at, was in before.flock {
+        expect was.bands.all(worn => after.flock[at].bands.has(worn))
+      }
+
+      before = after
+    }
+  })
+}
+
+fn Served.sightings_before(self, date: Date) -> List<Sighting> {
+  @found.sightings.filter(sighting => sighting.date < date)
+}
+
 // ## Corrections
 
 type Slip = number | date | burrow | chick | other_bird | new_bird | never_fitted
@@ -111,7 +148,7 @@ fn correct(edit rng: Rng, slip: Slip, flock: [Bird], new_id: BirdId) -> Accepted
   var band = copy was, wearer = bird.id, body = json.object().text("reason", "A slip.")
   match slip {
     :number => {
-      band.number = samples.band("E{1 + rng.below(3)}{1 + rng.below(6)}", "2010-01-01").number
+      band.number = samples.band(some_number(edit rng), "2010-01-01").number
       body = body.put("number", band.number)
     }
     :date => {
