@@ -27,5 +27,8 @@ pub type Season = Int
 pub const first_month = 7
 
 pub fn season_of(date: Date) -> Season {
+  // The other claims about seasons call this function too, so they'd share a slip in it.
+  claim (date.year == result and date.month >= 7) or (date.year == result + 1 and date.month <= 6)
+
   if date.month >= first_month { date.year } else { date.year - 1 }
 }

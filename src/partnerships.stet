@@ -42,12 +42,22 @@ fn find_periods(pairs: [Pairing]) -> List<Period> {
   proved require is_history(pairs)
   claim every period in result { is_period_of(pairs, pairs.size, period) }
   claim has_all(result, pairs)
+  claim every j, later in result {
+    every i in 0..j { result[i].first_season <= later.first_season }
+  }
 
   var periods = List<Period>(), latest = Map<BirdId, Size>()
   for done, pair in pairs {
     invariant every period in periods { is_period_of(pairs, done, period) }
     invariant has_all(periods, pairs[..done])
     invariant is_index(latest, periods)
+    invariant every j, later in periods {
+      every i in 0..j { periods[i].first_season <= later.first_season }
+    }
+
+    invariant every period in periods {
+      every later in pairs[done..] { period.first_season <= later.season }
+    }
 
     if latest.get(pair.birds[0]) is some(at) and latest.get(pair.birds[1]) == some(at) {
       periods[at].last_season = pair.season
@@ -176,17 +186,20 @@ spec fn is_whole(pairs: [Pairing], two: [BirdId; 2], last: Season) -> Bool {
   }
 }
 
+// They're the unbroken runs of the pairings, in the order that they began.
 pub spec fn are_all_partnerships(pairs: [Pairing], all: [Partnership]) -> Bool {
-  (every found in all {
-    is_run(pairs, found.birds, found.first_season, found.last_season, found.seasons)
-      and is_whole(pairs, found.birds, found.last_season)
+  (every j, later in all {
+    every i in 0..j { all[i].first_season <= later.first_season }
   })
+    and (every found in all {
+      is_run(pairs, found.birds, found.first_season, found.last_season, found.seasons)
+        and is_whole(pairs, found.birds, found.last_season)
+    })
     and every pair in pairs {
       any found in all { found.birds == pair.birds and found.seasons.has(pair.season) }
     }
 }
 
-// The partnerships are in the order that they began.
 pub fn find_partnerships(pairs: [Pairing], known: Lives) -> List<Partnership> {
   proved require is_history(pairs)
   claim are_all_partnerships(pairs, result)
@@ -219,34 +232,90 @@ pub spec fn follows(change: PartnerChange, former: Partnership) -> Bool {
       or former.birds == [change.former_partner, change.bird])
 }
 
+// The bird is in both of those partnerships and in none between them, and its partner differs.
+spec fn changes_at(all: [Partnership], bird: BirdId, former: Int, current: Int) -> Bool {
+  0 <= former < current < all.size
+    and all[former].birds.has(bird)
+    and all[current].birds.has(bird)
+    and all[former].birds != all[current].birds
+    and every between in former + 1..current { not all[between].birds.has(bird) }
+}
+
+spec fn leads_to(change: PartnerChange, current: Partnership) -> Bool {
+  change.season == current.first_season
+    and (current.birds == [change.bird, change.new_partner]
+      or current.birds == [change.new_partner, change.bird])
+}
+
+// They're the changes that begin the first `done` partnerships, and all of those.
+pub spec fn are_changes(all: [Partnership], done: Int, changes: [PartnerChange]) -> Bool {
+  (every change in changes {
+    any i, former in all {
+      any j, current in all {
+        changes_at(all, change.bird, i, j) and follows(change, former) and leads_to(change, current)
+      }
+    }
+  })
+    and every j, current in all {
+      every i, former in all {
+        every bird in current.birds {
+          if j < done and changes_at(all, bird, i, j) {
+            any change in changes {
+              change.bird == bird and follows(change, former) and leads_to(change, current)
+            }
+          }
+        }
+      }
+    }
+}
+
 // A bird that returns to its last partner, after that one's time with another, hasn't changed.
 pub fn find_changes(all: [Partnership]) -> List<PartnerChange> {
+  claim are_changes(all, all.size, result)
   claim every change in result {
     any former in all { follows(change, former) }
   }
 
   var changes = List<PartnerChange>(), latest = Map<BirdId, Size>()
   for at, current in all {
-    invariant every id, i in latest { i < all.size and all[i].birds.has(id) }
-    invariant every change in changes {
-      any former in all { follows(change, former) }
-    }
+    invariant is_latest(latest, all, at)
+    invariant are_changes(all, at, changes)
 
-    for bird in current.birds {
-      previous = latest.get(bird)
-      latest[bird] = at
-      former = all[previous else continue]
-      if former.birds == current.birds { continue }
-      changes.push(PartnerChange {
-        bird,
-        season: current.first_season,
-        new_partner: partner_of(bird, current.birds),
-        former_partner: partner_of(bird, former.birds),
-        last_season_together: former.last_season,
-        cause: former.ending,
-      })
-    }
+    [one, other] = current.birds
+    if find_change(all, latest, one, at) is some(change) { changes.push(change) }
+    if find_change(all, latest, other, at) is some(change) { changes.push(change) }
+    latest[one] = at
+    latest[other] = at
   }
 
   changes
+}
+
+fn find_change(
+  all: [Partnership],
+  latest: Map<BirdId, Size>,
+  bird: BirdId,
+  at: Size,
+) -> PartnerChange? {
+  proved require at < all.size and all[at].birds.has(bird) and is_latest(latest, all, at)
+  claim if result is some(change) {
+    change.bird == bird
+      and leads_to(change, all[at])
+      and any i, former in all { changes_at(all, bird, i, at) and follows(change, former) }
+  }
+
+  claim every i, former in all {
+    if changes_at(all, bird, i, at) { result is some(change) and follows(change, former) }
+  }
+
+  (former, current) = (all[try latest.get(bird)], all[at])
+  if former.birds == current.birds { return none }
+  PartnerChange {
+    bird,
+    season: current.first_season,
+    new_partner: partner_of(bird, current.birds),
+    former_partner: partner_of(bird, former.birds),
+    last_season_together: former.last_season,
+    cause: former.ending,
+  }
 }

@@ -44,3 +44,11 @@ spec fn is_index(latest: Map<BirdId, Size>, periods: [Period]) -> Bool {
         == (latest.get(period.birds[0]) == some(at) and latest.get(period.birds[1]) == some(at))
     }
 }
+
+// Each bird's entry is the last that it's in, of the first `done` partnerships.
+spec fn is_latest(latest: Map<BirdId, Size>, all: [Partnership], done: Int) -> Bool {
+  (every id, at in latest { at < done and at < all.size and all[at].birds.has(id) })
+    and every i, pair in all {
+      every id in pair.birds { i >= done or (latest.get(id) is some(at) and i <= at) }
+    }
+}
