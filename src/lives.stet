@@ -50,7 +50,6 @@ pub fn find_lives(flock: [Bird], seen: [Sighting]) -> Lives {
   for at, bird in flock {
     invariant are_deaths(flock[..at], deaths)
     invariant every id, season in last_alive { was_alive_in(flock, seen, id, season) }
-    invariant has_bandings(last_alive, flock[..at])
 
     if bird.died_on is some(date) { deaths[bird.id] = date }
     for done, band in bird.bands {
@@ -65,7 +64,6 @@ pub fn find_lives(flock: [Bird], seen: [Sighting]) -> Lives {
   }
 
   for at, sighting in seen {
-    invariant every id, season in last_alive { was_alive_in(flock, seen, id, season) }
     invariant has_bandings(last_alive, flock)
     invariant every s in seen[..at] {
       if s.identity is :identified(known) { reaches(last_alive, known.bird, season_of(s.date)) }

@@ -109,9 +109,8 @@ fn Survey.add_strangers(edit self, by_id: Map<BirdId, Bird>) {
   proved require is_index(by_id, @flock), has_residents(@flock, @seen, @nests)
   claim has_residents(@flock, @seen, @nests) and has_strangers(@flock, @seen, @nests, @seen)
 
-  for at, sighting in @seen {
+  for sighting in @seen {
     invariant has_residents(@flock, @seen, @nests)
-    invariant has_strangers(@flock, @seen, @nests, @seen[..at])
 
     if sighting.identity == :ambiguous { @add_if_stranger(by_id, sighting) }
   }

@@ -92,10 +92,7 @@ pub fn find_parents(flock: [Bird], found: [Nest], pairs: [Pairing]) -> List<Pare
   }
 
   var chicks = List<Parentage>()
-  for at, bird in flock {
-    invariant are_all_chicks(flock[..at], chicks)
-    invariant every chick in chicks { is_from_nests(found, pairs, chick) }
-
+  for bird in flock {
     band = bird.bands.first_where(band => band.is_chick) else continue
     season = season_of(band.fitted_on)
     var chick = Parentage {

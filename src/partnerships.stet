@@ -279,7 +279,6 @@ pub fn find_changes(all: [Partnership]) -> List<PartnerChange> {
   var changes = List<PartnerChange>(), latest = Map<BirdId, Size>()
   for at, current in all {
     invariant is_latest(latest, all, at)
-    invariant are_changes(all, at, changes)
 
     [one, other] = current.birds
     if find_change(all, latest, one, at) is some(change) { changes.push(change) }

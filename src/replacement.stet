@@ -71,10 +71,6 @@ pub proof fn keeps_candidates(
   claim if date == new.fitted_on and is_candidate(before[at], reading, date) {
     is_candidate(after[at], reading, date)
   }
-
-  prove every band: Band {
-    after[at].bands.has(band) == (before[at].bands.has(band) or band == new)
-  }
 }
 
 proof fn keeps_identity(

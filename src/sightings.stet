@@ -40,8 +40,6 @@ pub fn identify_all(known: Register, checks: [Check]) -> List<Sighting> {
 
   var sightings = List<Sighting>()
   for at, entry in checks {
-    invariant are_all_readings(sightings, checks[..at])
-
     for done, reading in entry.readings {
       invariant sightings.map(as_entered)
         == checks[..at].flat_map(readings_of) + readings_of(entry)[..done]
@@ -66,7 +64,4 @@ pub proof fn same_readings(was: [Sighting], now: [Sighting], checks: [Check]) {
   require are_all_readings(was, checks), are_all_readings(now, checks)
   claim now.size == was.size
     and every i, sighting in was { now[i] == Sighting { ..sighting, identity: now[i].identity } }
-
-  prove was.map(as_entered).size == now.map(as_entered).size
-  prove every i in 0..was.size { was.map(as_entered)[i] == now.map(as_entered)[i] }
 }

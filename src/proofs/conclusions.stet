@@ -9,10 +9,6 @@ proof fn pairs_are_a_history(flock: [Bird], seen: [Sighting], pairs: [Pairing]) 
   }
 
   claim partnerships.is_history(pairs)
-
-  prove every pair in pairs {
-    pair.birds[0] < pair.birds[1] and calendar.season_of(pair.since) == pair.season
-  }
 }
 
 proof fn separations_are_true(

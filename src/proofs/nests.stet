@@ -93,6 +93,4 @@ proof fn residents_are_known(flock: [Bird], seen: [Sighting], nests: Nests, nest
       == (evidence.was_adult_in(flock, seen, bird.id, nest.burrow, nest.season)
         or evidence.hatched_in(flock, bird.id, nest.burrow, nest.season))
   }
-
-  adults_are_listed(flock, seen, nests)
 }

@@ -127,8 +127,6 @@ proof fn couple_is_true(
   if nest.adults.size == 2 { met_by(flock, seen, nest) }
   if evidence.is_couple(flock, seen, pair, nest.burrow, nest.season) {
     prove every stay in nest.adults { pair.has(stay.bird) }
-    prove any stay in nest.adults { stay.bird == pair[0] }
-    prove any stay in nest.adults { stay.bird == pair[1] }
     prove if nest.adults.size > 2 {
       nest.adults[0].bird < nest.adults[1].bird < nest.adults[2].bird
     }
@@ -190,26 +188,6 @@ proof fn couples_are_true(
     }
   } by {
     couple_is_true(flock, seen, deaths, nest, pair)
-  }
-
-  prove every nest in found {
-    if has_couple(nest, deaths) {
-      evidence.is_couple(flock, seen, pair_in(nest), nest.burrow, nest.season)
-    }
-  } by {
-    couple_is_true(flock, seen, deaths, nest, pair_in(nest))
-  }
-
-  prove every pair: [BirdId; 2] {
-    every burrow: Burrow {
-      every season: Season {
-        if evidence.is_couple(flock, seen, pair, burrow, season) {
-          has_home(found, deaths, pair, burrow, season)
-        }
-      }
-    }
-  } by {
-    prove evidence.was_adult_in(flock, seen, pair[0], burrow, season)
   }
 }
 
@@ -282,7 +260,5 @@ pub proof fn pairs_are_true(
         any pair in pairs { pair.birds == two and pair.season == season }
       }
     }
-  } by {
-    rivals_are_true(flock, seen, found, deaths, two, season)
   }
 }
