@@ -80,9 +80,7 @@ pub fn conclude(flock: [Bird], checks: [Check]) -> Conclusions {
   }
 
   claim partnerships.are_all_partnerships(result.pairings, result.partnerships)
-  claim partnerships.are_changes(
-    result.partnerships, result.partnerships.size, result.partner_changes,
-  )
+  claim partnerships.are_changes(result.partnerships, result.partner_changes)
 
   // A pair is reported as separated when both were alive once one had a new partner, and only then.
   claim every pair in result.partnerships {

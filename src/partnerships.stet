@@ -40,7 +40,7 @@ fn partner_of(bird: BirdId, pair: [BirdId; 2]) -> BirdId {
 
 fn find_periods(pairs: [Pairing]) -> List<Period> {
   proved require is_history(pairs)
-  claim every period in result { is_period_of(pairs, pairs.size, period) }
+  claim every period in result { is_period_of(pairs, period) }
   claim has_all(result, pairs)
   claim every j, later in result {
     every i in 0..j { result[i].first_season <= later.first_season }
@@ -48,7 +48,12 @@ fn find_periods(pairs: [Pairing]) -> List<Period> {
 
   var periods = List<Period>(), latest = Map<BirdId, Size>()
   for done, pair in pairs {
-    invariant every period in periods { is_period_of(pairs, done, period) }
+    invariant every period in periods { is_run_of(pairs, period) }
+    invariant every period in periods { is_read_to(pairs, done, period) }
+    invariant every period in periods {
+      if period.successor is some(next) { is_successor(pairs, period, next) }
+    }
+
     invariant has_all(periods, pairs[..done])
     invariant is_index(latest, periods)
     invariant every j, later in periods {
@@ -65,13 +70,9 @@ fn find_periods(pairs: [Pairing]) -> List<Period> {
       continue
     }
 
-    for bird in pair.birds {
-      if latest.get(bird) is some(at) and periods[at].successor is none {
-        periods[at].successor = Successor { season: pair.season, since: pair.since }
-      }
-
-      latest[bird] = periods.size
-    }
+    end_periods(edit periods, latest, pair)
+    latest[pair.birds[0]] = periods.size
+    latest[pair.birds[1]] = periods.size
 
     periods.push(Period {
       birds: pair.birds,
@@ -82,6 +83,26 @@ fn find_periods(pairs: [Pairing]) -> List<Period> {
   }
 
   periods
+}
+
+// The pairing is the successor of any period that either of its birds is still in.
+fn end_periods(edit periods: List<Period>, latest: Map<BirdId, Size>, pair: Pairing) {
+  proved require is_index(latest, periods)
+  claim periods.size == (old periods).size
+  claim every at, was in old periods {
+    periods[at]
+      == if was.successor is none and involves(pair, was.birds) {
+        Period { ..was, successor: Successor { season: pair.season, since: pair.since } }
+      } else {
+        was
+      }
+  }
+
+  for bird in pair.birds {
+    if latest.get(bird) is some(at) and periods[at].successor is none {
+      periods[at].successor = Successor { season: pair.season, since: pair.since }
+    }
+  }
 }
 
 // One of the two has another partner in it, after their last season together.
@@ -118,9 +139,7 @@ pub spec fn is_ending(
 
 fn Period.ending(self, known: Lives) -> Ending {
   claim every pairs: List<Pairing> {
-    if is_period_of(pairs, pairs.size, self) {
-      is_ending(pairs, known, @birds, @last_season, result)
-    }
+    if is_period_of(pairs, self) { is_ending(pairs, known, @birds, @last_season, result) }
   }
 
   // A bird whose partner was already dead is never said to have left it.
@@ -247,8 +266,8 @@ spec fn leads_to(change: PartnerChange, current: Partnership) -> Bool {
       or current.birds == [change.new_partner, change.bird])
 }
 
-// They're the changes that begin the first `done` partnerships, and all of those.
-pub spec fn are_changes(all: [Partnership], done: Int, changes: [PartnerChange]) -> Bool {
+// There's a change wherever a bird's next partnership is with another bird, and nowhere else.
+pub spec fn are_changes(all: [Partnership], changes: [PartnerChange]) -> Bool {
   (every change in changes {
     any i, former in all {
       any j, current in all {
@@ -259,7 +278,7 @@ pub spec fn are_changes(all: [Partnership], done: Int, changes: [PartnerChange])
     and every j, current in all {
       every i, former in all {
         every bird in current.birds {
-          if j < done and changes_at(all, bird, i, j) {
+          if changes_at(all, bird, i, j) {
             any change in changes {
               change.bird == bird and follows(change, former) and leads_to(change, current)
             }
@@ -271,7 +290,7 @@ pub spec fn are_changes(all: [Partnership], done: Int, changes: [PartnerChange])
 
 // A bird that returns to its last partner, after that one's time with another, hasn't changed.
 pub fn find_changes(all: [Partnership]) -> List<PartnerChange> {
-  claim are_changes(all, all.size, result)
+  claim are_changes(all, result)
   claim every change in result {
     any former in all { follows(change, former) }
   }

@@ -1,18 +1,27 @@
 // What's true of the periods once some of the pairings have been read.
 part of partnerships
 
-spec fn is_period_of(pairs: [Pairing], done: Int, period: Period) -> Bool {
-  0 <= done <= pairs.size
-    and is_run(pairs, period.birds, period.first_season, period.last_season, period.seasons)
-    and (every i in done..pairs.size {
-      if involves(pairs[i], period.birds) { pairs[i].season > period.last_season }
-    })
-    and match period.successor {
-      none => every i in 0..done {
-        if involves(pairs[i], period.birds) { pairs[i].season <= period.last_season }
+spec fn is_period_of(pairs: [Pairing], period: Period) -> Bool {
+  is_run_of(pairs, period)
+    and is_read_to(pairs, pairs.size, period)
+    and if period.successor is some(next) { is_successor(pairs, period, next) }
+}
+
+spec fn is_run_of(pairs: [Pairing], period: Period) -> Bool {
+  is_run(pairs, period.birds, period.first_season, period.last_season, period.seasons)
+}
+
+// Its birds' unread pairings all come after it. If one that's been read does, it has a successor.
+spec fn is_read_to(pairs: [Pairing], done: Int, period: Period) -> Bool {
+  every i, pair in pairs {
+    if involves(pair, period.birds) {
+      if i >= done {
+        pair.season > period.last_season
+      } else {
+        pair.season <= period.last_season or period.successor is not none
       }
-      some(next) => is_successor(pairs, period, next)
     }
+  }
 }
 
 spec fn is_successor(pairs: [Pairing], period: Period, next: Successor) -> Bool {
