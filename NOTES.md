@@ -32,9 +32,11 @@ SPEC.md is a brief, so these were decided here. Each would change what the servi
 - A bird that's banded as a chick is no adult in that season, wherever it's seen. A chick that's never
   banded isn't on record.
 - A replacement may be entered late, between two of a bird's bands, but not before its first.
+  Readings of the old number from after its date then stop matching that bird.
 - A death is accepted even if there are later sightings, which then stop matching that bird.
 - A bird goes when its last band is moved or withdrawn. That's refused while it has a death on record.
 - A correction moves one band. The bird's other bands and its death stay where they are.
+- The database refuses to alter or remove a band without a correction, even by hand in SQL.
 - A correction's report is kept as it was at the time. It lists each sighting that gained or lost a
   candidate. Any other conclusion that was altered is in both `removed` and `added`.
 - Only corrections and withdrawals of bands report what they affect. Deaths and late entries don't.

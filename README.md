@@ -79,20 +79,44 @@ correction about two.
 
 ## What's proved, and what's tested
 
-Proved, for any records:
-- A sighting is identified when exactly one bird fits its reading on its date, and only then. The
-  candidates that are listed are exactly the birds that fit.
-- A partnership or a change of partner says `separated` only if each bird was given a band, or
-  identified in a sighting, in a season after their last together. One step of that, that a new
-  partner comes in a later season, is checked on every call.
-- No bird has two partners in one season.
-- Replacing a band never asks for write access to the table of birds, whose rows are the bird count.
+Proved, for any birds and checks:
+- **Sightings.** Each reading is one sighting. It's identified when exactly one bird fits it on its
+  date, and only then. The candidates that are listed are exactly the birds that fit.
+- **Pairings** are exactly those that the rule above gives, with their burrows and dates. So each is
+  two different adults that were found in its burrows that season, none is left out, and no bird has
+  two partners in a season.
+- **Partnerships.** Every pairing is in one, and each is a whole run of two birds' pairings, with no
+  other partner in between. There's a change of partner wherever a bird's next partnership is with
+  another bird, and nowhere else.
+- **Separations.** A partnership or a change of partner says `separated` exactly when one of the two
+  went on to a new partner, neither had died by then, and each was given a band, or identified in a
+  sighting, in that season or a later one.
+- **Chicks.** Every bird that was banded as a chick is listed, with exactly the likely parents that
+  the rule above gives. No chick is its own parent.
+- **Replacements.** Replacing a band never asks for write access to the birds, whose rows are the
+  bird count, or to the checks or the corrections. It only writes by one call of the function that
+  adds a band, with the bird, number, date and burrow that were sent. One more band on a bird changes
+  no sighting from a day on which it didn't wear that band, and so none from before it was fitted.
+- **Corrections.** Given the birds before and after, the report has exactly the pairings,
+  partnerships, changes of partner, periods of occupancy and chicks that were removed or added. It
+  has every sighting whose identity or candidates changed, with the candidates lost and gained.
 
-The database checks at each commit that a number is on record only once, and that each bird has a
-band, no two from one day, none from after its death, and a chick's band only as its first.
+The proofs start from the birds and checks as they were loaded, and end before a report is filtered
+or written as JSON. They don't see what a SQL statement does, and say nothing of a request that
+panics, which gets a 500.
 
-The rest is only tested: parsing readings, the seasons' dates, the SQL, the reports' filters, who
-may do what, and what a correction affects. So is finding all the pairs, separations, periods and
-parents that there are, and that no chick is its own parent, which are tried against a plain model on
-generated colonies. Other tests cover races, lost replies, crashes, and a large colony in the built
-program.
+Checked as it runs:
+- On every report and correction, that the birds were loaded in order of id, with no id twice.
+- By the database at each commit, that a number is on record only once, and that each bird has a
+  band, no two from one day, none from after its death, and a chick's band only as its first.
+- By the database too, that a band is only altered or removed along with a new correction of it, and
+  that a correction is never altered or removed. That's why a replacement can't lose an earlier band.
+
+Only tested:
+- The periods of occupancy, a chick's `other_adults`, and which of `death`, `unknown` and `open` a
+  report gives, against a plain model on generated colonies.
+- The SQL and the JSON, and that a correction lists no sighting that didn't change. Generated colonies
+  are entered, corrected and given new bands through the API. Each time, the reports are compared
+  with that model, and what the warden was told is compared with the reports before and after.
+- Parsing readings, today's date on the island, the reports' filters, and who may do what.
+- Races, lost replies, crashes, and a large colony in the built program.

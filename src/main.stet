@@ -9,8 +9,10 @@
 //   band, and replacement.stet proves that one more band leaves the earlier sightings as they were.
 // - A pair is called separated when one may have died, or a bird has two partners in a season.
 //   `conclude` claims that neither happens.
-// - A chick is its own parent. `conclude` claims that none is.
+// - A pair is missed or made up, or a chick is its own parent. `conclude` rules those out too.
 // - A report rests on a record that has been corrected. No conclusion is saved for reports to use.
+// - A conclusion changes and the warden isn't told. `find_affected` claims that it lists each one,
+//   and scenes/generated.tests compares that with the reports before and after.
 // - A volunteer changes a band or a death. access.stet only gives those rows to a warden, and
 //   scenes/access.tests tries each route.
 
