@@ -297,6 +297,7 @@ pub fn find_changes(all: [Partnership]) -> List<PartnerChange> {
 
   var changes = List<PartnerChange>(), latest = Map<BirdId, Size>()
   for at, current in all {
+    // This is what lets `find_change` look up the former partnership, and not search for it.
     invariant is_latest(latest, all, at)
 
     [one, other] = current.birds
