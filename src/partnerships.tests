@@ -94,3 +94,18 @@ test "a newcomer to a dead bird's burrow doesn't separate it from its partner" {
   ]
   expect periods_from(checks, with_death("2020-10-01")) == "[1, 2] [2019] death"
 }
+
+// The third bird keeps that check from pairing birds 1 and 2 in 2020.
+test "a bird that was last seen beside its partner isn't known to have outlived the pair" {
+  expect ending_with([seen("A2", "2020-09-01", ["E11", "E12", "E24"])]) == :unknown
+}
+
+test "a bird that was last seen before its burrow's newcomer isn't known to have left its partner" {
+  checks = [
+    together(2019, "E11", "E12"),
+    seen("A1", "2020-09-01", ["E12"]),
+    seen("A1", "2021-02-01", ["E23"]),
+    seen("A2", "2021-11-01", ["E11"]),
+  ]
+  expect conclude(samples.adults(), checks).partnerships[0].ending == :unknown
+}
