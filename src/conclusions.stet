@@ -36,7 +36,7 @@ spec fn had_died(flock: [Bird], id: BirdId, date: Date) -> Bool {
 }
 
 // After their last season together, one of the two had a new partner. Neither had died by then, and
-// both were alive in that season or a later one.
+// both were alive on that day or a later one.
 spec fn have_parted(
   flock: [Bird],
   seen: [Sighting],
@@ -47,7 +47,7 @@ spec fn have_parted(
 ) -> Bool {
   any next in pairs {
     partnerships.is_move(next, one, other, last_season) and every bird in [one, other] {
-      lives.was_alive_from(flock, seen, bird, next.season) and not had_died(flock, bird, next.since)
+      evidence.was_alive_from(flock, seen, bird, next.since) and not had_died(flock, bird, next.since)
     }
   }
 }

@@ -26,6 +26,21 @@ pub spec fn was_found(
     }
 }
 
+// Only a band's fitting or a sighting that identified the bird shows that it was alive. A death
+// doesn't, since the body may have lain for years before it was found.
+pub spec fn was_alive_on(flock: [Bird], seen: [Sighting], id: BirdId, date: Date) -> Bool {
+  (any bird in flock {
+    bird.id == id and any band in bird.bands { band.fitted_on == date }
+  })
+    or any sighting in seen {
+      sighting.identity is :identified(known) and known.bird == id and sighting.date == date
+    }
+}
+
+pub spec fn was_alive_from(flock: [Bird], seen: [Sighting], id: BirdId, date: Date) -> Bool {
+  any later: Date { later >= date and was_alive_on(flock, seen, id, later) }
+}
+
 pub spec fn is_chick_in(flock: [Bird], id: BirdId, season: Season) -> Bool {
   any bird in flock {
     bird.id == id

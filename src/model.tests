@@ -131,7 +131,7 @@ fn Model.ending(self, pair: [BirdId; 2], last_together: Int) -> Text {
   first = moves.map(move => move.since).sorted()[0]
   if deaths.any(died => died <= first) { return "death" }
   are_alive = pair.all(id => {
-    @encounters.any(met => met.could_be == [id] and season_of(met.date) >= season_of(first))
+    @encounters.any(met => met.could_be == [id] and met.date >= first)
   })
 
   if are_alive { "separated" } else { "unknown" }
