@@ -8,8 +8,9 @@ SPEC.md is a brief, so these were decided here. Each would change what the servi
 - **What makes a pair?** Partners take turns at the nest, so they needn't be seen together. Two
   adults identified in one burrow in one season are a pair, unless a third was there too, or either
   makes another such couple that season. So one visit by a known stranger leaves the pair unsettled.
-- **When is "afterward"?** In or after the first season in which either bird has a new partner.
-  Merely outliving the last sighting together isn't enough, since the two may have stayed a pair.
+- **When is "afterward"?** On or after the day by which either bird and a new partner had both turned
+  up in a burrow. Merely outliving the last sighting together isn't enough, since the two may have
+  stayed a pair. Nor is a sighting earlier in that season, since the bird may have died in between.
 - **Is a band's number ever used again?** No. A number that's on record is refused, even after its
   bird has died.
 

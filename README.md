@@ -69,9 +69,10 @@ correction about two.
   before the other turned up. An ambiguous reading is a third bird if it can't be either of them or a
   chick that was banded there.
 - **Partnerships** last until either bird has another partner. The ending is then `death` if one had
-  died by that date, `separated` if both were alive in that season or a later one, and otherwise
-  `unknown`. With no new partner, it's `death` or still `open`. A change of partner gives the last
-  partnership's ending as its `cause`.
+  died by that date, `separated` if both were alive on that date or later, and otherwise
+  `unknown`. The date is the new pairing's `since`, by which both of its birds had turned up. With no
+  new partner, it's `death` or still `open`. A change of partner gives the last partnership's ending
+  as its `cause`.
 - **Occupancy** lasts until a season in which the bird was found only elsewhere, or another pair had
   the burrow.
 - **Likely parents** are the pair in the burrow where the chick was banded that season. Failing that,
@@ -90,7 +91,7 @@ Proved, for any birds and checks:
   another bird, and nowhere else.
 - **Separations.** A partnership or a change of partner says `separated` exactly when one of the two
   went on to a new partner, neither had died by then, and each was given a band, or identified in a
-  sighting, in that season or a later one.
+  sighting, on that date or later.
 - **Chicks.** Every bird that was banded as a chick is listed, with exactly the likely parents that
   the rule above gives. No chick is its own parent.
 - **Replacements.** Replacing a band never asks for write access to the birds, whose rows are the

@@ -24,8 +24,8 @@ pub data Conclusions {
 }
 
 spec fn was_alive_after(flock: [Bird], seen: [Sighting], bird: BirdId, season: Season) -> Bool {
-  any later: Season {
-    later > season and lives.was_alive_in(flock, seen, bird, later)
+  any date: Date {
+    calendar.season_of(date) > season and evidence.was_alive_on(flock, seen, bird, date)
   }
 }
 
@@ -47,7 +47,8 @@ spec fn have_parted(
 ) -> Bool {
   any next in pairs {
     partnerships.is_move(next, one, other, last_season) and every bird in [one, other] {
-      evidence.was_alive_from(flock, seen, bird, next.since) and not had_died(flock, bird, next.since)
+      evidence.was_alive_from(flock, seen, bird, next.since)
+        and not had_died(flock, bird, next.since)
     }
   }
 }

@@ -10,9 +10,9 @@ import ./pairings { Pairing }
 
 pub type Ending =
   | open       // Neither is known to have died, or to have a new partner.
-  | separated  // One has a new partner, and both were alive in that season or a later one.
+  | separated  // One has a new partner, and both were alive on that pairing's date or later.
   | death      // One died, and the other had no new partner before that.
-  | unknown    // One has a new partner, and the other may have died unnoticed.
+  | unknown    // One has a new partner, but either may have died unnoticed before then.
 
 // `seasons` has those in which they were found paired. One with no news doesn't end a partnership.
 pub data Partnership is Json {
@@ -124,7 +124,7 @@ pub spec fn is_ending(
 ) -> Bool {
   (ending == :separated) == (any next in pairs {
     is_move(next, two[0], two[1], last_season) and every bird in two {
-      reaches(known.last_alive, bird, next.season) and not had_died(known, bird, next.since)
+      reaches(known.last_alive, bird, next.since) and not had_died(known, bird, next.since)
     }
   })
     and (ending == :death) == (any bird in two {
@@ -155,7 +155,7 @@ fn Period.ending(self, known: Lives) -> Ending {
     return :death
   }
 
-  if @birds.all(bird => known.last_alive[bird] >= next.season) { :separated } else { :unknown }
+  if @birds.all(bird => known.last_alive[bird] >= next.since) { :separated } else { :unknown }
 }
 
 // The pairings are in order of date, and each bird's are in different seasons.

@@ -41,7 +41,9 @@ test "a pair that reunites has two partnerships" {
 test "a separation needs both birds alive once one has a new partner" {
   expect ending_with([]) == :unknown
   expect ending_with([seen("A2", "2020-06-30", ["E12"])]) == :unknown
-  expect ending_with([seen("A2", "2020-07-01", ["E12"])]) == :separated
+  expect ending_with([seen("A2", "2020-07-01", ["E12"])]) == :unknown
+  expect ending_with([seen("A2", "2020-10-31", ["E12"])]) == :unknown
+  expect ending_with([seen("A2", "2020-11-01", ["E12"])]) == :separated
   expect ending_with([seen("A2", "2025-11-01", ["E1?"])]) == :unknown
 
   var rebanded = samples.adults()
@@ -57,7 +59,8 @@ test "a body that's found later doesn't show that the bird was alive" {
 test "a bird that's widowed early in a season hasn't separated" {
   early = [seen("A2", "2020-09-01", ["E12"])]
   expect ending_with(early, with_death("2020-10-01")) == :death
-  expect ending_with(early, with_death("2020-11-02")) == :separated
+  expect ending_with(early, with_death("2020-11-02")) == :unknown
+  expect ending_with([seen("A2", "2020-11-02", ["E12"])], with_death("2020-11-02")) == :separated
 }
 
 fn changes_from(checks: [Check]) -> Text {

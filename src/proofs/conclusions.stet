@@ -20,8 +20,8 @@ proof fn separations_are_true(
 ) {
   require lives.are_deaths(flock, fates.deaths)
   require every id: BirdId {
-    every season: Season {
-      lives.reaches(fates.last_alive, id, season) == lives.was_alive_from(flock, seen, id, season)
+    every date: Date {
+      lives.reaches(fates.last_alive, id, date) == evidence.was_alive_from(flock, seen, id, date)
     }
   }
 
