@@ -25,3 +25,11 @@ test "a revoked token stops working, and its account stays" {
       == `{"id":2,"name":"ann","role":"volunteer"}`
   })
 }
+
+test "a warden isn't told that the admin's token was revoked while it still works" {
+  with_server(() => {
+    hemi = add_account("hemi", "warden")
+    expect hemi.delete("/accounts/1/token").status() == 409
+    expect warden().get("/burrows").status() == 200
+  })
+}
