@@ -1,5 +1,5 @@
 import keys
-import server/scenarios { anonymous }
+import server/scenarios { TestClient, anonymous }
 import ./helpers { add_account, warden, with_server }
 
 with scenarios
@@ -31,5 +31,38 @@ test "a warden isn't told that the admin's token was revoked while it still work
     hemi = add_account("hemi", "warden")
     expect hemi.delete("/accounts/1/token").status() == 409
     expect warden().get("/burrows").status() == 200
+  })
+}
+
+type TokenChange = replace | revoke
+
+fn is_let_in(client: TestClient) -> Bool { client.get("/burrows").status() == 200 }
+
+test "a change of token that's accepted ends all of the account's earlier tokens, and no others" {
+  (id, changes) = (each(1..=3), [each(TokenChange.all), each(TokenChange.all)])
+  with_server(() => {
+    // Each token that should work, with its account's id.
+    var current: List<(Int, TestClient)> = [
+      (1, warden()),
+      (2, add_account("ann")),
+      (3, add_account("bo", "warden")),
+    ]
+    var ended = List<TestClient>()
+    hemi = add_account("hemi", "warden")
+    for change in changes {
+      path = "/accounts/{id}/token"
+      reply = if change == :replace { hemi.post(path, "") } else { hemi.delete(path) }
+      if reply.status() < 300 {
+        ended.append(current.filter(held => held.0 == id).map(held => held.1))
+        current.retain(held => held.0 != id)
+        if change == :replace {
+          current.push((id, helpers.with_token("new", reply.text_at("token"))))
+        }
+      } else {
+        expect id == 1 and reply.status() == 409
+      }
+
+      expect current.all(held => is_let_in(held.1)) and not ended.any(client => is_let_in(client))
+    }
   })
 }
