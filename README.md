@@ -36,7 +36,7 @@ other writes and the accounts are for wardens. A write may be retried safely und
 | Route | Takes |
 |-|-|
 | `POST /accounts`, `GET /accounts` | `name`, `role` (`volunteer` or `warden`) |
-| `POST` or `DELETE /accounts/:id/token` | Gives a new token, or revokes it |
+| `POST` or `DELETE /accounts/:id/token` | Gives a new token, or revokes it. The admin's is only changed by setting `ADMIN_TOKEN` and restarting |
 | `POST /burrows`, `GET /burrows` | `name` |
 | `POST /birds` | A first banding: `number`, `date`, [`burrow`, `is_chick`] |
 | `POST /birds/:id/replacements` | `number`, `date`, [`burrow`] |

@@ -18,8 +18,8 @@ pub Role is Row
 pub type Warden = Staff<Text>
 pub type Member = SignedIn<Text>  // a volunteer or a warden
 
-// A migration adds this account, which is a warden's.
-const admin_id: Str = "1"
+// A migration adds this account, which is a warden's. Its only token is ADMIN_TOKEN.
+pub const admin_id = 1
 
 data TokenOwner is Row { id: Int, role: Role }
 
@@ -30,7 +30,7 @@ pub fn sign_in(request: http.SignInRequest, admin_token: keys.Key) -> auth.SignI
   }
 
   if proof is not none {
-    return auth.by_proof_lookup(proof, _ => :found(copy admin_id, Int(Role.warden)))
+    return auth.by_proof_lookup(proof, _ => :found("{admin_id}", Int(Role.warden)))
   }
 
   auth.by_hash(request.bearer(), hash => {

@@ -1,4 +1,5 @@
 // Wardens add accounts, hand out their tokens and take them back.
+import error
 import json { Json }
 import sql { Row }
 import server/auth
@@ -40,11 +41,22 @@ fn list_accounts(warden: Warden, paging: owned.Wanted<100>) -> Page<Account> {
 
 // The account's last token stops working.
 fn replace_token(warden: Warden, edit tx: Tx, id: Int) -> http.Response {
+  check_token_is_stored(id)
   token = auth.new_token()
   tx.must_change("update {access.accounts(warden)} set token_hash = {token.hash} where id = {id}")
   http.json_with_token(201, "token", token)
 }
 
 fn revoke_token(warden: Warden, edit tx: Tx, id: Int) {
+  check_token_is_stored(id)
   tx.must_change("update {access.accounts(warden)} set token_hash = null where id = {id}")
+}
+
+fn check_token_is_stored(id: Int) {
+  if id == access.admin_id {
+    fail error.conflict(
+      "The admin's token is a setting. Change ADMIN_TOKEN and restart the server.",
+      code: "token_is_a_setting",
+    )
+  }
 }

@@ -15,6 +15,8 @@
 //   and scenes/generated.tests compares that with the reports before and after.
 // - A volunteer changes a band or a death. access.stet only gives those rows to a warden, and
 //   scenes/access.tests tries each route.
+// - A token works after it was revoked or replaced. The admin's is a setting, so the routes refuse
+//   to change it. scenes/accounts.tests tries each kind of account.
 
 import cores
 import keys
