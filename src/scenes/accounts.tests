@@ -1,5 +1,6 @@
 import keys
-import server/scenarios { TestClient, anonymous }
+import tasks
+import server/scenarios { Reply, TestClient, anonymous }
 import ./helpers { add_account, warden, with_server }
 
 with scenarios
@@ -64,5 +65,30 @@ test "a change of token that's accepted ends all of the account's earlier tokens
 
       expect current.all(held => is_let_in(held.1)) and not ended.any(client => is_let_in(client))
     }
+  })
+}
+
+// The request begins while the account's token is good, and its body ends after the revocation.
+fn send_across_revocation(
+  account: Int,
+  client: TestClient,
+  method: Str,
+  path: Str,
+  body: Str,
+) -> Reply {
+  replies = tasks.map_index(2, i => {
+    if i == 0 { return client.with_slow_body(1s).call(method, path, body) }
+    scenarios.wait(100ms)
+    warden().delete("/accounts/{account}/token")
+  })
+
+  expect replies[1].status() == 204
+  copy replies[0]
+}
+
+test "a warden can't undo their revocation by a request that they began before it" {
+  with_server(() => {
+    hemi = add_account("hemi", "warden")
+    expect send_across_revocation(2, hemi, "POST", "/accounts/2/token", `{   }`).status() == 401
   })
 }
