@@ -22,7 +22,7 @@ SPEC.md is a brief, so these were decided here. Each would change what the servi
 5. After a band record is corrected, no report rests on the old record, and the warden is told every
    conclusion that changed.
 6. Only wardens change the record of bands and deaths.
-7. Once a token is revoked or replaced, it no longer works.
+7. Once a token is revoked or replaced, it no longer works, even for a request that was still arriving.
 
 ## Other rules
 - Case, spaces and hyphens aren't part of a band's number, which has up to 12 letters or digits.

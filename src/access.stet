@@ -1,12 +1,15 @@
 // Who is calling, and which rows they may reach. A statement takes each table from one of these
 // functions. Everyone who's signed in may read the colony's records, so the rules are about writes.
 
+import error
 import json { Json }
 import keys
 import sql { Row }
 import server/auth
-import server/http { MaybeStaff, SignedIn, Staff }
+import server/db { Tx }
+import server/http { SignedIn, Staff }
 import server/tables
+import server/verbs
 
 // ## Callers
 
@@ -15,32 +18,58 @@ pub type Role = volunteer | warden
 pub Role is Json
 pub Role is Row
 
-pub type Warden = Staff<Text>
-pub type Member = SignedIn<Text>  // a volunteer or a warden
-
 // A migration adds this account, which is a warden's. Its only token is ADMIN_TOKEN.
 pub const admin_id = 1
 
+// Whoever sent a token. ADMIN_TOKEN isn't stored, so it has no hash.
+pub type Bearer { account: Int, token_hash: [u8; 32]? }
+
 data TokenOwner is Row { id: Int, role: Role }
 
-// The admin's token is a setting. Every other is stored, as its hash.
-pub fn sign_in(request: http.SignInRequest, admin_token: keys.Key) -> auth.SignIn<Text> {
+pub fn sign_in(request: http.SignInRequest, admin_token: keys.Key) -> auth.SignIn<Bearer> {
   proof = auth.verify_key("ADMIN_TOKEN", request.bearer(), admin_token) catch e {
     return auth.key_unavailable(e)
   }
 
   if proof is not none {
-    return auth.by_proof_lookup(proof, _ => :found("{admin_id}", Int(Role.warden)))
+    admin = Bearer { account: admin_id, token_hash: none }
+    return auth.by_proof_lookup_with_id(proof, _ => :found(admin, Int(Role.warden)), account_of)
   }
 
-  auth.by_hash(request.bearer(), hash => {
-    owner = Accounts.whole().find_by_token<TokenOwner>("token_hash", hash) else return :unknown
-    :found("{owner.id}", Int(owner.role))
-  })
+  auth.by_hash_with_id(request.bearer(), find_bearer, account_of)
 }
 
-pub fn account_id(caller_id: Str) -> Int {
-  caller_id.to_int() else panic("sign_in names a caller by their account's id")
+fn find_bearer(take hash: [u8; 32]) -> auth.LookupResult<Bearer> {
+  owner = Accounts.whole().find_by_token<TokenOwner>("token_hash", hash) else return :unknown
+  :found(Bearer { account: owner.id, token_hash: hash }, Int(owner.role))
+}
+
+fn account_of(bearer: Bearer) -> Text { "{bearer.account}" }
+
+// The token may have been revoked since `sign_in`, so it's read again in the route's transaction.
+fn current_account(edit tx: Tx, bearer: Bearer) -> Int {
+  hash = bearer.token_hash else return bearer.account
+  tx.one<Int>("select id from {Accounts.rows()} where token_hash = {hash}")
+    else fail error.new(401, code: "token_revoked")
+}
+
+// A volunteer or a warden.
+pub check Member { pub readonly account: Int, is_warden: Bool }
+
+pub Member is verbs.Caller<Bearer> {
+  checks = ["current token"]
+  fn admit(take by: SignedIn<Bearer>, _given: (), edit tx: Tx) -> Member {
+    Member { account: current_account(edit tx, by.id), is_warden: by.role >= Int(Role.warden) }
+  }
+}
+
+pub check Warden { pub readonly account: Int }
+
+pub Warden is verbs.Caller<Bearer> {
+  checks = ["current token"]
+  fn admit(take by: Staff<Bearer>, _given: (), edit tx: Tx) -> Warden {
+    Warden { account: current_account(edit tx, by.id) }
+  }
 }
 
 // ## Tables
@@ -74,12 +103,12 @@ Checks is tables.Shared { name = "burrow_check" }
 pub fn checks() -> sql.Rows<Checks> { Checks.rows().where("withdrawn_at is null").read_only() }
 
 pub fn own_checks(member: Member) -> sql.Writable<Checks, sql.Everyone> {
-  Checks.rows().restrict_to("entered_by = {account_id(member.id)}")
+  Checks.rows().restrict_to("entered_by = {member.account}")
 }
 
 // A warden may withdraw anyone's check, and a volunteer only their own.
-pub fn checks_to_withdraw(user: MaybeStaff<Text>) -> sql.Writable<Checks, sql.Everyone> {
-  if user.staff is none { own_checks(user.caller) } else { Checks.rows() }
+pub fn checks_to_withdraw(member: Member) -> sql.Writable<Checks, sql.Everyone> {
+  if member.is_warden { Checks.rows() } else { own_checks(member) }
 }
 
 pub type Corrections {}

@@ -8,14 +8,14 @@ import server/http { Created }
 import server/owned
 import server/row
 import server/verbs { Verbs }
-import ./access { Member, Warden }
+import ./access { Bearer, Member, Warden }
 import ./birds { Bird, BirdId }
 import ./burrow { Burrow }
 import ./calendar
 import ./numbers { Number, Reading }
 import ./records { Saved }
 
-pub fn add_routes(edit router: http.Router<Text>) {
+pub fn add_routes(edit router: http.Router<Bearer>) {
   router.change_then("POST /birds", band_new_bird, created_bird)
   router.change_then("POST /birds/:id/replacements", replace_band, created_bird)
   router.change_then("POST /birds/:id/death", record_death, created_bird)

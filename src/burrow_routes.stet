@@ -7,10 +7,10 @@ import server/http { Created }
 import server/owned
 import server/row_ids
 import server/verbs { Verbs }
-import ./access { Member, Warden }
+import ./access { Bearer, Member, Warden }
 import ./burrow { Burrow }
 
-pub fn add_routes(edit router: http.Router<Text>) {
+pub fn add_routes(edit router: http.Router<Bearer>) {
   router.change("POST /burrows", add_burrow)
   router.read("GET /burrows", list_burrows)
 }

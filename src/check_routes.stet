@@ -5,18 +5,18 @@ import json { Json }
 import sql
 import time { Date }
 import server/db { Page, Tx }
-import server/http { Created, MaybeStaff }
+import server/http { Created }
 import server/owned
 import server/row
 import server/verbs { Verbs }
-import ./access { Member }
+import ./access { Bearer, Member }
 import ./birds { BirdId, Identity }
 import ./burrow { Burrow }
 import ./calendar { Season }
 import ./numbers { Reading }
 import ./records { Saved }
 
-pub fn add_routes(edit router: http.Router<Text>) {
+pub fn add_routes(edit router: http.Router<Bearer>) {
   router.change_then("POST /checks", add_check, created_check)
   router.read("GET /checks", list_checks)
   router.query("GET /checks/:id", show_check)
@@ -33,7 +33,7 @@ fn add_check(member: Member, edit tx: Tx, new: NewCheck) -> Saved<Int> {
   records.check_burrow(edit tx, new.burrow)
   records.saved(row.required(tx.execute_one<Int>("""
     insert into {access.own_checks(member)} (burrow, date, readings, note, entered_by)
-    values ({new.burrow}, {new.date}, {new.readings}::text[], {new.note}, {access.account_id(member.id)})
+    values ({new.burrow}, {new.date}, {new.readings}::text[], {new.note}, {member.account})
     returning id
     """)))
 }
@@ -86,9 +86,9 @@ fn show_check(_: Member, edit tx: Tx, id: Int) -> MatchedCheck {
 }
 
 // The row is kept, since a field record can't be made again.
-fn withdraw_check(user: MaybeStaff<Text>, edit tx: Tx, id: Int) {
+fn withdraw_check(member: Member, edit tx: Tx, id: Int) {
   tx.must_change("""
-    update {access.checks_to_withdraw(user)} set withdrawn_at = now()
+    update {access.checks_to_withdraw(member)} set withdrawn_at = now()
     where id = {id} and withdrawn_at is null
     """)
 }

@@ -9,7 +9,7 @@ import server/http { Created }
 import server/owned
 import server/row
 import server/verbs { Verbs }
-import ./access { Member, Warden }
+import ./access { Bearer, Member, Warden }
 import ./affected
 import ./birds { Bird, BirdId }
 import ./burrow { Burrow }
@@ -17,7 +17,7 @@ import ./calendar
 import ./numbers { Number }
 import ./records { Saved }
 
-pub fn add_routes(edit router: http.Router<Text>) {
+pub fn add_routes(edit router: http.Router<Bearer>) {
   router.with(records.whole_colony, group => {
     group.change_then("POST /bands/:id/corrections", correct_band, created_correction)
     group.change_then("POST /bands/:id/withdrawal", withdraw_band, created_correction)
@@ -125,7 +125,7 @@ fn finish(warden: Warden, edit tx: Tx, done: Edit, old_birds: [Bird]) -> Saved<I
   after = done.after.map(record => json.AsText(record))
   records.saved(row.required(tx.execute_one<Int>("""
     insert into {access.corrections_to_add(warden)} (band_id, reason, made_by, before, after, affected)
-    values ({done.band_id}, {done.reason}, {access.account_id(warden.id)},
+    values ({done.band_id}, {done.reason}, {warden.account},
       {json.AsText(done.before)}, {after}, {json.encode(found)})
     returning id
     """)))

@@ -15,8 +15,9 @@
 //   and scenes/generated.tests compares that with the reports before and after.
 // - A volunteer changes a band or a death. access.stet only gives those rows to a warden, and
 //   scenes/access.tests tries each route.
-// - A token works after it was revoked or replaced. The admin's is a setting, so the routes refuse
-//   to change it. scenes/accounts.tests tries each kind of account.
+// - A token works after it was revoked or replaced. access.stet's callers read it again in the
+//   route's transaction, and package.stet forbids the library's, which don't. The admin's is a
+//   setting, so the routes refuse to change it. scenes/accounts.tests tries each kind of account.
 
 import cores
 import keys
@@ -25,7 +26,7 @@ import system
 import server/config
 import server/db { Db, Tx }
 import server/http
-import ./access { Role }
+import ./access { Bearer, Role }
 import ./account_routes
 import ./bird_routes
 import ./burrow_routes
@@ -34,7 +35,7 @@ import ./correction_routes
 import ./database
 import ./report_routes
 
-fn add_routes(edit router: http.Router<Text>) {
+fn add_routes(edit router: http.Router<Bearer>) {
   account_routes.add_routes(edit router)
   burrow_routes.add_routes(edit router)
   bird_routes.add_routes(edit router)

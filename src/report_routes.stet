@@ -5,7 +5,7 @@ import server/db
 import server/http
 import server/slots
 import server/verbs { Verbs }
-import ./access { Member }
+import ./access { Bearer, Member }
 import ./birds { BirdId }
 import ./burrow { Burrow }
 import ./calendar { Season }
@@ -17,7 +17,7 @@ import ./partnerships { PartnerChange, Partnership }
 import ./records
 import ./sightings { Sighting }
 
-pub fn add_routes(edit router: http.Router<Text>) {
+pub fn add_routes(edit router: http.Router<Bearer>) {
   router.with(records.whole_colony, group => {
     group.read("GET /sightings", list_sightings)
     group.read("GET /pairings", list_pairings)

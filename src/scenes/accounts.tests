@@ -92,3 +92,12 @@ test "a warden can't undo their revocation by a request that they began before i
     expect send_across_revocation(2, hemi, "POST", "/accounts/2/token", `{   }`).status() == 401
   })
 }
+
+test "a volunteer's check isn't saved if their token is revoked while it's arriving" {
+  with_server(() => {
+    helpers.add_burrows(["A1"])
+    body = `{"burrow":"A1","date":"2020-11-01","readings":[]}`
+    expect send_across_revocation(2, add_account("ann"), "POST", "/checks", body).status() == 401
+    expect helpers.report("/checks") == "[]"
+  })
+}
