@@ -65,6 +65,11 @@ def items(path):
     return call(path)["items"]
 
 
+def run_sql(statements):
+    psql = ["psql", "-q", "-v", "ON_ERROR_STOP=1", os.environ["DATABASE_URL"]]
+    subprocess.run(psql, input=statements, text=True, check=True, stdout=subprocess.DEVNULL)
+
+
 def wait_until_up():
     for _ in range(300):
         try:
@@ -115,13 +120,25 @@ def check_writes():
     assert len(affected["pairings"]["removed"]) == 10
 
 
+def check_largest_correction():
+    # Each of these 450,000 readings loses a candidate when a number no longer begins with E.
+    run_sql("""
+        insert into burrow_check (burrow, date, readings, note, entered_by)
+          select 'B1', '1995-11-01', array_fill('E*'::text, array[10]), '', 1 from generate_series(1, 45000)
+        """)
+    band = call("/birds/20")["bands"][0]["id"]
+    made = call(f"/bands/{band}/corrections", {"reason": "A slip.", "number": "Q100020"})
+    assert len(made["affected"]["sightings"]) > 450_000
+    assert call(f"/corrections/{made['id']}") == made
+
+
 server = subprocess.Popen([os.environ["PROGRAM"]], env={**os.environ, "ADMIN_TOKEN": TOKEN})
 try:
     wait_until_up()
-    psql = ["psql", "-q", "-v", "ON_ERROR_STOP=1", os.environ["DATABASE_URL"]]
-    subprocess.run(psql, input=HISTORY, text=True, check=True, stdout=subprocess.DEVNULL)
+    run_sql(HISTORY)
     check_reports()
     check_writes()
+    check_largest_correction()
 finally:
     server.terminate()
     server.wait()
