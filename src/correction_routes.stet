@@ -21,10 +21,10 @@ pub fn add_routes(edit router: http.Router<Bearer>) {
   router.with(records.whole_colony, group => {
     group.change_then("POST /bands/:id/corrections", correct_band, created_correction)
     group.change_then("POST /bands/:id/withdrawal", withdraw_band, created_correction)
+    group.query("GET /corrections/:id", show_correction)
   })
 
   router.read("GET /corrections", list_corrections)
-  router.query("GET /corrections/:id", show_correction)
 }
 
 data BandRecord { bird: BirdId, number: Number, date: Date, burrow: Burrow?, is_chick: Bool }

@@ -35,7 +35,7 @@ pub fn find_bird(edit tx: Tx, id: BirdId) -> Bird? {
   found.pop()
 }
 
-// The limits for a route that loads every check.
+// The limits for a route that loads every check, or a correction's report, which may list them all.
 pub const whole_colony = http.Options { cpu: 20s, memory: 2 << 30, time_limit: 60s }
 
 pub fn load_checks(edit tx: Tx) -> List<Check> {
