@@ -86,14 +86,14 @@ Proved, for any birds and checks:
 - **Pairings** are exactly those that the rule above gives, with their burrows and dates. So each is
   two different adults that were found in its burrows that season, none is left out, and no bird has
   two partners in a season.
-- **Partnerships.** Every pairing is in one, and each is a whole run of two birds' pairings, with no
-  other partner in between. There's a change of partner wherever a bird's next partnership is with
-  another bird, and nowhere else.
+- **Partnerships.** Every pairing is in exactly one, and each is a whole run of two birds' pairings,
+  with no other partner in between. There's one change of partner wherever a bird's next partnership
+  is with another bird, and none elsewhere.
 - **Separations.** A partnership or a change of partner says `separated` exactly when one of the two
   went on to a new partner, neither had died by then, and each was given a band, or identified in a
   sighting, on that date or later.
-- **Chicks.** Every bird that was banded as a chick is listed, with exactly the likely parents that
-  the rule above gives. No chick is its own parent.
+- **Chicks.** Every bird that was banded as a chick is listed once, with exactly the likely parents
+  that the rule above gives. No chick is its own parent.
 - **Replacements.** Replacing a band never asks for write access to the birds, whose rows are the
   bird count, or to the checks or the corrections. It only writes by one call of the function that
   adds a band, with the bird, number, date and burrow that were sent. One more band on a bird changes

@@ -83,6 +83,11 @@ pub fn conclude(flock: [Bird], checks: [Check]) -> Conclusions {
   claim partnerships.are_all_partnerships(result.pairings, result.partnerships)
   claim partnerships.are_changes(result.partnerships, result.partner_changes)
 
+  // Nothing is counted twice, and no partnership is just the later part of another.
+  claim partnerships.are_apart(result.partnerships)
+  claim result.partner_changes.all_distinct(change => (change.bird, change.season))
+  claim result.chicks.all_distinct(chick => chick.chick)
+
   // A pair is reported as separated when both were alive once one had a new partner, and only then.
   claim every pair in result.partnerships {
     (pair.ending == :separated) == have_parted(

@@ -70,7 +70,9 @@ pub spec fn has_likely_parents(
 // The likely parents are the pair that had the burrow. Failing that, it's the only adult that was
 // found there, unless that one was paired elsewhere.
 pub fn find_parents(flock: [Bird], found: [Nest], pairs: [Pairing]) -> List<Parentage> {
+  proved require birds.have_own_ids(flock)
   claim are_all_chicks(flock, result)
+  claim result.all_distinct(chick => chick.chick)
   claim every chick in result { is_from_nests(found, pairs, chick) }
 
   adults_in =

@@ -42,6 +42,7 @@ fn find_periods(pairs: [Pairing]) -> List<Period> {
   proved require is_history(pairs)
   claim every period in result { is_period_of(pairs, period) }
   claim has_all(result, pairs)
+  claim follow_in_turn(result)
   claim every j, later in result {
     every i in 0..j { result[i].first_season <= later.first_season }
   }
@@ -56,6 +57,7 @@ fn find_periods(pairs: [Pairing]) -> List<Period> {
 
     invariant has_all(periods, pairs[..done])
     invariant is_index(latest, periods)
+    invariant follow_in_turn(periods)
     invariant every j, later in periods {
       every i in 0..j { periods[i].first_season <= later.first_season }
     }
@@ -219,9 +221,21 @@ pub spec fn are_all_partnerships(pairs: [Pairing], all: [Partnership]) -> Bool {
     }
 }
 
+// Each of a bird's partnerships is over before its next begins.
+pub spec fn are_apart(all: [Partnership]) -> Bool {
+  every j, later in all {
+    every i in 0..j {
+      every bird in later.birds {
+        if all[i].birds.has(bird) { all[i].last_season < later.first_season }
+      }
+    }
+  }
+}
+
 pub fn find_partnerships(pairs: [Pairing], known: Lives) -> List<Partnership> {
   proved require is_history(pairs)
   claim are_all_partnerships(pairs, result)
+  claim are_apart(result)
   claim every found in result {
     is_ending(pairs, known, found.birds, found.last_season, found.ending)
   }
@@ -290,7 +304,13 @@ pub spec fn are_changes(all: [Partnership], changes: [PartnerChange]) -> Bool {
 
 // A bird that returns to its last partner, after that one's time with another, hasn't changed.
 pub fn find_changes(all: [Partnership]) -> List<PartnerChange> {
+  proved require are_apart(all)
+  proved require every found in all {
+    found.birds[0] != found.birds[1] and found.first_season <= found.last_season
+  }
+
   claim are_changes(all, result)
+  claim result.all_distinct(change => (change.bird, change.season))
   claim every change in result {
     any former in all { follows(change, former) }
   }
@@ -299,6 +319,13 @@ pub fn find_changes(all: [Partnership]) -> List<PartnerChange> {
   for at, current in all {
     // This is what lets `find_change` look up the former partnership, and not search for it.
     invariant is_latest(latest, all, at)
+    invariant every change in changes {
+      any i in 0..at {
+        all[i].birds.has(change.bird) and all[i].first_season == change.season
+      }
+    }
+
+    invariant changes.all_distinct(change => (change.bird, change.season))
 
     [one, other] = current.birds
     if find_change(all, latest, one, at) is some(change) { changes.push(change) }

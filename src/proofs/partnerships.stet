@@ -37,6 +37,18 @@ spec fn is_successor(pairs: [Pairing], period: Period, next: Successor) -> Bool 
     }
 }
 
+spec fn follow_in_turn(periods: [Period]) -> Bool {
+  every j, later in periods {
+    every i in 0..j {
+      every bird in later.birds {
+        if periods[i].birds.has(bird) {
+          periods[i].successor is not none and periods[i].last_season < later.first_season
+        }
+      }
+    }
+  }
+}
+
 spec fn has_all(periods: [Period], done: [Pairing]) -> Bool {
   every pair in done {
     any period in periods {
