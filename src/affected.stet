@@ -171,6 +171,8 @@ pub fn find_affected(checks: [Check], old_birds: [Bird], new_birds: [Bird]) -> A
 
   before = conclude(old_birds, checks)
   after = conclude(new_birds, checks)
+
+  // The two lists of sightings line up, so they can be compared by position.
   proof sightings.same_readings(before.sightings, after.sightings, checks)
   prove every at, sighting in before.sightings {
     if every id: BirdId {

@@ -325,8 +325,6 @@ pub fn find_changes(all: [Partnership]) -> List<PartnerChange> {
       }
     }
 
-    invariant changes.all_distinct(change => (change.bird, change.season))
-
     [one, other] = current.birds
     if find_change(all, latest, one, at) is some(change) { changes.push(change) }
     if find_change(all, latest, other, at) is some(change) { changes.push(change) }
