@@ -4,15 +4,28 @@
 SPEC.md is a brief, so these were decided here. Each would change what the service reports.
 
 - **When does a season begin?** On 1 July, which suits birds that breed in the southern summer. A
-  colony of winter breeders would need another month.
+  colony of winter breeders would need another month: a chick that's banded on 20 June counts as an
+  adult on 5 July, and is then paired with its parent.
 - **What makes a pair?** Partners take turns at the nest, so they needn't be seen together. Two
   adults identified in one burrow in one season are a pair, unless a third was there too, or either
   makes another such couple that season. So one visit by a known stranger leaves the pair unsettled.
+- **Should a third bird that isn't identified unsettle a pair?** It only does if its reading is
+  ambiguous and fits neither partner. So a check of `E23`, `E24` and `E2?` still makes a pair, though
+  it has three birds, and so does one whose third number isn't on record.
+- **Must a likely parent have been there before the chick was banded?** No, any time that season will
+  do. So a pair that's first found in June is given a chick that was banded there in December.
 - **When is "afterward"?** On or after the day by which either bird and a new partner had both turned
   up in a burrow. Merely outliving the last sighting together isn't enough, since the two may have
   stayed a pair. Nor is a sighting earlier in that season, since the bird may have died in between.
 - **Is a band's number ever used again?** No. A number that's on record is refused, even after its
   bird has died.
+- **Should a death or a late replacement be refused if it contradicts a later sighting?** It isn't,
+  and nobody is told. A partial reading from after its date may then identify another bird.
+- **Should a death go with a band that's split off?** It stays with the old bird, even if the body
+  wore that band, so a warden has to move it.
+- **Should a volunteer's checks be limited?** They aren't. With 20,000 birds, about 5,000 checks of
+  ten readings such as `*1?1?1?1*` make a report take 12 seconds and a correction fail, until they're
+  withdrawn one by one.
 
 ## Rules that must always hold
 1. A partial number identifies a bird only when exactly one candidate fits that date.
@@ -42,4 +55,9 @@ SPEC.md is a brief, so these were decided here. Each would change what the servi
 - A correction's report is kept as it was at the time. It lists each sighting that gained or lost a
   candidate. Any other conclusion that was altered is in both `removed` and `added`.
 - Only corrections and withdrawals of bands report what they affect. Deaths and late entries don't.
+- `?season=` finds a partnership or a period of occupancy only by a season in which it was observed,
+  and not by one with no news that it lasted through.
+- A query parameter that a route doesn't have is ignored, as in `/partnerships?burrow=`.
+- Corrections that are sent at once are saved one at a time. In a large colony, some of a burst may
+  get 503, and then have changed nothing.
 - Two reports run at a time. One that has waited 20 seconds for its turn gets 503.

@@ -31,7 +31,8 @@ a pair. The correction then reports that `E88*` fits no bird, `E10???` fits both
 
 Each takes a bearer token. Anyone with one may read the colony's records and enter checks, and the
 other writes and the accounts are for wardens. A write may be retried safely under the same
-`Idempotency-Key` header. Fields in brackets are optional.
+`Idempotency-Key` header, though asking for a token again gives another. Fields in brackets are
+optional.
 
 | Route | Takes |
 |-|-|
@@ -107,6 +108,7 @@ or written as JSON. They don't see what a SQL statement does, and say nothing of
 panics, which gets a 500.
 
 Checked as it runs:
+- In each route's transaction, that the caller's token hasn't been revoked or replaced.
 - On every report and correction, that the birds were loaded in order of id, with no id twice.
 - By the database at each commit, that a number is on record only once, and that each bird has a
   band, no two from one day, none from after its death, and a chick's band only as its first.
