@@ -1,0 +1,60 @@
+// A warden's entries on one server, with what each should lead to. Each part goes on from the last.
+import keys
+import server/scenarios
+import ./helpers { add_burrows, band_bird, report, see, warden, with_server }
+
+with scenarios
+with Keys, keys.KeyChecks = helpers.fake_keys()
+
+test "a warden's logbook leads to the right reports" {
+  with_server(() => {
+    add_burrows(["U", "V", "X", "Y", "Z"])
+    late_chick()
+    late_chick_half_read()
+  })
+}
+
+fn bird_with(number: Str) -> Int { warden().get("/birds?number={number}").int_at("items.0.id") }
+
+// The identity of the last reading in the latest check of that burrow.
+fn last_identity(burrow: Str) -> Text {
+  seen = warden().get("/sightings?burrow={burrow}")
+  seen.json_at("items.{seen.int_at("items.size") - 1}.identity")
+}
+
+fn identified(bird: Int) -> Text { "\{\"status\":\"identified\",\"bird\":{bird}}" }
+
+// The only pair in that burrow and season.
+fn pair_in(burrow: Str, season: Int) -> Text {
+  pairs = warden().get("/pairings?burrow={burrow}&season={season}")
+  expect pairs.int_at("items.size") == 1
+  pairs.json_at("items.0.birds")
+}
+
+fn late_chick() {
+  (h1, h2) = (band_bird("H1"), band_bird("H2"))
+  see("Z", "2020-12-01", ["H1", "H2"])
+  banding = `{"number":"H3","date":"2021-06-20","burrow":"Z","is_chick":true}`
+  h3 = warden().post("/birds", banding).int_at("id")
+  see("Z", "2021-07-05", ["H1", "H3"])
+  expect last_identity("Z") == identified(h3)
+  see("Z", "2021-11-01", ["H2"])
+
+  expect pair_in("Z", 2020) == "[{h1},{h2}]" and pair_in("Z", 2021) == "[{h1},{h2}]"
+  expect report("/partnerships")
+    == `[{"birds":[1,2],"first_season":2020,"last_season":2021,"seasons":[2020,2021],"ending":"open"}]`
+  expect report("/pairings?bird={h3}") == "[]" and report("/occupancy?bird={h3}") == "[]"
+  expect report("/chicks")
+    == `[{"chick":3,"season":2020,"burrow":"Z","likely_parents":[1,2],"other_adults":[]}]`
+}
+
+fn late_chick_half_read() {
+  (h1, h2, h3, j3) = (bird_with("H1"), bird_with("H2"), bird_with("H3"), band_bird("J3"))
+  half_read = helpers.enter_check(warden(), "Z", "2021-07-08", ["?3"])
+  expect half_read.text_at("sightings.0.identity.status") == "ambiguous"
+  expect half_read.json_at("sightings.0.candidates") == "[{h3},{j3}]"
+  expect pair_in("Z", 2021) == "[{h1},{h2}]"
+
+  see("Y", "2022-07-01", ["H3", "J3"])
+  expect pair_in("Y", 2022) == "[{h3},{j3}]"
+}
