@@ -53,6 +53,12 @@ spec fn have_parted(
   }
 }
 
+spec fn is_reported_as_adult(found: Conclusions, id: BirdId, season: Season) -> Bool {
+  (any pair in found.pairings { pair.season == season and pair.birds.has(id) })
+    or (any period in found.occupancy { period.bird == id and period.seasons.has(season) })
+    or any chick in found.chicks { chick.season == season and chick.likely_parents.has(id) }
+}
+
 pub fn conclude(flock: [Bird], checks: [Check]) -> Conclusions {
   require birds.are_in_order(flock)
 
@@ -134,6 +140,16 @@ pub fn conclude(flock: [Bird], checks: [Check]) -> Conclusions {
   claim every chick in result.chicks {
     every other in result.chicks {
       other.season != chick.season or not other.likely_parents.has(chick.chick)
+    }
+  }
+
+  // No bird is a partner, an occupant or a parent in the season of its chick's band, or the next.
+  claim every bird in flock {
+    every band in bird.bands {
+      if band.is_chick {
+        not is_reported_as_adult(result, bird.id, calendar.season_of(band.fitted_on))
+          and not is_reported_as_adult(result, bird.id, calendar.season_of(band.fitted_on) + 1)
+      }
     }
   }
 

@@ -62,7 +62,7 @@ fn Model.bird(self, id: BirdId) -> Bird {
 
 fn Model.is_chick(self, id: BirdId, season: Int) -> Bool {
   first = @bird(id).bands[0]
-  first.is_chick and season_of(first.fitted_on) == season
+  first.is_chick and season - season_of(first.fitted_on) is 0 | 1
 }
 
 fn Model.dates_in(self, id: BirdId, burrow: Str, season: Int) -> List<Date> {
@@ -249,14 +249,16 @@ test "the conclusions agree with a plain model" {
   expect kinds == Set.of(["separated", "death", "unknown"])
 }
 
-test "no bird is its own partner or parent, or breeds in the season that it hatched" (seed: u64) {
+test "no bird is its own partner, or grown before its third season" (seed: u64) {
   colony = some_colony(seed)
   found = conclude(colony.flock, colony.checks)
   expect found.pairings.all(pair => pair.birds[0] != pair.birds[1])
   for chick in found.chicks {
-    expect found.pairings.all(pair => pair.season > chick.season or not pair.birds.has(chick.chick))
+    grown = samples.day("{chick.season + 2}-07-01")
+    expect found.pairings.all(pair => pair.since >= grown or not pair.birds.has(chick.chick))
+    expect found.occupancy.all(period => period.first_seen >= grown or period.bird != chick.chick)
     expect found.chicks.all(
-      other => other.season > chick.season or not other.likely_parents.has(chick.chick)
+      other => other.season > chick.season + 1 or not other.likely_parents.has(chick.chick)
     )
   }
 }

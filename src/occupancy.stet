@@ -16,9 +16,19 @@ pub data Occupancy is Json {
   seasons: List<Season>,
 }
 
+spec fn is_from_nests(found: [Nest], period: Occupancy) -> Bool {
+  every season in period.seasons {
+    any nest in found {
+      nest.season == season and any stay in nest.adults { stay.bird == period.bird }
+    }
+  }
+}
+
 // A season with no news doesn't end a period. One in which the bird was only found elsewhere does,
 // as does one in which another pair had the burrow. The nests have to be in order of season.
 pub fn find_occupancy(found: [Nest], pairs: [Pairing]) -> List<Occupancy> {
+  claim every period in result { is_from_nests(found, period) }
+
   var in_a_burrow = Set<(BirdId, Season)>(), held_by_a_pair = Set<(Burrow, Season)>()
   for nest in found {
     for stay in nest.adults { in_a_burrow.add((stay.bird, nest.season)) }
