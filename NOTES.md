@@ -4,8 +4,7 @@
 SPEC.md is a brief, so these were decided here. Each would change what the service reports.
 
 - **When does a season begin?** On 1 July, which suits birds that breed in the southern summer. A
-  colony of winter breeders would need another month: a chick that's banded on 20 June counts as an
-  adult on 5 July, and is then paired with its parent.
+  colony of winter breeders would need another month.
 - **What makes a pair?** Partners take turns at the nest, so they needn't be seen together. Two
   adults identified in one burrow in one season are a pair, unless a third was there too, or either
   makes another such couple that season. So one visit by a known stranger leaves the pair unsettled.
@@ -36,6 +35,8 @@ SPEC.md is a brief, so these were decided here. Each would change what the servi
    conclusion that changed.
 6. Only wardens change the record of bands and deaths.
 7. Once a token is revoked or replaced, it no longer works, even for a request that was still arriving.
+8. A bird is never a partner, an occupant or a likely parent in the season when it was banded as a
+   chick, or the next.
 
 ## Other rules
 - Case, spaces and hyphens aren't part of a band's number, which has up to 12 letters or digits.
@@ -44,8 +45,7 @@ SPEC.md is a brief, so these were decided here. Each would change what the servi
 - Each reading is matched alone. One isn't settled by ruling out a bird that another identified.
 - A date has to be from 1900 to today, by New Zealand's clocks.
 - A check or a banding has to name a burrow that a warden has listed. Case doesn't matter in its name.
-- A bird that's banded as a chick is no adult in that season, wherever it's seen. A chick that's never
-  banded isn't on record.
+- A chick that's never banded isn't on record.
 - A replacement may be entered late, between two of a bird's bands, but not before its first.
   Readings of the old number from after its date then stop matching that bird.
 - A death is accepted even if there are later sightings, which then stop matching that bird.

@@ -65,10 +65,12 @@ correction about two.
   fitting to the day of its next band or its death, counting both days. A sighting is `identified`
   if it has one candidate, and otherwise `ambiguous` or `unmatched`.
 - **Seasons** run from 1 July to 30 June, and are named for their first year.
+- **Chicks.** A bird that's banded as a chick is no adult in that season or the next, wherever it's
+  seen. Sightings still identify it, and `/chicks` lists it once, in the season of its banding.
 - **Pairings.** Two adults that were identified or banded in a burrow in a season are a pair. They
   aren't if a third was there too, if either makes another couple that season, or if one was dead
   before the other turned up. An ambiguous reading is a third bird if it can't be either of them or a
-  chick that was banded there.
+  chick that was banded there, that season or the one before.
 - **Partnerships** last until either bird has another partner. The ending is then `death` if one had
   died by that date, `separated` if both were alive on that date or later, and otherwise
   `unknown`. The date is the new pairing's `since`, by which both of its birds had turned up. With no
@@ -94,7 +96,8 @@ Proved, for any birds and checks:
   went on to a new partner, neither had died by then, and each was given a band, or identified in a
   sighting, on that date or later.
 - **Chicks.** Every bird that was banded as a chick is listed once, with exactly the likely parents
-  that the rule above gives. No chick is its own parent.
+  that the rule above gives. No chick is its own parent. None is a partner, a likely parent or listed
+  in a period of occupancy for the season when it was banded, or the next.
 - **Replacements.** Replacing a band never asks for write access to the birds, whose rows are the
   bird count, or to the checks or the corrections. It only writes by one call of the function that
   adds a band, with the bird, number, date and burrow that were sent. One more band on a bird changes

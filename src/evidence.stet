@@ -1,7 +1,7 @@
 // What the records say about each burrow, in the terms that the claims use. None of this is built,
 // and the code that it judges calls none of it.
 import time { Date }
-import ./birds { Bird, BirdId }
+import ./birds { Band, Bird, BirdId }
 import ./burrow { Burrow }
 import ./calendar { Season, season_of }
 import ./sightings { Sighting }
@@ -41,10 +41,14 @@ pub spec fn was_alive_from(flock: [Bird], seen: [Sighting], id: BirdId, date: Da
   any later: Date { later >= date and was_alive_on(flock, seen, id, later) }
 }
 
+// It was fitted to a chick in that season or the one before.
+spec fn marks_chick_in(band: Band, season: Season) -> Bool {
+  band.is_chick and season - 1 <= season_of(band.fitted_on) <= season
+}
+
 pub spec fn is_chick_in(flock: [Bird], id: BirdId, season: Season) -> Bool {
   any bird in flock {
-    bird.id == id
-      and any band in bird.bands { band.is_chick and season_of(band.fitted_on) == season }
+    bird.id == id and any band in bird.bands { marks_chick_in(band, season) }
   }
 }
 
@@ -70,21 +74,22 @@ pub spec fn was_adult_in(
   }
 }
 
-pub spec fn hatched_in(flock: [Bird], id: BirdId, burrow: Burrow, season: Season) -> Bool {
+// It's a chick in that season, and was banded as one in that burrow.
+pub spec fn is_chick_of(flock: [Bird], id: BirdId, burrow: Burrow, season: Season) -> Bool {
   any bird in flock {
-    bird.id == id and any band in bird.bands {
-      band.is_chick and band.burrow == some(burrow) and season_of(band.fitted_on) == season
-    }
+    bird.id == id
+      and any band in bird.bands { marks_chick_in(band, season) and band.burrow == some(burrow) }
   }
 }
 
-// It can't have been one of the adults that were found there that season, or one of their chicks.
+// It can't have been one of the adults that were found there that season, or one of the burrow's
+// chicks.
 pub spec fn is_stranger(flock: [Bird], seen: [Sighting], sighting: Sighting) -> Bool {
   season = season_of(sighting.date)
   sighting.identity == :ambiguous and every bird in flock {
     if birds.is_candidate(bird, sighting.reading, sighting.date) {
       not was_adult_in(flock, seen, bird.id, sighting.burrow, season)
-        and not hatched_in(flock, bird.id, sighting.burrow, season)
+        and not is_chick_of(flock, bird.id, sighting.burrow, season)
     }
   }
 }

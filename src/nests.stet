@@ -14,7 +14,7 @@ pub data Nest {
   season: Season,
   burrow: Burrow,
   adults: List<Stay> = [],     // in order of id
-  chicks: List<BirdId> = [],   // those that were banded here
+  chicks: List<BirdId> = [],   // those that were banded here, this season or last
   has_stranger: Bool = false,  // An ambiguous reading couldn't have been any of those birds.
 }
 
@@ -85,7 +85,12 @@ fn Survey.add_bandings(edit self) {
       invariant every b in bird.bands[..done] { has_banding(@flock, @nests, bird.id, b) }
 
       burrow = band.burrow else continue
-      if band.is_chick { @add_chick(bird.id, burrow, band.fitted_on) }
+      if band.is_chick {
+        season = season_of(band.fitted_on)
+        @add_chick(bird.id, burrow, season)
+        @add_chick(bird.id, burrow, season + 1)
+      }
+
       if not is_chick_on(bird, band.fitted_on) { @add_adult(bird.id, burrow, band.fitted_on) }
     }
   }
@@ -120,14 +125,14 @@ fn Survey.add_adult(edit self, id: BirdId, burrow: Burrow, date: Date) {
   proved require was_adult_on(@flock, @seen, id, burrow, date)
   claim keeps_all(old @nests, @nests) and has_adult(@nests, id, burrow, date)
 
-  nest_at(edit @nests, burrow, date).add_adult(id, date)
+  nest_at(edit @nests, burrow, season_of(date)).add_adult(id, date)
 }
 
-fn Survey.add_chick(edit self, id: BirdId, burrow: Burrow, date: Date) {
-  proved require evidence.hatched_in(@flock, id, burrow, season_of(date))
-  claim keeps_all(old @nests, @nests) and has_chick(@nests, id, burrow, season_of(date))
+fn Survey.add_chick(edit self, id: BirdId, burrow: Burrow, season: Season) {
+  proved require evidence.is_chick_of(@flock, id, burrow, season)
+  claim keeps_all(old @nests, @nests) and has_chick(@nests, id, burrow, season)
 
-  nest_at(edit @nests, burrow, date).chicks.push(id)
+  nest_at(edit @nests, burrow, season).chicks.push(id)
 }
 
 fn Survey.add_if_stranger(edit self, by_id: Map<BirdId, Bird>, sighting: Sighting) {
@@ -136,7 +141,7 @@ fn Survey.add_if_stranger(edit self, by_id: Map<BirdId, Bird>, sighting: Sightin
   claim keeps_all(old @nests, @nests) and has_strangers(@flock, @seen, @nests, [sighting])
 
   spec before = @nests
-  edit nest = nest_at(edit @nests, sighting.burrow, sighting.date)
+  edit nest = nest_at(edit @nests, sighting.burrow, season_of(sighting.date))
   proof residents_are_known(@flock, @seen, before, nest)
   if not nest.could_hold(by_id, sighting) {
     prove evidence.is_stranger(@flock, @seen, sighting)
@@ -154,14 +159,13 @@ fn Survey.in_order(self, nest: Nest) -> Nest {
   Nest { ..nest, adults: nest.adults.sorted_by(stay => stay.bird) }
 }
 
-fn nest_at(edit nests: Nests, burrow: Burrow, date: Date) -> edit Nest {
-  season = season_of(date)
+fn nest_at(edit nests: Nests, burrow: Burrow, season: Season) -> edit Nest {
   nests.get_or_insert_by((season, burrow), () => Nest { season, burrow })
 }
 
-// A bird that's banded as a chick is a chick for all of that season.
+// A bird that's banded as a chick is a chick for all of that season and the next.
 fn is_chick_on(bird: Bird, date: Date) -> Bool {
-  bird.bands.any(band => band.is_chick and season_of(band.fitted_on) == season_of(date))
+  bird.bands.any(band => band.is_chick and 0 <= season_of(date) - season_of(band.fitted_on) <= 1)
 }
 
 fn Nest.add_adult(edit self, bird: BirdId, date: Date) {

@@ -41,6 +41,9 @@ pub fn find_occupancy(found: [Nest], pairs: [Pairing]) -> List<Occupancy> {
   var periods = List<Occupancy>(), latest = Map<(BirdId, Burrow), Size>()
   for nest in found {
     for stay in nest.adults {
+      invariant every period in periods { is_from_nests(found, period) }
+      invariant every key, at in latest { at < periods.size and periods[at].bird == key.0 }
+
       if latest.get((stay.bird, nest.burrow)) is some(at) {
         edit period = periods[at]
         has_left = any season in calendar.season_of(period.last_seen) + 1..nest.season {

@@ -50,6 +50,24 @@ test "a chick is neither a partner nor a third bird" {
   expect conclude(flock, taking_turns() + [with_chick]).pairings.size == 1
 }
 
+// Whether E11 and E12 are a pair, when they're found with E25, which was a chick in A1 in 2020.
+fn is_pair_despite(reading: Str, burrow: Str, date: Str) -> Bool {
+  flock = samples.adults() + [samples.chick(5, "E25", "A1", each("2020-07-01", "2021-06-30"))]
+  conclude(flock, [seen(burrow, date, ["E11", "E12", reading])]).pairings.size == 1
+}
+
+test "a chick is no adult in any burrow until the end of its second season" {
+  burrow = each("A1", "A2")
+  expect is_pair_despite("E25", burrow, "2022-06-30")
+  expect not is_pair_despite("E25", burrow, "2022-07-01")
+}
+
+test "a reading that could be last season's chick is only excused in the chick's own burrow" {
+  expect is_pair_despite("E2?", "A1", "2022-06-30")
+  expect not is_pair_despite("E2?", "A2", "2022-06-30")
+  expect not is_pair_despite("E2?", "A1", "2022-07-01")
+}
+
 test "a bird isn't paired with one that was first seen after its death" {
   var flock = samples.adults()
   flock[1].died_on = samples.day("2021-01-09")

@@ -29,6 +29,13 @@ test "a chick isn't its own parent" {
   expect parents_from([seen("A1", "2021-03-01", ["C5"])]) == "[] []"
 }
 
+test "last season's chick isn't the parent of this season's" {
+  flock = [samples.chick(5, "C5", "A1", "2021-06-20"), samples.chick(6, "C6", "A1", "2022-02-01")]
+  chicks = conclude(flock, [seen("A1", "2021-07-05", ["C5"])]).chicks
+  expect chicks.map(chick => "{chick.season} {chick.likely_parents} {chick.other_adults}")
+    == ["2020 [] []", "2021 [] []"]
+}
+
 test "a chick that was banded outside any burrow is listed without parents" {
   band = birds.Band { ..samples.band("C5", "2021-02-01"), is_chick: true }
   expect conclude([samples.bird(5, [band])], []).chicks == [

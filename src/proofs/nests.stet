@@ -13,7 +13,7 @@ spec fn is_borne_out(flock: [Bird], seen: [Sighting], nest: Nest) -> Bool {
       season_of(stay.first_seen) == nest.season
         and was_adult_on(flock, seen, stay.bird, nest.burrow, stay.first_seen)
     })
-    and (every id in nest.chicks { evidence.hatched_in(flock, id, nest.burrow, nest.season) })
+    and (every id in nest.chicks { evidence.is_chick_of(flock, id, nest.burrow, nest.season) })
     and (if nest.has_stranger { evidence.had_stranger(flock, seen, nest.burrow, nest.season) })
 }
 
@@ -37,8 +37,9 @@ spec fn has_chick(nests: Nests, id: BirdId, burrow: Burrow, season: Season) -> B
 spec fn has_banding(flock: [Bird], nests: Nests, id: BirdId, band: Band) -> Bool {
   if band.burrow is some(burrow) {
     season = season_of(band.fitted_on)
-    (if band.is_chick { has_chick(nests, id, burrow, season) })
-      and (evidence.is_chick_in(flock, id, season) or has_adult(nests, id, burrow, band.fitted_on))
+    (if band.is_chick {
+      has_chick(nests, id, burrow, season) and has_chick(nests, id, burrow, season + 1)
+    }) and (evidence.is_chick_in(flock, id, season) or has_adult(nests, id, burrow, band.fitted_on))
   }
 }
 
@@ -91,6 +92,6 @@ proof fn residents_are_known(flock: [Bird], seen: [Sighting], nests: Nests, nest
   claim every bird in flock {
     lives_in(nest, bird.id)
       == (evidence.was_adult_in(flock, seen, bird.id, nest.burrow, nest.season)
-        or evidence.hatched_in(flock, bird.id, nest.burrow, nest.season))
+        or evidence.is_chick_of(flock, bird.id, nest.burrow, nest.season))
   }
 }
