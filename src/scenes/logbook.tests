@@ -1,7 +1,9 @@
 // A warden's entries on one server, with what each should lead to. Each part goes on from the last.
 import keys
 import server/scenarios
-import ./helpers { add_burrows, band_bird, report, see, warden, with_server }
+import ./helpers {
+  add_burrows, band_bird, record_death, replace_band, report, see, warden, with_server,
+}
 
 with scenarios
 with Keys, keys.KeyChecks = helpers.fake_keys()
@@ -11,6 +13,9 @@ test "a warden's logbook leads to the right reports" {
     add_burrows(["U", "V", "X", "Y", "Z"])
     late_chick()
     late_chick_half_read()
+    mistyped_death()
+    mistyped_replacement()
+    replacement_that_still_fits()
   })
 }
 
@@ -57,4 +62,41 @@ fn late_chick_half_read() {
 
   see("Y", "2022-07-01", ["H3", "J3"])
   expect pair_in("Y", 2022) == "[{h3},{j3}]"
+}
+
+fn mistyped_death() {
+  (e101, _, _) = (band_bird("E101"), band_bird("E102"), band_bird("F200"))
+  for year in 2020..=2022 { see("X", "{year}-11-01", ["E101", "F200"]) }
+  see("U", "2022-11-05", ["E10?"])
+
+  refused = record_death(e101, "2020-12-01")
+  expect refused.status() == 409 and refused.text_at("code") == "seen_later"
+  expect refused.text_at("error").contains("2 sightings")
+  expect refused.text_at("error").contains("check 7, of burrow X on 2021-11-01")
+  expect warden().get("/birds/{e101}").json_at("died_on") == "null"
+  expect warden().get("/pairings?bird={e101}").int_at("items.size") == 3
+}
+
+fn mistyped_replacement() {
+  e101 = bird_with("E101")
+  expect record_death(e101, "2022-11-01").status() == 201
+  expect last_identity("U") == identified(bird_with("E102"))
+  expect warden().delete("/birds/{e101}/death").status() == 204
+
+  refused = replace_band(e101, "G900", "2021-11-01")
+  expect refused.status() == 409 and refused.text_at("code") == "seen_later"
+  expect refused.text_at("error").contains("1 sighting ")
+  expect refused.text_at("error").contains("check 8, of burrow X on 2022-11-01")
+
+  confirmed = `{"number":"G900","date":"2021-11-01","is_confirmed":true}`
+  expect warden().post("/birds/{e101}/replacements", confirmed).status() == 201
+  expect warden().get("/checks/8").text_at("sightings.0.identity.status") == "unmatched"
+  expect warden().get("/census").int_at("birds") == 7
+}
+
+fn replacement_that_still_fits() {
+  m510 = band_bird("M510")
+  see("U", "2023-11-01", ["M5*"])
+  expect replace_band(m510, "M520", "2022-01-01").status() == 201
+  expect last_identity("U") == identified(m510)
 }
