@@ -1,4 +1,4 @@
-// Generated colonies are entered through the API, and then their bands are corrected or replaced.
+// Generated colonies are entered through the API, and then given corrections, new bands and deaths.
 // What the server says is compared with a plain list of birds, and with its own earlier reports.
 import json
 import keys
@@ -127,6 +127,87 @@ test "a replacement adds one band to its bird, and keeps the birds and their his
 
 fn Served.sightings_before(self, date: Date) -> List<Sighting> {
   @found.sightings.filter(sighting => sighting.date < date)
+}
+
+// ## Entries that later sightings contradict
+
+// A death or a replacement. `flock` has the birds that it would leave, if those are possible.
+data Entry { path: Text, body: json.Writer, flock: List<Bird>? }
+
+fn some_entry(edit rng: Rng, kind: Str, flock: [Bird], at: Int) -> Entry {
+  (bird, date) = (flock[at], some_date(edit rng))
+  path = "/birds/{bird.id}/{kind}"
+  if kind == "death" {
+    var after = copy flock
+    after[at].died_on = date
+    is_allowed = bird.died_on is none and is_possible(after[at])
+    body = json.object().put("date", date)
+    return Entry { path, body, flock: if is_allowed { after } else { none } }
+  }
+
+  band = samples.band(some_number(edit rng), "{date}")
+  is_banded = bird.bands[0].fitted_on <= date
+  after = if is_banded { edited(flock, none, band, bird.id) } else { none }
+  Entry { path, body: banding(band), flock: after }
+}
+
+// They're in order of date, and then of check.
+fn Served.sightings_of(self, id: BirdId) -> List<Sighting> {
+  @found.sightings.filter(sighting => sighting.identity is :identified(known) and known.bird == id)
+}
+
+// Sends each entry unconfirmed, and confirms it if it's refused. Returns what became of each.
+fn try_entries(seed: u64, kinds: [Str]) -> Set<Text> {
+  var colony = some_colony(seed), rng = random.new(~seed), outcomes = Set<Text>()
+  enter(colony)
+  var before = served(colony)
+  for kind in kinds {
+    at = rng.below(before.flock.size)
+    (id, entry) = (before.flock[at].id, some_entry(edit rng, kind, before.flock, at))
+    reply = warden().post(entry.path, (copy entry.body).finish())
+    confirmed = (copy entry.body).put("is_confirmed", true).finish()
+    flock = entry.flock else {
+      expect reply.status() == 409 and not reply.contains("seen_later")
+      outcomes.add("{kind} impossible")
+      continue
+    }
+
+    lost = before.sightings_of(id).filter(sighting => {
+      not model.candidates(flock, "{sighting.reading}", sighting.date).has(id)
+    })
+
+    if lost.first() is some(first) {
+      expect reply.status() == 409 and reply.text_at("code") == "seen_later"
+      expect reply.contains(" {lost.size} sighting")
+      expect reply.contains("check {first.check_id}, of burrow {first.burrow} on {first.date}")
+      expect listed<Bird>("/birds") == before.flock
+      expect warden().post(entry.path, confirmed).status() == 201
+    } else {
+      expect reply.status() == 201
+    }
+
+    colony.flock = flock
+    after = served(colony)
+    (had, has) = (before.sightings_of(id), after.sightings_of(id))
+    expect had.all(sighting => has.has(sighting)) == (reply.status() == 201)
+    outcomes.add("{kind} {reply.status()}")
+    before = after
+  }
+
+  outcomes
+}
+
+const entries: [Str] = ["replacements", "death", "replacements", "death", "replacements", "death"]
+
+test "a death or a replacement only costs its bird a sighting once it's confirmed" (seed: u64) {
+  set_time_limit(120s)
+  with_server(() => { _ = try_entries(seed, entries) })
+}
+
+// If the generator changes, this may need another seed.
+test "generated deaths and replacements are each accepted, contradicted and impossible" {
+  set_time_limit(120s)
+  with_server(() => { expect try_entries(1, entries + entries).size == 6 })
 }
 
 // ## Corrections
