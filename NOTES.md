@@ -18,8 +18,6 @@ SPEC.md is a brief, so these were decided here. Each would change what the servi
   stayed a pair. Nor is a sighting earlier in that season, since the bird may have died in between.
 - **Is a band's number ever used again?** No. A number that's on record is refused, even after its
   bird has died.
-- **Should a death or a late replacement be refused if it contradicts a later sighting?** It isn't,
-  and nobody is told. A partial reading from after its date may then identify another bird.
 - **Should a death go with a band that's split off?** It stays with the old bird, even if the body
   wore that band, so a warden has to move it.
 - **Should a volunteer's checks be limited?** They aren't. With 20,000 birds, about 5,000 checks of
@@ -37,6 +35,8 @@ SPEC.md is a brief, so these were decided here. Each would change what the servi
 7. Once a token is revoked or replaced, it no longer works, even for a request that was still arriving.
 8. A bird is never a partner, an occupant or a likely parent in the season when it was banded as a
    chick, or the next.
+9. Unless a warden confirms it, a bird's death or replacement never costs that bird a sighting that
+   identified it.
 
 ## Other rules
 - Case, spaces and hyphens aren't part of a band's number, which has up to 12 letters or digits.
@@ -47,8 +47,11 @@ SPEC.md is a brief, so these were decided here. Each would change what the servi
 - A check or a banding has to name a burrow that a warden has listed. Case doesn't matter in its name.
 - A chick that's never banded isn't on record.
 - A replacement may be entered late, between two of a bird's bands, but not before its first.
-  Readings of the old number from after its date then stop matching that bird.
-- A death is accepted even if there are later sightings, which then stop matching that bird.
+- `seen_later` is only given if no other refusal applies. It counts readings, so one check may count
+  twice.
+- Only the bird's own sightings need confirming. A new number may make another bird's ambiguous, and
+  withdrawing a death may too.
+- A check is never refused for contradicting a death or a replacement. Its reading just doesn't match.
 - A bird goes when its last band is moved or withdrawn. That's refused while it has a death on record.
 - A correction moves one band. The bird's other bands and its death stay where they are.
 - The database refuses to alter or remove a band without a correction, even by hand in SQL.

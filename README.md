@@ -40,8 +40,8 @@ optional.
 | `POST` or `DELETE /accounts/:id/token` | Gives a new token, or revokes it. The admin's is only changed by setting `ADMIN_TOKEN` and restarting |
 | `POST /burrows`, `GET /burrows` | `name` |
 | `POST /birds` | A first banding: `number`, `date`, [`burrow`, `is_chick`] |
-| `POST /birds/:id/replacements` | `number`, `date`, [`burrow`] |
-| `POST` or `DELETE /birds/:id/death` | `date`, which is the day it died or was found dead |
+| `POST /birds/:id/replacements` | `number`, `date`, [`burrow`, `is_confirmed`] |
+| `POST` or `DELETE /birds/:id/death` | `date`, which is the day it died or was found dead, [`is_confirmed`] |
 | `GET /birds`, `GET /birds/:id`, `GET /census` | `?number=` finds a bird by any band it has worn |
 | `GET /candidates?reading=&date=` | The birds that a reading could be |
 | `POST /checks` | `burrow`, `date`, `readings` (up to 10, one for each bird), [`note`] |
@@ -57,6 +57,12 @@ optional.
 The reports in the last three rows come whole, in `items`. Other lists are paged, so pass a page's
 `next` as `?after=`. With 20,000 birds and 300,000 checks, a report takes about a second, and a
 correction about two.
+
+A death or a replacement gets 409 `seen_later`, and changes nothing, if a sighting that identifies the
+bird would no longer have it as a candidate. The message counts those sightings, and names the earliest
+check. Ambiguous sightings and withdrawn checks don't count. If it's the sighting that's wrong, send
+the entry again with `"is_confirmed": true`. In that large colony, an entry from before every check
+takes about a second, and one with no check after it about 10 ms.
 
 ## How conclusions are drawn
 
@@ -102,6 +108,8 @@ Proved, for any birds and checks:
   bird count, or to the checks or the corrections. It only writes by one call of the function that
   adds a band, with the bird, number, date and burrow that were sent. One more band on a bird changes
   no sighting from a day on which it didn't wear that band, and so none from before it was fitted.
+- **Contradicted entries.** Given a bird before and after, the other birds and some checks, the
+  count of sightings that identified it and can no longer be it is exact, and each that's listed is one.
 - **Corrections.** Given the birds before and after, the report has exactly the pairings,
   partnerships, changes of partner, periods of occupancy and chicks that were removed or added. It
   has every sighting whose identity or candidates changed, with the candidates lost and gained.
@@ -124,5 +132,7 @@ Only tested:
 - The SQL and the JSON, and that a correction lists no sighting that didn't change. Generated colonies
   are entered, corrected and given new bands through the API. Each time, the reports are compared
   with that model, and what the warden was told is compared with the reports before and after.
+- That a death or a replacement is refused exactly when it would lose a sighting, and that the
+  message names the earliest. That's tried through the API on generated colonies.
 - Parsing readings, today's date on the island, the reports' filters, and who may do what.
 - Races, lost replies, crashes, and a large colony in the built program.

@@ -12,13 +12,17 @@ import ./access { Bearer, Member, Warden }
 import ./birds { Bird, BirdId }
 import ./burrow { Burrow }
 import ./calendar
+import ./contradictions { find_lost }
 import ./numbers { Number, Reading }
 import ./records { Saved }
 
 pub fn add_routes(edit router: http.Router<Bearer>) {
   router.change_then("POST /birds", band_new_bird, created_bird)
-  router.change_then("POST /birds/:id/replacements", replace_band, created_bird)
-  router.change_then("POST /birds/:id/death", record_death, created_bird)
+  router.with(records.whole_colony, group => {
+    group.change_then("POST /birds/:id/replacements", replace_band, created_bird)
+    group.change_then("POST /birds/:id/death", record_death, created_bird)
+  })
+
   router.change("DELETE /birds/:id/death", withdraw_death)
   router.query("GET /birds", list_birds)
   router.query("GET /birds/:id", show_bird)
@@ -34,7 +38,12 @@ fn band_new_bird(warden: Warden, edit tx: Tx, banding: Banding) -> Saved<BirdId>
   records.saved(id)
 }
 
-data Replacement is Json { number: Number, date: Date, burrow: Burrow? = none }
+data Replacement is Json {
+  number: Number,
+  date: Date,
+  burrow: Burrow? = none,
+  is_confirmed: Bool = false,
+}
 
 // One that's entered late may fall between two of the bird's bands.
 fn replace_band(warden: Warden, edit tx: Tx, id: BirdId, new: Replacement) -> Saved<BirdId> {
@@ -63,6 +72,7 @@ fn replace_band(warden: Warden, edit tx: Tx, id: BirdId, new: Replacement) -> Sa
   }
 
   add_band(warden, edit tx, id, Banding { number: new.number, date: new.date, burrow: new.burrow })
+  if not new.is_confirmed { check_not_seen_later(edit tx, bird, new.date) }
   records.saved(id)
 }
 
@@ -76,7 +86,7 @@ fn add_band(warden: Warden, edit tx: Tx, bird: BirdId, banding: Banding) {
     """)
 }
 
-data Death is Json { date: Date }
+data Death is Json { date: Date, is_confirmed: Bool = false }
 
 fn record_death(warden: Warden, edit tx: Tx, id: BirdId, death: Death) -> Saved<BirdId> {
   bird = error.found(records.find_bird(edit tx, id))
@@ -86,7 +96,32 @@ fn record_death(warden: Warden, edit tx: Tx, id: BirdId, death: Death) -> Saved<
   }
 
   tx.must_change("update {access.birds_to_edit(warden)} set died_on = {death.date} where id = {id}")
+
+  // The database refuses a death from before one of the bird's bands, so confirming wouldn't help.
+  is_possible = bird.bands.all(band => band.fitted_on <= death.date)
+  if is_possible and not death.is_confirmed { check_not_seen_later(edit tx, bird, death.date) }
   records.saved(id)
+}
+
+// Refuses the death or the replacement that has just been written, if it costs the bird a sighting.
+// Neither rules the bird out of a reading on or before its own date.
+fn check_not_seen_later(edit tx: Tx, was: Bird, date: Date) {
+  now = records.find_bird(edit tx, was.id) else panic("the entry left the bird on record")
+  later = records.load_checks(edit tx, access.checks().where("date > {date}"))
+
+  // Other birds could only make these ambiguous, so most entries needn't load them.
+  if find_lost(was, now, [], later).is_empty() { return }
+  others = records.load_birds(edit tx, access.birds().where("id <> {was.id}"))
+  lost = find_lost(was, now, others, later)
+  first = lost.first() else return
+
+  // The only outside text is a burrow's name, which has just letters, digits and hyphens.
+  count = if lost.size == 1 { "sighting" } else { "sightings" }
+  reason = error.any_text(
+    "The bird would lose {lost.size} {count} after that date. The earliest is in check {first.check_id}, of burrow {first.burrow} on {first.date}. If the entry is right, send it with is_confirmed."
+  )
+
+  fail error.conflict(reason, code: "seen_later")
 }
 
 fn withdraw_death(warden: Warden, edit tx: Tx, id: BirdId) {

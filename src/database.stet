@@ -120,5 +120,9 @@ pub Migrations is db.Schema {
           check (id <> 1 or token_hash is null)
         """,
     ),
+    db.step(
+      "index_burrow_check_by_date",
+      "create index concurrently if not exists burrow_check_by_date on burrow_check (date)",
+    ),
   ]
 }

@@ -7,6 +7,8 @@
 // - Replacing a band adds a bird. `replace_band` claims that it never writes to their table.
 // - Replacing a band loses a bird's history. The database only lets a correction alter or remove a
 //   band, and replacement.stet proves that one more band leaves the earlier sightings as they were.
+// - An unconfirmed death or replacement costs its bird a sighting. Both routes refuse one if
+//   `find_lost` finds any, and scenes/generated.tests compares the sightings before and after.
 // - A pair is called separated when one may have died, or a bird has two partners in a season.
 //   `conclude` claims that neither happens.
 // - A pair is missed or made up, or a chick is its own parent. `conclude` rules those out too.

@@ -6,7 +6,7 @@ import time { Date }
 import server/db { Tx }
 import server/http
 import server/row
-import ./access { Birds, Warden }
+import ./access { Birds, Checks, Warden }
 import ./birds { Band, Bird, BirdId }
 import ./burrow { Burrow }
 import ./numbers { Number }
@@ -35,11 +35,12 @@ pub fn find_bird(edit tx: Tx, id: BirdId) -> Bird? {
   found.pop()
 }
 
-// The limits for a route that loads every check, or a correction's report, which may list them all.
+// The limits for a route that may load every check, or a correction's report, which may list them
+// all.
 pub const whole_colony = http.Options { cpu: 20s, memory: 2 << 30, time_limit: 60s }
 
-pub fn load_checks(edit tx: Tx) -> List<Check> {
-  tx.all<Check>("select id, burrow, date, readings from {access.checks()} order by date, id")
+pub fn load_checks(edit tx: Tx, rows: sql.Rows<Checks>) -> List<Check> {
+  tx.all<Check>("select id, burrow, date, readings from {rows} order by date, id")
 }
 
 // The transaction has to give it a band.

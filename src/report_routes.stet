@@ -38,7 +38,7 @@ fn report<T: Copy + Owned>(
   // Each report holds the whole colony in memory, so a crowd of them has to take turns.
   items = slots.run_when_free("reports", () => 2, 20s, () => {
     (flock, checks) = db.snapshot(tx => {
-      (records.load_birds(edit tx, access.birds()), records.load_checks(edit tx))
+      (records.load_birds(edit tx, access.birds()), records.load_checks(edit tx, access.checks()))
     })
 
     request.compute(() => pick(conclusions.conclude(flock, checks)))

@@ -8,6 +8,7 @@ import json
 import os
 import subprocess
 import time
+import urllib.error
 import urllib.request
 from concurrent.futures import ThreadPoolExecutor
 
@@ -65,6 +66,19 @@ def items(path):
     return call(path)["items"]
 
 
+def seen_later(path, body):
+    """Returns the message with which the entry is refused."""
+    began = time.monotonic()
+    try:
+        call(path, body)
+    except urllib.error.HTTPError as reply:
+        print(f"{time.monotonic() - began:6.2f} s  {path} (refused)", flush=True)
+        answer = json.load(reply)
+        assert (reply.code, answer.get("code")) == (409, "seen_later"), answer
+        return answer["error"]
+    raise AssertionError(f"{path} accepted {body}")
+
+
 def run_sql(statements):
     psql = ["psql", "-q", "-v", "ON_ERROR_STOP=1", os.environ["DATABASE_URL"]]
     subprocess.run(psql, input=statements, text=True, check=True, stdout=subprocess.DEVNULL)
@@ -120,6 +134,32 @@ def check_writes():
     assert len(affected["pairings"]["removed"]) == 10
 
 
+def check_contradicted_entries():
+    # Every check is after this date. Bird 31 is read in full twice in each of its five seasons, and
+    # its last four digits fit another bird too.
+    early = f"{FIRST_SEASON}-10-01"
+    for path, body in [("/birds/31/death", {}), ("/birds/31/replacements", {"number": "Z31"})]:
+        message = seen_later(path, {**body, "date": early})
+        assert "10 sightings" in message and f"burrow B3 on {FIRST_SEASON}-11-02" in message, message
+
+    assert call("/birds/31/death", {"date": early, "is_confirmed": True})["died_on"] == early
+
+    # A chick that was never seen again contradicts nothing, though nearly every check is later.
+    assert call("/birds/37/death", {"date": "2011-03-01"})["died_on"] == "2011-03-01"
+
+    # These have no check after them, so they read none. Reading them all takes about 0.4 s.
+    def fastest(path, body):
+        times = []
+        for b in range(100, 110):
+            began = time.monotonic()
+            call(path.format(10 * b), body(b))
+            times.append(time.monotonic() - began)
+        return min(times)
+
+    assert fastest("/birds/{}/replacements", lambda b: {"number": f"Z{b}", "date": "2023-01-01"}) < 0.1
+    assert fastest("/birds/{}/death", lambda b: {"date": "2024-01-01"}) < 0.1
+
+
 def check_largest_correction():
     # Each of these 450,000 readings loses a candidate when a number no longer begins with E.
     run_sql("""
@@ -138,6 +178,7 @@ try:
     run_sql(HISTORY)
     check_reports()
     check_writes()
+    check_contradicted_entries()
     check_largest_correction()
 finally:
     server.terminate()

@@ -40,7 +40,7 @@ fn enter(colony: Colony) {
 }
 
 fn replace(bird: BirdId, band: Band) -> Reply {
-  warden().post("/birds/{bird}/replacements", banding(band).finish())
+  warden().post("/birds/{bird}/replacements", banding(band).put("is_confirmed", true).finish())
 }
 
 fn listed<T: json.Json + Owned>(path: Str) -> List<T> { json.decode<List<T>>(report(path)) }
@@ -168,6 +168,7 @@ fn try_entries(seed: u64, kinds: [Str]) -> Set<Text> {
     confirmed = (copy entry.body).put("is_confirmed", true).finish()
     flock = entry.flock else {
       expect reply.status() == 409 and not reply.contains("seen_later")
+      expect warden().post(entry.path, confirmed).body == reply.body
       outcomes.add("{kind} impossible")
       continue
     }
@@ -207,7 +208,7 @@ test "a death or a replacement only costs its bird a sighting once it's confirme
 // If the generator changes, this may need another seed.
 test "generated deaths and replacements are each accepted, contradicted and impossible" {
   set_time_limit(120s)
-  with_server(() => { expect try_entries(1, entries + entries).size == 6 })
+  with_server(() => { expect try_entries(2, entries + entries).size == 6 })
 }
 
 // ## Corrections
