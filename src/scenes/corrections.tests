@@ -2,15 +2,11 @@ import keys
 import tasks
 import server/scenarios { Reply }
 import ./helpers {
-  add_burrows, band_bird, record_death, replace_band, report, see, warden, with_server,
+  add_burrows, band_bird, correct, record_death, replace_band, report, see, warden, with_server,
 }
 
 with scenarios
 with Keys, keys.KeyChecks = helpers.fake_keys()
-
-fn correct(band: Int, fields: Str) -> Reply {
-  warden().post("/bands/{band}/corrections", `{"reason":"See the field book.",` + fields + "}")
-}
 
 fn withdraw(band: Int) -> Reply {
   warden().post("/bands/{band}/withdrawal", `{"reason":"Not fitted."}`)

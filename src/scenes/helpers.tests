@@ -52,6 +52,10 @@ pub fn record_death(bird: Int, date: Str) -> Reply {
   warden().post("/birds/{bird}/death", json.object().text("date", date).finish())
 }
 
+pub fn correct(band: Int, fields: Str) -> Reply {
+  warden().post("/bands/{band}/corrections", `{"reason":"See the field book.",` + fields + "}")
+}
+
 pub fn enter_check(client: TestClient, burrow: Str, date: Str, readings: [Str]) -> Reply {
   body = json.object().text("burrow", burrow).text("date", date).put("readings", readings)
   client.post("/checks", body.finish())

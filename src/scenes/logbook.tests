@@ -2,7 +2,7 @@
 import keys
 import server/scenarios
 import ./helpers {
-  add_burrows, band_bird, record_death, replace_band, report, see, warden, with_server,
+  add_burrows, band_bird, correct, record_death, replace_band, report, see, warden, with_server,
 }
 
 with scenarios
@@ -16,6 +16,7 @@ test "a warden's logbook leads to the right reports" {
     mistyped_death()
     mistyped_replacement()
     replacement_that_still_fits()
+    dead_bird_split()
   })
 }
 
@@ -99,4 +100,23 @@ fn replacement_that_still_fits() {
   see("U", "2023-11-01", ["M5*"])
   expect replace_band(m510, "M520", "2022-01-01").status() == 201
   expect last_identity("U") == identified(m510)
+}
+
+fn dead_bird_split() {
+  bird = band_bird("K1", "2010-01-01")
+  replaced = replace_band(bird, "K2", "2018-01-01")
+  (k1, k2) = (replaced.int_at("bands.0.id"), replaced.int_at("bands.1.id"))
+  expect record_death(bird, "2022-01-01").status() == 201
+
+  for fields in [`"is_new_bird":true`, "\"bird\":{bird_with("M510")}"] {
+    refused = correct(k2, fields)
+    expect refused.status() == 409 and refused.text_at("code") == "has_death"
+  }
+
+  expect report("/corrections") == "[]" and warden().get("/census").int_at("birds") == 9
+
+  expect correct(k1, `"is_new_bird":true`).status() == 201
+  expect warden().get("/census").int_at("birds") == 10
+  expect warden().get("/birds?number=K1").json_at("items.0.died_on") == "null"
+  expect warden().get("/birds?number=K2").text_at("items.0.died_on") == "2022-01-01"
 }
