@@ -104,6 +104,51 @@ test "a correction that would make a bird's record impossible changes nothing" {
   })
 }
 
+// Gives a new bird some bands, and returns their ids in order of date. A third is entered late.
+fn band_many_times(tag: Int, count: Int) -> (Int, List<Int>) {
+  bird = band_bird("E{tag}X0", "2010-01-01")
+  for year in [2018, 2014][..count - 1] { _ = replace_band(bird, "E{tag}X{year}", "{year}-01-01") }
+  found = warden().get("/birds/{bird}")
+  (bird, List.filled_by(count, at => found.int_at("bands.{at}.id")))
+}
+
+test "no correction parts a death from the band that the bird wore last, and any other may be made" {
+  set_time_limit(120s)
+  (count, is_dead) = (each(1..4), each(true, false))
+  with_server(() => {
+    var tag = 0
+    for at in 0..count {
+      for destination in ["own", "other", "new"] {
+        // These keep the band's place among the others, or make it the first or the last.
+        for date in ["{[2010, 2014, 2018][at + 3 - count]}-06-01", "2005-01-01", "2020-01-01"] {
+          tag += 1
+          (bird, bands) = band_many_times(tag, count)
+          if is_dead { _ = record_death(bird, "2022-01-01") }
+          other = band_bird("F{tag}", "2000-01-01")
+          move = match destination {
+            "own" => "\"bird\":{bird}"
+            "other" => "\"bird\":{other}"
+            else => `"is_new_bird":true`
+          }
+
+          before = warden().get("/birds/{bird}")
+          made = correct(bands[at], "{move},\"date\":\"{date}\"")
+          wearer = warden().get("/birds?number={before.text_at("bands.{count - 1}.number")}")
+          expect wearer.json_at("items.0.died_on") == before.json_at("died_on")
+
+          leaves = destination == "other" or (destination == "new" and count > 1)
+          if is_dead and at == count - 1 and leaves {
+            expect made.status() == 409 and made.text_at("code") == "has_death"
+            expect wearer.json_at("items.0") == before.body
+          } else {
+            expect made.status() == 201
+          }
+        }
+      }
+    }
+  })
+}
+
 test "corrections that are made at once each report their own effects" {
   with_server(() => {
     add_burrows(["A1"])

@@ -266,6 +266,11 @@ fn correct(edit rng: Rng, slip: Slip, flock: [Bird], new_id: BirdId) -> Accepted
     return none
   }
 
+  if wearer != bird.id and bird.died_on is not none and bird.bands.last() == was {
+    expect reply.text_at("code") == "has_death"
+    return outcome(reply, none)
+  }
+
   outcome(reply, edited(flock, was, band, wearer))
 }
 
