@@ -18,8 +18,6 @@ SPEC.md is a brief, so these were decided here. Each would change what the servi
   stayed a pair. Nor is a sighting earlier in that season, since the bird may have died in between.
 - **Is a band's number ever used again?** No. A number that's on record is refused, even after its
   bird has died.
-- **Should a death go with a band that's split off?** It stays with the old bird, even if the body
-  wore that band, so a warden has to move it.
 - **Should a volunteer's checks be limited?** They aren't. With 20,000 birds, about 5,000 checks of
   ten readings such as `*1?1?1?1*` make a report take 12 seconds and a correction fail, until they're
   withdrawn one by one.
@@ -54,6 +52,8 @@ SPEC.md is a brief, so these were decided here. Each would change what the servi
 - A check is never refused for contradicting a death or a replacement. Its reading just doesn't match.
 - A bird goes when its last band is moved or withdrawn. That's refused while it has a death on record.
 - A correction moves one band. The bird's other bands and its death stay where they are.
+- A dead bird's latest band may still be withdrawn, or given an earlier date, and its death then
+  stays with the bird.
 - The database refuses to alter or remove a band without a correction, even by hand in SQL.
 - A correction's report is kept as it was at the time. It lists each sighting that gained or lost a
   candidate. Any other conclusion that was altered is in both `removed` and `added`.

@@ -64,6 +64,10 @@ check. Ambiguous sightings and withdrawn checks don't count. If it's the sightin
 the entry again with `"is_confirmed": true`. In that large colony, an entry from before every check
 takes about a second, and one with no check after it about 10 ms.
 
+A correction gets 409 `has_death` if it would give a dead bird's latest band to another bird, since the
+records can't say whose death it was. That's the band that was latest before the correction. Withdraw
+the death, correct the band, and enter the death again.
+
 ## How conclusions are drawn
 
 - **Readings.** `?` is one illegible character, and `*` at either end is a part that was out of
@@ -134,5 +138,6 @@ Only tested:
   with that model, and what the warden was told is compared with the reports before and after.
 - That a death or a replacement is refused exactly when it would lose a sighting, and that the
   message names the earliest. That's tried through the API on generated colonies.
+- That a dead bird's latest band isn't moved to another bird.
 - Parsing readings, today's date on the island, the reports' filters, and who may do what.
 - Races, lost replies, crashes, and a large colony in the built program.

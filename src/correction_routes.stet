@@ -74,6 +74,7 @@ fn correct_band(warden: Warden, edit tx: Tx, id: Int, amendment: Amendment) -> S
   calendar.check_past(after.date)
   if after.burrow is some(burrow) { records.check_burrow(edit tx, burrow) }
   if after.number != before.number { records.check_unused(edit tx, after.number) }
+  if after.bird != before.bird { check_free_to_move(edit tx, id, before.bird) }
   tx.must_change("""
     update {access.bands_to_edit(warden)}
     set bird_id = {after.bird}, number = {after.number}, fitted_on = {after.date},
@@ -99,6 +100,18 @@ fn choose_bird(warden: Warden, edit tx: Tx, wearer: BirdId, amendment: Amendment
     code: "unknown_bird",
   )
   bird
+}
+
+// A dead bird was found with its latest band, so the records can't say whose death it was if that
+// band was another bird's.
+fn check_free_to_move(edit tx: Tx, band_id: Int, wearer: BirdId) {
+  bird = records.find_bird(edit tx, wearer) else panic("a band's bird is on record")
+  if bird.died_on is not none and bird.bands.last()?.id == band_id {
+    fail error.conflict(
+      "The bird died wearing that band. Withdraw its death first, and enter it again afterward.",
+      code: "has_death",
+    )
+  }
 }
 
 data Withdrawal is Json { reason: Reason }

@@ -14,6 +14,8 @@
 // - A pair is missed or made up, or a chick is its own parent. `conclude` rules those out too.
 // - A chick is a partner, an occupant or a parent in its own season or the next. `conclude` claims
 //   that none is.
+// - A correction moves a dead bird's latest band, and leaves the wrong bird dead. `correct_band`
+//   refuses that, and scenes/corrections.tests tries each band and each way to move it.
 // - A report rests on a record that has been corrected. No conclusion is saved for reports to use.
 // - A conclusion changes and the warden isn't told. `find_affected` claims that it lists each one,
 //   and scenes/generated.tests compares that with the reports before and after.

@@ -223,8 +223,9 @@ fn outcome(reply: Reply, expected: List<Bird>?) -> Accepted? {
   Accepted { flock: try expected, told: json.decode<Affected>(reply.json_at("affected")) }
 }
 
-// Sends a correction of some band, which has to be accepted if it leaves records that are possible.
-fn correct(edit rng: Rng, slip: Slip, flock: [Bird], new_id: BirdId) -> Accepted? {
+// Sends a correction of some band, which has to be accepted if it leaves records that are possible,
+// unless it moves a dead bird's latest band.
+fn correct(edit rng: Rng, slip: Slip, flock: [Bird], edit last_id: Int) -> Accepted? {
   bird = flock[rng.below(flock.size)]
   was = bird.bands[rng.below(bird.bands.size)]
   var band = copy was, wearer = bird.id, body = json.object().text("reason", "A slip.")
@@ -251,7 +252,11 @@ fn correct(edit rng: Rng, slip: Slip, flock: [Bird], new_id: BirdId) -> Accepted
       body = body.put("bird", wearer)
     }
     :new_bird => {
-      if bird.bands.size > 1 { wearer = new_id }
+      if bird.bands.size > 1 {
+        last_id += 1  // The id is used up even if the split is refused.
+        wearer = BirdId(last_id)
+      }
+
       body = body.put("is_new_bird", true)
     }
     :never_fitted => {
@@ -325,13 +330,12 @@ fn try_corrections(seed: u64, slips: [Slip]) -> List<(Slip, Affected)> {
   var before = served(colony), last_id = colony.flock.size
   for slip in slips {
     if before.flock.is_empty() { break }
-    accepted = correct(edit rng, slip, before.flock, BirdId(last_id + 1))
+    accepted = correct(edit rng, slip, before.flock, edit last_id)
     if accepted is some(done) { colony.flock = done.flock }
     after = served(colony)
     told = accepted?.told else continue
     expect told == expected_report(before, after)
     made.push((slip, told))
-    if told.birds_after > told.birds_before { last_id += 1 }
     before = after
   }
 
