@@ -17,6 +17,7 @@ test "a warden's logbook leads to the right reports" {
     mistyped_replacement()
     replacement_that_still_fits()
     dead_bird_split()
+    season_with_no_news()
   })
 }
 
@@ -119,4 +120,25 @@ fn dead_bird_split() {
   expect warden().get("/census").int_at("birds") == 10
   expect warden().get("/birds?number=K1").json_at("items.0.died_on") == "null"
   expect warden().get("/birds?number=K2").text_at("items.0.died_on") == "2022-01-01"
+}
+
+fn season_with_no_news() {
+  (l1, l2) = (band_bird("L1"), band_bird("L2"))
+  for year in [2019, 2021] { see("V", "{year}-11-01", ["L1", "L2"]) }
+
+  partnerships = warden().get("/partnerships?bird={l1}&season=2020")
+  expect partnerships.int_at("items.size") == 1
+  expect partnerships.json_at("items.0.birds") == "[{l1},{l2}]"
+  expect partnerships.json_at("items.0.seasons") == "[2019,2021]"
+
+  periods = warden().get("/occupancy?burrow=V&season=2020")
+  expect periods.int_at("items.size") == 2
+  expect periods.int_at("items.0.bird") == l1 and periods.int_at("items.1.bird") == l2
+
+  for season in [2018, 2022] {
+    expect report("/partnerships?bird={l1}&season={season}") == "[]"
+    expect report("/occupancy?burrow=V&season={season}") == "[]"
+  }
+
+  expect report("/pairings?burrow=V&season=2020") == "[]"
 }
