@@ -96,6 +96,50 @@ fn is_possible(bird: Bird) -> Bool {
   }
 }
 
+// ## Filters
+
+// Returns whether some partnership, and some period of occupancy, had a season with no news.
+fn try_seasons(seed: u64) -> Bool {
+  colony = some_colony(seed)
+  enter(colony)
+  all = served(colony).found
+  for season in colonies.first_season - 1..=colonies.last_season + 1 {
+    (first_day, last_day) = (samples.day("{season}-07-01"), samples.day("{season + 1}-06-30"))
+    expect listed("/partnerships?season={season}") == all.partnerships.filter(pair => {
+      pair.seasons.any(seen => seen <= season) and pair.seasons.any(seen => seen >= season)
+    })
+
+    expect listed("/occupancy?season={season}")
+      == all.occupancy.filter(stay => stay.first_seen <= last_day and stay.last_seen >= first_day)
+    expect listed("/sightings?season={season}")
+      == all.sightings.filter(sighting => first_day <= sighting.date <= last_day)
+    expect listed("/pairings?season={season}") == all.pairings.filter(pair => pair.season == season)
+    expect listed("/chicks?season={season}") == all.chicks.filter(chick => chick.season == season)
+    expect listed("/partner-changes?season={season}")
+      == all.partner_changes.filter(change => change.season == season)
+  }
+
+  all.partnerships.any(pair => has_gap(pair.seasons))
+    and all.occupancy.any(stay => has_gap(stay.seasons))
+}
+
+fn has_gap(seasons: [Int]) -> Bool {
+  any at in 1..seasons.size { seasons[at] > seasons[at - 1] + 1 }
+}
+
+test "a season finds each period that it falls in, and anything else that's of that season" (
+  seed: u64,
+) {
+  set_time_limit(120s)
+  with_server(() => { _ = try_seasons(seed) })
+}
+
+// If the generator changes, this may need another seed.
+test "generated periods last through seasons with no news" {
+  set_time_limit(120s)
+  with_server(() => { expect try_seasons(19) })
+}
+
 // ## Replacements
 
 test "a replacement adds one band to its bird, and keeps the birds and their history" (seed: u64) {
