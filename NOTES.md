@@ -58,8 +58,7 @@ SPEC.md is a brief, so these were decided here. Each would change what the servi
 - A correction's report is kept as it was at the time. It lists each sighting that gained or lost a
   candidate. Any other conclusion that was altered is in both `removed` and `added`.
 - Only corrections and withdrawals of bands report what they affect. Deaths and late entries don't.
-- `?season=` finds a partnership or a period of occupancy only by a season in which it was observed,
-  and not by one with no news that it lasted through.
+- A partnership that's still `open` isn't found by a `?season=` after the last in which it was observed.
 - A query parameter that a route doesn't have is ignored, as in `/partnerships?burrow=`.
 - Corrections that are sent at once are saved one at a time. In a large colony, some of a burst may
   get 503, and then have changed nothing.

@@ -54,6 +54,9 @@ optional.
 | `GET /sightings` | The same, and needs at least one |
 | `GET /partnerships`, `/partner-changes` | `?bird=&season=` |
 
+`?season=` finds a partnership or a period of occupancy by any season from its first to its last,
+though its `seasons` lists only those in which it was observed.
+
 The reports in the last three rows come whole, in `items`. Other lists are paged, so pass a page's
 `next` as `?after=`. With 20,000 birds and 300,000 checks, a report takes about a second, and a
 correction about two.

@@ -8,7 +8,7 @@ import server/verbs { Verbs }
 import ./access { Bearer, Member }
 import ./birds { BirdId }
 import ./burrow { Burrow }
-import ./calendar { Season }
+import ./calendar { Season, season_of }
 import ./conclusions { Conclusions }
 import ./occupancy { Occupancy }
 import ./pairings { Pairing }
@@ -50,10 +50,15 @@ fn report<T: Copy + Owned>(
 // A conclusion is listed if it involves all that's given here.
 data Filter is http.Query { bird: BirdId? = none, burrow: Burrow? = none, season: Season? = none }
 
-fn Filter.allows(self, involved: [BirdId], burrows: [Burrow], seasons: [Season]) -> Bool {
+// A period involves each season from its first to its last, even one with no news.
+data Span { first: Season, last: Season }
+
+fn only(season: Season) -> Span { Span { first: season, last: season } }
+
+fn Filter.allows(self, involved: [BirdId], burrows: [Burrow], span: Span) -> Bool {
   if @bird is some(bird) and not involved.has(bird) { return false }
   if @burrow is some(burrow) and not burrows.has(burrow) { return false }
-  if @season is some(season) and not seasons.has(season) { return false }
+  if @season is some(season) and not (span.first <= season <= span.last) { return false }
   true
 }
 
@@ -62,46 +67,46 @@ fn list_sightings(_: Member, request: http.Request, filter: Filter) -> Report<Si
   error.check(filter != Filter {}, "Give a bird, a burrow or a season.")
   report(request, found => found.sightings.filter(sighting => {
     involved: List<BirdId> = if sighting.identity is :identified(known) { [known.bird] } else { [] }
-    filter.allows(involved, [sighting.burrow], [calendar.season_of(sighting.date)])
+    filter.allows(involved, [sighting.burrow], only(season_of(sighting.date)))
   }))
 }
 
 fn list_pairings(_: Member, request: http.Request, filter: Filter) -> Report<Pairing> {
   report(request, found => {
-    found.pairings.filter(pair => filter.allows(pair.birds, pair.burrows, [pair.season]))
+    found.pairings.filter(pair => filter.allows(pair.birds, pair.burrows, only(pair.season)))
   })
 }
 
 fn list_occupancy(_: Member, request: http.Request, filter: Filter) -> Report<Occupancy> {
-  report(request, found => {
-    found.occupancy.filter(period => filter.allows([period.bird], [period.burrow], period.seasons))
-  })
+  report(request, found => found.occupancy.filter(period => {
+    span = Span { first: season_of(period.first_seen), last: season_of(period.last_seen) }
+    filter.allows([period.bird], [period.burrow], span)
+  }))
 }
 
 // A bird finds its own parents, and the chicks that it's likely to have had.
 fn list_chicks(_: Member, request: http.Request, filter: Filter) -> Report<Parentage> {
   report(request, found => found.chicks.filter(chick => {
     burrows: List<Burrow> = if chick.burrow is some(burrow) { [burrow] } else { [] }
-    filter.allows(chick.likely_parents + [chick.chick], burrows, [chick.season])
+    filter.allows(chick.likely_parents + [chick.chick], burrows, only(chick.season))
   }))
 }
 
 // For what isn't tied to a burrow.
 data BirdFilter is http.Query { bird: BirdId? = none, season: Season? = none }
 
-fn BirdFilter.allows(self, involved: [BirdId], seasons: [Season]) -> Bool {
-  Filter { bird: @bird, season: @season }.allows(involved, [], seasons)
+fn BirdFilter.allows(self, involved: [BirdId], span: Span) -> Bool {
+  Filter { bird: @bird, season: @season }.allows(involved, [], span)
 }
 
 fn list_partnerships(_: Member, request: http.Request, filter: BirdFilter) -> Report<Partnership> {
-  report(
-    request,
-    found => found.partnerships.filter(pair => filter.allows(pair.birds, pair.seasons)),
-  )
+  report(request, found => found.partnerships.filter(pair => {
+    filter.allows(pair.birds, Span { first: pair.first_season, last: pair.last_season })
+  }))
 }
 
 fn list_changes(_: Member, request: http.Request, filter: BirdFilter) -> Report<PartnerChange> {
   report(request, found => {
-    found.partner_changes.filter(change => filter.allows([change.bird], [change.season]))
+    found.partner_changes.filter(change => filter.allows([change.bird], only(change.season)))
   })
 }
