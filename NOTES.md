@@ -1,26 +1,7 @@
 # Notes
 
 ## Open questions
-SPEC.md is a brief, so these were decided here. Each would change what the service reports.
-
-- **When does a season begin?** On 1 July, which suits birds that breed in the southern summer. A
-  colony of winter breeders would need another month.
-- **What makes a pair?** Partners take turns at the nest, so they needn't be seen together. Two
-  adults identified in one burrow in one season are a pair, unless a third was there too, or either
-  makes another such couple that season. So one visit by a known stranger leaves the pair unsettled.
-- **Should a third bird that isn't identified unsettle a pair?** It only does if its reading is
-  ambiguous and fits neither partner. So a check of `E23`, `E24` and `E2?` still makes a pair, though
-  it has three birds, and so does one whose third number isn't on record.
-- **Must a likely parent have been there before the chick was banded?** No, any time that season will
-  do. So a pair that's first found in June is given a chick that was banded there in December.
-- **When is "afterward"?** On or after the day by which either bird and a new partner had both turned
-  up in a burrow. Merely outliving the last sighting together isn't enough, since the two may have
-  stayed a pair. Nor is a sighting earlier in that season, since the bird may have died in between.
-- **Is a band's number ever used again?** No. A number that's on record is refused, even after its
-  bird has died.
-- **Should a volunteer's checks be limited?** They aren't. With 20,000 birds, about 5,000 checks of
-  ten readings such as `*1?1?1?1*` make a report take 12 seconds and a correction fail, until they're
-  withdrawn one by one.
+None.
 
 ## Rules that must always hold
 1. A partial number identifies a bird only when exactly one candidate fits that date.
@@ -37,6 +18,18 @@ SPEC.md is a brief, so these were decided here. Each would change what the servi
    identified it.
 
 ## Other rules
+- A season begins on 1 July.
+- Partners take turns at the nest, so they needn't be seen together. Two adults identified in one
+  burrow in one season are a pair, unless a third was there too, or either makes another such couple
+  that season. So one visit by a known stranger leaves the pair unsettled.
+- A third bird that isn't identified only unsettles a pair if its reading is ambiguous, and fits
+  neither partner nor one of the burrow's chicks. So a check of `E23`, `E24` and `E2?` still makes a
+  pair, and so does one whose third number isn't on record.
+- "Afterward" goes by date. It's on or after the day by which either bird and a new partner had both
+  turned up in a burrow.
+- A likely parent may be found at any time in the chick's season, even after the chick was banded.
+- A band's number is never used again. One that's on record is refused, even after its bird has died.
+- Volunteers have no quota.
 - Case, spaces and hyphens aren't part of a band's number, which has up to 12 letters or digits.
 - A reading needs one legible character. A bird that was unbanded or wholly illegible goes in the
   check's note, and counts for nothing. Nor does a reading that fits no bird.

@@ -94,6 +94,15 @@ the death, correct the band, and enter the death again.
 - **Likely parents** are the pair in the burrow where the chick was banded that season. Failing that,
   it's the only adult found there, unless that one was paired elsewhere.
 
+## Limits
+
+- **Seasons suit summer breeders.** They begin on 1 July, which can't be changed. A colony that breeds
+  through the southern winter would have each breeding split between two seasons.
+- **Thousands of nearly illegible readings can slow reports and make corrections fail,** and
+  volunteers have no quota. With 20,000 birds, about 5,000 checks of ten readings such as `*1?1?1?1*`
+  make a report take 12 seconds and a correction get 500, until they're withdrawn one by one. Those
+  that fit a bird can also slow its death or replacement, unless that's confirmed.
+
 ## What's proved, and what's tested
 
 Proved, for any birds and checks:
