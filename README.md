@@ -54,12 +54,12 @@ optional.
 | `GET /sightings` | The same, and needs at least one |
 | `GET /partnerships`, `/partner-changes` | `?bird=&season=` |
 
-`?season=` finds a partnership or a period of occupancy by any season from its first to its last,
-though its `seasons` lists only those in which it was observed.
-
 The reports in the last three rows come whole, in `items`. Other lists are paged, so pass a page's
 `next` as `?after=`. With 20,000 birds and 300,000 checks, a report takes about a second, and a
 correction about two.
+
+`?season=` finds a partnership or a period of occupancy by any season from its first to its last,
+though its `seasons` lists only those in which it was observed.
 
 A death or a replacement gets 409 `seen_later`, and changes nothing, if a sighting that identifies the
 bird would no longer have it as a candidate. The message counts those sightings, and names the earliest

@@ -115,13 +115,13 @@ fn check_not_seen_later(edit tx: Tx, was: Bird, date: Date) {
   lost = find_lost(was, now, others, later)
   first = lost.first() else return
 
-  // The only outside text is a burrow's name, which has just letters, digits and hyphens.
-  count = if lost.size == 1 { "sighting" } else { "sightings" }
-  reason = error.any_text(
-    "The bird would lose {lost.size} {count} after that date. The earliest is in check {first.check_id}, of burrow {first.burrow} on {first.date}. If the entry is right, send it with is_confirmed."
-  )
+  noun = if lost.size == 1 { "sighting" } else { "sightings" }
+  var reason: LogLine = "The bird would lose {lost.size} {noun} after that date. The earliest is in"
+  reason.add(" check {first.check_id}, of burrow {first.burrow} on {first.date}.")
+  reason.add(" If the entry is right, send it with is_confirmed.")
 
-  fail error.conflict(reason, code: "seen_later")
+  // The only outside text is a burrow's name, which has just letters, digits and hyphens.
+  fail error.conflict(error.any_text(reason), code: "seen_later")
 }
 
 fn withdraw_death(warden: Warden, edit tx: Tx, id: BirdId) {
