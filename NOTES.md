@@ -1,7 +1,12 @@
 # Notes
 
 ## Open questions
-None.
+- Should a ruling end the period of occupancy of a bird that it doesn't name? A visitor "was never in
+  that burrow that season", and a season with no news ends no period. So if the bird lived there
+  before and after, and the ruling makes no pair, its period spans that season and
+  `/occupancy?season=` finds it. Rule 10 is taken to be about `seasons`, which leaves that one out.
+- Do visitors count toward `third_bird`? They're taken not to, since they aren't why there's no pair.
+  So a burrow with two ruled residents and a visitor is listed as `death` or `rival`, or not at all.
 
 ## Rules that must always hold
 1. A partial number identifies a bird only when exactly one candidate fits that date.
@@ -9,19 +14,32 @@ None.
 3. A pair is reported as separated only if both birds are known to have been alive afterward.
 4. No bird has two partners in one season, and no chick is its own parent.
 5. After a band record is corrected, no report rests on the old record, and the warden is told every
-   conclusion that changed.
-6. Only wardens change the record of bands and deaths.
+   conclusion that changed, and each ruling whose status did. The list of unsettled burrows is left out.
+6. Only wardens change the record of bands and deaths, or make or withdraw a ruling.
 7. Once a token is revoked or replaced, it no longer works, even for a request that was still arriving.
 8. A bird is never a partner, an occupant or a likely parent in the season when it was banded as a
    chick, or the next.
 9. Unless a warden confirms it, a bird's death or replacement never costs that bird a sighting that
    identified it.
+10. Where a burrow's season has a ruling that isn't withdrawn, a bird is only a partner, an occupant or
+    a likely parent there if the ruling names it and the records show it there as an adult.
+11. A ruling never blocks another change to the records.
 
 ## Other rules
 - A season begins on 1 July.
 - Partners take turns at the nest, so they needn't be seen together. Two adults identified in one
   burrow in one season are a pair, unless a third was there too, or either makes another such couple
-  that season. So one visit by a known stranger leaves the pair unsettled.
+  that season. So one visit by a known stranger leaves the pair unsettled, until a warden rules on it.
+- A ruling names up to two residents of a burrow in a season, each found there as an adult. Any other
+  adult there is a visitor, even one that's entered later, and an ambiguous reading is no third bird.
+- A visit counts for nothing in that burrow, but still shows that the bird was alive.
+- A ruling is `stale` for as long as a resident isn't found there as an adult. Its visitors remain
+  visitors, and it has to be withdrawn before that burrow and season get another.
+- A ruling names birds and not bands, so it doesn't follow a band that's moved to another bird.
+- A ruling may be for any season that has begun by New Zealand's clocks, even one with no records.
+- A ruling's reason has no limit but the request's size.
+- A burrow's season is unsettled if its ruling is stale, or if it has no pair despite two or more
+  adults that aren't visitors.
 - A third bird that isn't identified only unsettles a pair if its reading is ambiguous, and fits
   neither partner nor one of the burrow's chicks. So a check of `E23`, `E24` and `E2?` still makes a
   pair, and so does one whose third number isn't on record.
@@ -50,9 +68,11 @@ None.
 - The database refuses to alter or remove a band without a correction, even by hand in SQL.
 - A correction's report is kept as it was at the time. It lists each sighting that gained or lost a
   candidate. Any other conclusion that was altered is in both `removed` and `added`.
-- Only corrections and withdrawals of bands report what they affect. Deaths and late entries don't.
+- Only new rulings, and corrections and withdrawals of bands, report what they affect. Deaths, late
+  entries and withdrawals of rulings or checks don't, even if they make a ruling stale.
 - A partnership that's still `open` isn't found by a `?season=` after the last in which it was observed.
 - A query parameter that a route doesn't have is ignored, as in `/partnerships?burrow=`.
-- Corrections that are sent at once are saved one at a time. In a large colony, some of a burst may
-  get 503, and then have changed nothing.
-- Two reports run at a time. One that has waited 20 seconds for its turn gets 503.
+- Corrections and rulings that are sent at once are saved one at a time. In a large colony, some of a
+  burst may get 503, and then have changed nothing.
+- Two reports run at a time, counting `GET /rulings`. One that has waited 20 seconds for its turn gets
+  503.
