@@ -187,6 +187,7 @@ pub fn find_affected(checks: [Check], old_birds: [Bird], new_birds: [Bird]) -> A
   // A new kind of conclusion won't compile until it's listed here. Add it to the claims too.
   conclusions.Conclusions {
     sightings: _,
+    nests: _,  // These are only reported as the unsettled burrows, which are left out.
     pairings: _,
     partnerships: _,
     partner_changes: _,

@@ -6,7 +6,7 @@ import ./birds { Bird, BirdId }
 import ./calendar { Season }
 import ./evidence
 import ./lives { Lives }
-import ./nests
+import ./nests { Nest }
 import ./occupancy { Occupancy }
 import ./pairings { Pairing }
 import ./parents { Parentage }
@@ -16,6 +16,7 @@ import ./sightings { Check, Sighting }
 
 pub data Conclusions {
   sightings: List<Sighting>,
+  nests: List<Nest>,
   pairings: List<Pairing>,
   partnerships: List<Partnership>,
   partner_changes: List<PartnerChange>,
@@ -170,12 +171,14 @@ pub fn conclude(flock: [Bird], checks: [Check]) -> Conclusions {
     parents.parents_are_true(flock, seen, found, pairs, chick)
   }
 
+  stays = occupancy.find_occupancy(found, pairs)
   Conclusions {
     sightings: seen,
+    nests: found,
     pairings: pairs,
     partnerships: periods,
     partner_changes: partnerships.find_changes(periods),
-    occupancy: occupancy.find_occupancy(found, pairs),
+    occupancy: stays,
     chicks,
   }
 }

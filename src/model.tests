@@ -5,6 +5,7 @@ import ./birds { Band, Bird, BirdId }
 import ./colonies { Colony, burrows, first_season, last_season, some_colony }
 import ./conclusions { conclude }
 import ./samples
+import ./unsettled { Unsettled, find_unsettled }
 
 fn season_of(date: Date) -> Int {
   if "{date}" < "{date.year}-07-01" { date.year - 1 } else { date.year }
@@ -77,9 +78,9 @@ fn Model.adults(self, burrow: Str, season: Int) -> List<BirdId> {
   @flock.map(bird => bird.id).filter(id => not @dates_in(id, burrow, season).is_empty())
 }
 
-fn Model.couple(self, burrow: Str, season: Int) -> List<BirdId> {
+fn Model.has_stranger(self, burrow: Str, season: Int) -> Bool {
   adults = @adults(burrow, season)
-  has_stranger = @encounters.any(met => {
+  @encounters.any(met => {
     met.burrow == burrow
       and season_of(met.date) == season
       and met.could_be.size > 1
@@ -88,13 +89,20 @@ fn Model.couple(self, burrow: Str, season: Int) -> List<BirdId> {
         adults.has(id) or (@is_chick(id, season) and is_home)
       })
   })
+}
 
-  had_died = adults.any(id => {
+fn Model.had_died(self, burrow: Str, season: Int) -> Bool {
+  adults = @adults(burrow, season)
+  adults.any(id => {
     @bird(id).died_on is some(died)
       and adults.any(other => died < @dates_in(other, burrow, season)[0])
   })
+}
 
-  if adults.size == 2 and not has_stranger and not had_died { adults } else { [] }
+fn Model.couple(self, burrow: Str, season: Int) -> List<BirdId> {
+  adults = @adults(burrow, season)
+  if adults.size != 2 or @has_stranger(burrow, season) or @had_died(burrow, season) { return [] }
+  adults
 }
 
 fn Model.pair(self, burrow: Str, season: Int) -> List<BirdId> {
@@ -231,6 +239,62 @@ pub fn lines_of(found: conclusions.Conclusions) -> List<Text> {
   }
 
   lines.sorted()
+}
+
+fn Model.why_unsettled(self, burrow: Str, season: Int) -> Text? {
+  adults = @adults(burrow, season)
+  if adults.size < 2 or not @pair(burrow, season).is_empty() { return none }
+  if adults.size >= 3 { return "third_bird" }
+  if @has_stranger(burrow, season) { return "stranger" }
+  if @had_died(burrow, season) { "death" } else { "rival" }
+}
+
+fn Model.adult_lines(self, burrow: Str, season: Int) -> List<Text> {
+  var lines = List<Text>()
+  for days in reverse 1..4 {  // A generated season has three dates.
+    for bird in @flock {
+      dates = Set.of(@dates_in(bird.id, burrow, season)).keys()
+      if dates.size != days { continue }
+      number = bird.bands[bird.bands.size - 1].number
+      lines.push("{bird.id} {number} {dates[0]} {dates[days - 1]} {days}")
+    }
+  }
+
+  lines
+}
+
+// These are in the order of the report.
+pub fn expected_unsettled(colony: Colony) -> List<Text> {
+  model = Model(colony)
+  var lines = List<Text>()
+  for season in first_season..=last_season {
+    for burrow in burrows {
+      reason = model.why_unsettled(burrow, season) else continue
+      lines.push("{season} {burrow} {model.adult_lines(burrow, season)} {reason}")
+    }
+  }
+
+  lines
+}
+
+pub fn unsettled_lines_of(items: [Unsettled]) -> List<Text> {
+  items.map(item => {
+    adults = item.adults.map(it => "{it.bird} {it.number} {it.first_seen} {it.last_seen} {it.days}")
+    "{item.season} {item.burrow} {adults} {item.reason}"
+  })
+}
+
+test "the unsettled burrows agree with a plain model" {
+  set_time_limit(120s)
+  var reasons = Set<unsettled.Reason>()
+  for seed in 0..400 {
+    colony = some_colony(u64(seed))
+    items = find_unsettled(colony.flock, conclude(colony.flock, colony.checks))
+    expect (seed, unsettled_lines_of(items)) == (seed, expected_unsettled(colony))
+    reasons.extend(items.map(item => item.reason))
+  }
+
+  expect reasons == Set.of(unsettled.Reason.all)
 }
 
 test "the conclusions agree with a plain model" {

@@ -18,6 +18,11 @@ pub data Nest {
   has_stranger: Bool = false,  // An ambiguous reading couldn't have been any of those birds.
 }
 
+// A burrow in one season.
+pub type Place = (Season, Burrow)
+
+pub fn Nest.place(self) -> Place { (@season, @burrow) }
+
 pub spec fn has_by(adults: [Stay], id: BirdId, date: Date) -> Bool {
   any stay in adults { stay.bird == id and stay.first_seen <= date }
 }
@@ -67,7 +72,7 @@ pub fn find_nests(flock: [Bird], seen: [Sighting]) -> List<Nest> {
   found
 }
 
-type Nests = Map<(Season, Burrow), Nest>
+type Nests = Map<Place, Nest>
 
 // The nests so far. Nothing goes into one unless the records bear it out.
 type Survey { flock: [Bird], seen: [Sighting], nests: Nests }

@@ -16,7 +16,7 @@ pub data Pairing is Json { season: Season, birds: [BirdId; 2], burrows: List<Bur
 
 // Partners take turns at the nest, so they needn't have been seen on the same day. But one
 // that was dead before the other turned up may only have left it the burrow.
-fn couple_in(nest: Nest, deaths: Map<BirdId, Date>) -> Pairing? {
+pub fn couple_in(nest: Nest, deaths: Map<BirdId, Date>) -> Pairing? {
   claim (result is not none) == has_couple(nest, deaths)
   claim if result is some(couple) {
     is_home_of(nest, deaths, couple) and couple.since == met_on(nest)

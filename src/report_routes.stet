@@ -6,7 +6,7 @@ import server/http
 import server/slots
 import server/verbs { Verbs }
 import ./access { Bearer, Member }
-import ./birds { BirdId }
+import ./birds { Bird, BirdId }
 import ./burrow { Burrow }
 import ./calendar { Season, season_of }
 import ./conclusions { Conclusions }
@@ -16,6 +16,7 @@ import ./parents { Parentage }
 import ./partnerships { PartnerChange, Partnership }
 import ./records
 import ./sightings { Sighting }
+import ./unsettled { Unsettled }
 
 pub fn add_routes(edit router: http.Router<Bearer>) {
   router.with(records.whole_colony, group => {
@@ -25,6 +26,7 @@ pub fn add_routes(edit router: http.Router<Bearer>) {
     group.read("GET /partner-changes", list_changes)
     group.read("GET /occupancy", list_occupancy)
     group.read("GET /chicks", list_chicks)
+    group.read("GET /unsettled", list_unsettled)
   })
 }
 
@@ -35,13 +37,20 @@ fn report<T: Copy + Owned>(
   request: http.Request,
   pick: pure fn(Conclusions) -> List<T>,
 ) -> Report<T> {
+  report_on_birds(request, (_, found) => pick(found))
+}
+
+fn report_on_birds<T: Copy + Owned>(
+  request: http.Request,
+  pick: pure fn([Bird], Conclusions) -> List<T>,
+) -> Report<T> {
   // Each report holds the whole colony in memory, so a crowd of them has to take turns.
   items = slots.run_when_free("reports", () => 2, 20s, () => {
     (flock, checks) = db.snapshot(tx => {
       (records.load_birds(edit tx, access.birds()), records.load_checks(edit tx, access.checks()))
     })
 
-    request.compute(() => pick(conclusions.conclude(flock, checks)))
+    request.compute(() => pick(flock, conclusions.conclude(flock, checks)))
   })
 
   Report { items: items else fail error.unavailable("Too many reports are waiting.", code: "busy") }
@@ -89,6 +98,12 @@ fn list_chicks(_: Member, request: http.Request, filter: Filter) -> Report<Paren
   report(request, found => found.chicks.filter(chick => {
     burrows: List<Burrow> = if chick.burrow is some(burrow) { [burrow] } else { [] }
     filter.allows(chick.likely_parents + [chick.chick], burrows, only(chick.season))
+  }))
+}
+
+fn list_unsettled(_: Member, request: http.Request, filter: Filter) -> Report<Unsettled> {
+  report_on_birds(request, (flock, found) => unsettled.find_unsettled(flock, found).filter(item => {
+    filter.allows(item.adults.map(adult => adult.bird), [item.burrow], only(item.season))
   }))
 }
 

@@ -52,6 +52,7 @@ fn served(colony: Colony) -> Served {
   seen = colonies.burrows.flat_map(burrow => listed<Sighting>("/sightings?burrow={burrow}"))
   found = Conclusions {
     sightings: seen.sorted_by(sighting => (sighting.date, sighting.check_id)),
+    nests: [],
     pairings: listed("/pairings"),
     partnerships: listed("/partnerships"),
     partner_changes: listed("/partner-changes"),
@@ -62,6 +63,7 @@ fn served(colony: Colony) -> Served {
   flock = listed<Bird>("/birds")
   expect without_band_ids(flock) == without_band_ids(colony.flock)
   expect model.lines_of(found) == model.expected_lines(colony)
+  expect model.unsettled_lines_of(listed("/unsettled")) == model.expected_unsettled(colony)
   expect seen.size == colony.checks.sum(entry => entry.readings.size)
   Served { flock, found }
 }

@@ -1,0 +1,92 @@
+// The burrows whose records for a season need a warden's eye.
+import json { Json }
+import time { Date }
+import ./birds { Bird, BirdId }
+import ./burrow { Burrow }
+import ./calendar { Season, season_of }
+import ./conclusions { Conclusions }
+import ./lives
+import ./nests { Nest, Place }
+import ./numbers { Number }
+import ./pairings
+import ./sightings { Sighting }
+
+pub type Reason =
+  | third_bird  // There are three or more adults.
+  | stranger    // An ambiguous reading is a third bird.
+  | death       // One was dead before the other turned up.
+  | rival       // One makes another couple that season.
+
+// `number` is its latest band's, and `days` counts the dates on which it was found there.
+pub data Adult { bird: BirdId, number: Number, first_seen: Date, last_seen: Date, days: Int }
+
+// `adults` has those with the most days first.
+pub data Unsettled { season: Season, burrow: Burrow, adults: List<Adult>, reason: Reason }
+pub Unsettled is Json { writes_null = true }
+
+// They're in order of season, and then of burrow.
+pub fn find_unsettled(flock: [Bird], found: Conclusions) -> List<Unsettled> {
+  require birds.are_in_order(flock)
+
+  reasons = find_reasons(flock, found)
+  by_id = Map.of(flock, bird => (bird.id, bird))
+  dates = find_dates(flock, found.sightings)
+  found.nests.filter_map(nest => {
+    reason = try reasons.get(nest.place())
+    adults = nest.adults.map(stay => Adult {
+      bird: stay.bird,
+      number: (by_id[stay.bird].bands.last() else panic("every bird has a band")).number,
+      first_seen: stay.first_seen,
+      last_seen: stay.last_seen,
+      days: dates[(nest.place(), stay.bird)].size,
+    })
+
+    Unsettled {
+      season: nest.season,
+      burrow: nest.burrow,
+      adults: adults.sorted_by(adult => (-adult.days, adult.bird)),
+      reason,
+    }
+  })
+}
+
+fn find_reasons(flock: [Bird], found: Conclusions) -> Map<Place, Reason> {
+  deaths = lives.find_lives(flock, found.sightings).deaths
+  var held_by_a_pair = Set<Place>(), reasons = Map<Place, Reason>()
+  for pair in found.pairings {
+    for burrow in pair.burrows { held_by_a_pair.add((pair.season, burrow)) }
+  }
+
+  for nest in found.nests {
+    if nest.adults.size >= 2 and not held_by_a_pair.has(nest.place()) {
+      reasons[nest.place()] = why_no_pair(nest, deaths)
+    }
+  }
+
+  reasons
+}
+
+fn why_no_pair(nest: Nest, deaths: Map<BirdId, Date>) -> Reason {
+  if nest.adults.size > 2 { return :third_bird }
+  if nest.has_stranger { return :stranger }
+  if pairings.couple_in(nest, deaths) is none { :death } else { :rival }
+}
+
+// The dates on which each bird was banded or identified in each place.
+fn find_dates(flock: [Bird], seen: [Sighting]) -> Map<(Place, BirdId), Set<Date>> {
+  var dates = Map<(Place, BirdId), Set<Date>>()
+  for bird in flock {
+    for band in bird.bands {
+      place = (season_of(band.fitted_on), band.burrow else continue)
+      dates.get_or_insert((place, bird.id), Set()).add(band.fitted_on)
+    }
+  }
+
+  for sighting in seen {
+    :identified(known) = sighting.identity else continue
+    place = (season_of(sighting.date), sighting.burrow)
+    dates.get_or_insert((place, known.bird), Set()).add(sighting.date)
+  }
+
+  dates
+}
