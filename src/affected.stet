@@ -12,6 +12,7 @@ import ./pairings { Pairing }
 import ./parents { Parentage }
 import ./partnerships { PartnerChange, Partnership }
 import ./register
+import ./rulings { Rulings }
 import ./sightings { Check, Sighting }
 
 // One that was altered is in both lists, as it was and as it is.
@@ -146,13 +147,19 @@ pub data Affected is Json {
   chicks: Difference<Parentage>,
 }
 
-pub fn find_affected(checks: [Check], old_birds: [Bird], new_birds: [Bird]) -> Affected {
+pub fn find_affected(
+  checks: [Check],
+  old_birds: [Bird],
+  new_birds: [Bird],
+  rulings: Rulings,
+) -> Affected {
   require birds.are_in_order(old_birds), birds.are_in_order(new_birds)
 
   claim result.birds_before == old_birds.size and result.birds_after == new_birds.size
 
   // The warden is told every conclusion that changed.
-  claim if conclude(old_birds, checks) returns was and conclude(new_birds, checks) returns now {
+  claim if conclude(old_birds, checks, rulings) returns was
+      and conclude(new_birds, checks, rulings) returns now {
     are_all_changes(result.sightings, was.sightings, now.sightings, old_birds, new_birds)
       and is_difference(result.pairings, was.pairings, now.pairings)
       and is_difference(result.partnerships, was.partnerships, now.partnerships)
@@ -162,15 +169,16 @@ pub fn find_affected(checks: [Check], old_birds: [Bird], new_birds: [Bird]) -> A
   }
 
   // No sighting is put down to another bird, or to none, without the warden hearing of it.
-  claim if conclude(old_birds, checks) returns was and conclude(new_birds, checks) returns now {
+  claim if conclude(old_birds, checks, rulings) returns was
+      and conclude(new_birds, checks, rulings) returns now {
     was.sightings.size == now.sightings.size and every at, sighting in was.sightings {
       now.sightings[at] == sighting
         or any change in result.sightings { is_about(change, sighting, now.sightings[at]) }
     }
   }
 
-  before = conclude(old_birds, checks)
-  after = conclude(new_birds, checks)
+  before = conclude(old_birds, checks, rulings)
+  after = conclude(new_birds, checks, rulings)
 
   // The two lists of sightings line up, so they can be compared by position.
   proof sightings.same_readings(before.sightings, after.sightings, checks)

@@ -1,17 +1,19 @@
 // Small, busy colonies, each made from a seed.
 import random { Rng }
 import time { Date }
-import ./birds { Band, Bird }
+import ./birds { Band, Bird, BirdId }
 import ./burrow { Burrow }
+import ./rulings { Ruling, Rulings }
 import ./samples
 import ./sightings { Check }
+import ./calendar
 
 // Most birds are first banded long before these seasons, and outside any burrow.
 pub const first_season = 2018
 pub const last_season = 2022
 pub const burrows: List<Text> = ["A", "B", "C"]
 
-pub data Colony { flock: List<Bird>, checks: List<Check> }
+pub data Colony { flock: List<Bird>, checks: List<Check>, rulings: Rulings = Map() }
 
 // There are few dates, so that many fall together, and they include each season's first and last.
 pub fn some_date(edit rng: Rng) -> Date {
@@ -55,6 +57,30 @@ pub fn some_colony(seed: u64) -> Colony {
     (burrow, date) = (burrows[rng.below(3)], some_date(edit rng))
     readings = [some_reading(edit rng), some_reading(edit rng)]
     colony.checks.push(samples.seen(burrow, "{date}", [readings[0], readings[1]]))
+  }
+
+  colony
+}
+
+// Most are birds that were read in full there. Any other may be elsewhere, a chick or no bird.
+pub fn some_residents(edit rng: Rng, colony: Colony, burrow: Burrow, season: Int) -> List<BirdId> {
+  readings = colony.checks
+    .filter(entry => entry.burrow == burrow and calendar.season_of(entry.date) == season)
+    .flat_map(entry => entry.readings.map(reading => "{reading}"))
+  var ids = (Set.of(readings.filter_map(text => text.strip_prefix("E1")?.to_int()))).keys()
+  if rng.below(4) == 0 { ids.push_unique(1 + rng.below(7)) }
+  rng.shuffle(edit ids)
+  ids.first_items([0, 1, 2, 2, 2, 2][rng.below(6)]).map(id => BirdId(id))
+}
+
+// About a third of its burrows' seasons have a ruling.
+pub fn some_ruled_colony(seed: u64) -> Colony {
+  var colony = some_colony(seed), rng = random.new(~seed)
+  for _ in 0..6 {
+    place = (calendar.season_of(some_date(edit rng)), some_burrow(edit rng))
+    if colony.rulings.has(place) { continue }
+    residents = some_residents(edit rng, colony, place.1, place.0)
+    colony.rulings[place] = Ruling { id: colony.rulings.size + 1, residents }
   }
 
   colony

@@ -12,11 +12,12 @@ import ./pairings { Pairing }
 import ./parents { Parentage }
 import ./partnerships { PartnerChange, Partnership }
 import ./register { Register }
+import ./rulings { Rulings, without_visitors }
 import ./sightings { Check, Sighting }
 
 pub data Conclusions {
   sightings: List<Sighting>,
-  nests: List<Nest>,
+  nests: List<Nest>,  // These have the visitors too.
   pairings: List<Pairing>,
   partnerships: List<Partnership>,
   partner_changes: List<PartnerChange>,
@@ -60,7 +61,7 @@ spec fn is_reported_as_adult(found: Conclusions, id: BirdId, season: Season) -> 
     or any chick in found.chicks { chick.season == season and chick.likely_parents.has(id) }
 }
 
-pub fn conclude(flock: [Bird], checks: [Check]) -> Conclusions {
+pub fn conclude(flock: [Bird], checks: [Check], rulings: Rulings) -> Conclusions {
   require birds.are_in_order(flock)
 
   claim sightings.are_all_readings(result.sightings, checks)
@@ -156,7 +157,8 @@ pub fn conclude(flock: [Bird], checks: [Check]) -> Conclusions {
 
   known = Register(flock)
   seen = sightings.identify_all(known, checks)
-  found = nests.find_nests(flock, seen)
+  with_visitors = nests.find_nests(flock, seen)
+  found = without_visitors(with_visitors, rulings)
   fates = lives.find_lives(flock, seen)
   pairs = pairings.find_pairings(found, fates.deaths)
   proof pairings.pairs_are_true(flock, seen, found, fates.deaths, pairs)
@@ -171,14 +173,13 @@ pub fn conclude(flock: [Bird], checks: [Check]) -> Conclusions {
     parents.parents_are_true(flock, seen, found, pairs, chick)
   }
 
-  stays = occupancy.find_occupancy(found, pairs)
   Conclusions {
     sightings: seen,
-    nests: found,
+    nests: with_visitors,
     pairings: pairs,
     partnerships: periods,
     partner_changes: partnerships.find_changes(periods),
-    occupancy: stays,
+    occupancy: occupancy.find_occupancy(found, pairs),
     chicks,
   }
 }

@@ -2,8 +2,9 @@
 // colonies. It shares only the records' types with the code.
 import time { Date }
 import ./birds { Band, Bird, BirdId }
-import ./colonies { Colony, burrows, first_season, last_season, some_colony }
+import ./colonies { Colony, burrows, first_season, last_season, some_colony, some_ruled_colony }
 import ./conclusions { conclude }
+import ./rulings { Ruling, Rulings }
 import ./samples
 import ./unsettled { Unsettled, find_unsettled }
 
@@ -35,7 +36,7 @@ pub fn candidates(flock: [Bird], reading: Str, date: Date) -> List<BirdId> {
 
 // A banding, or a reading with the birds that it could be.
 data Encounter { burrow: Text, date: Date, could_be: List<BirdId> }
-data Model { flock: List<Bird>, encounters: List<Encounter> }
+data Model { flock: List<Bird>, encounters: List<Encounter>, rulings: Rulings }
 
 fn Model.new(colony: Colony) -> Model {
   var encounters = List<Encounter>()
@@ -54,7 +55,7 @@ fn Model.new(colony: Colony) -> Model {
     }
   }
 
-  Model { flock: colony.flock, encounters }
+  Model { flock: colony.flock, encounters, rulings: colony.rulings }
 }
 
 fn Model.bird(self, id: BirdId) -> Bird {
@@ -66,12 +67,22 @@ fn Model.is_chick(self, id: BirdId, season: Int) -> Bool {
   first.is_chick and season - season_of(first.fitted_on) is 0 | 1
 }
 
-fn Model.dates_in(self, id: BirdId, burrow: Str, season: Int) -> List<Date> {
+fn Model.ruling(self, burrow: Str, season: Int) -> Ruling? {
+  @rulings.get((season, samples.burrow_named(burrow)))
+}
+
+// When it was found there as an adult, even as a visitor.
+fn Model.dates_found(self, id: BirdId, burrow: Str, season: Int) -> List<Date> {
   if @is_chick(id, season) { return [] }
   @encounters
     .filter(met => met.could_be == [id] and met.burrow == burrow and season_of(met.date) == season)
     .map(met => met.date)
     .sorted()
+}
+
+fn Model.dates_in(self, id: BirdId, burrow: Str, season: Int) -> List<Date> {
+  if @ruling(burrow, season) is some(ruling) and not ruling.residents.has(id) { return [] }
+  @dates_found(id, burrow, season)
 }
 
 fn Model.adults(self, burrow: Str, season: Int) -> List<BirdId> {
@@ -80,7 +91,7 @@ fn Model.adults(self, burrow: Str, season: Int) -> List<BirdId> {
 
 fn Model.has_stranger(self, burrow: Str, season: Int) -> Bool {
   adults = @adults(burrow, season)
-  @encounters.any(met => {
+  @ruling(burrow, season) is none and @encounters.any(met => {
     met.burrow == burrow
       and season_of(met.date) == season
       and met.could_be.size > 1
@@ -289,7 +300,7 @@ test "the unsettled burrows agree with a plain model" {
   var reasons = Set<unsettled.Reason>()
   for seed in 0..400 {
     colony = some_colony(u64(seed))
-    items = find_unsettled(colony.flock, conclude(colony.flock, colony.checks))
+    items = find_unsettled(colony.flock, conclude(colony.flock, colony.checks, colony.rulings))
     expect (seed, unsettled_lines_of(items)) == (seed, expected_unsettled(colony))
     reasons.extend(items.map(item => item.reason))
   }
@@ -299,10 +310,11 @@ test "the unsettled burrows agree with a plain model" {
 
 test "the conclusions agree with a plain model" {
   set_time_limit(120s)
+  has_rulings = each(false, true)
   var kinds = Set<Text>()
   for seed in 0..400 {
-    colony = some_colony(u64(seed))
-    lines = lines_of(conclude(colony.flock, colony.checks))
+    colony = if has_rulings { some_ruled_colony(u64(seed)) } else { some_colony(u64(seed)) }
+    lines = lines_of(conclude(colony.flock, colony.checks, colony.rulings))
     expect (seed, lines) == (seed, expected_lines(colony))
     for line in lines {
       if line.starts_with("change") { kinds.add(line.words().last() else continue) }
@@ -314,8 +326,8 @@ test "the conclusions agree with a plain model" {
 }
 
 test "no bird is its own partner, or grown before its third season" (seed: u64) {
-  colony = some_colony(seed)
-  found = conclude(colony.flock, colony.checks)
+  colony = each(some_colony(seed), some_ruled_colony(seed))
+  found = conclude(colony.flock, colony.checks, colony.rulings)
   expect found.pairings.all(pair => pair.birds[0] != pair.birds[1])
   for chick in found.chicks {
     grown = samples.day("{chick.season + 2}-07-01")
@@ -328,7 +340,7 @@ test "no bird is its own partner, or grown before its third season" (seed: u64) 
 }
 
 test "the order in which checks were entered makes no difference" (seed: u64) {
-  colony = some_colony(seed)
-  expect lines_of(conclude(colony.flock, colony.checks))
-    == lines_of(conclude(colony.flock, colony.checks.reversed()))
+  colony = each(some_colony(seed), some_ruled_colony(seed))
+  expect lines_of(conclude(colony.flock, colony.checks, colony.rulings))
+    == lines_of(conclude(colony.flock, colony.checks.reversed(), colony.rulings))
 }

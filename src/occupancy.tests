@@ -9,7 +9,7 @@ fn periods_with(between: [Check]) -> Text {
     seen("A1", "2018-11-01", ["E11"]),
     seen("A1", "2021-11-01", ["E11"]),
   ]
-  found = conclude(samples.adults(), checks + between).occupancy
+  found = conclude(samples.adults(), checks + between, Map()).occupancy
   found
     .filter(period => period.bird == BirdId(1))
     .map(period => "{period.burrow} {period.first_seen} {period.last_seen}")

@@ -3,7 +3,7 @@ import ./samples { seen }
 import ./sightings { Check }
 
 fn pairs_from(checks: [Check]) -> Text {
-  found = conclude(samples.adults(), checks).pairings
+  found = conclude(samples.adults(), checks, Map()).pairings
   found.map(pair => "{pair.season} {pair.birds} {pair.burrows} {pair.since}").join("; ")
 }
 
@@ -46,14 +46,14 @@ test "a pair that uses two burrows is one pair" {
 test "a chick is neither a partner nor a third bird" {
   flock = samples.adults() + [samples.chick(5, "E25", "A1", "2021-02-01")]
   with_chick = seen("A1", "2021-03-01", ["E25", "E2?"])
-  expect conclude(flock, [taking_turns()[0], with_chick]).pairings.is_empty()
-  expect conclude(flock, taking_turns() + [with_chick]).pairings.size == 1
+  expect conclude(flock, [taking_turns()[0], with_chick], Map()).pairings.is_empty()
+  expect conclude(flock, taking_turns() + [with_chick], Map()).pairings.size == 1
 }
 
 // Whether E11 and E12 are a pair, when they're found with E25, which was a chick in A1 in 2020.
 fn is_pair_despite(reading: Str, burrow: Str, date: Str) -> Bool {
   flock = samples.adults() + [samples.chick(5, "E25", "A1", each("2020-07-01", "2021-06-30"))]
-  conclude(flock, [seen(burrow, date, ["E11", "E12", reading])]).pairings.size == 1
+  conclude(flock, [seen(burrow, date, ["E11", "E12", reading])], Map()).pairings.size == 1
 }
 
 test "a chick is no adult in any burrow until the end of its second season" {
@@ -71,7 +71,7 @@ test "a reading that could be last season's chick is only excused in the chick's
 test "a bird isn't paired with one that was first seen after its death" {
   var flock = samples.adults()
   flock[1].died_on = samples.day("2021-01-09")
-  expect conclude(flock, taking_turns()).pairings.is_empty()
+  expect conclude(flock, taking_turns(), Map()).pairings.is_empty()
   flock[1].died_on = samples.day("2021-01-10")
-  expect conclude(flock, taking_turns()).pairings.size == 1
+  expect conclude(flock, taking_turns(), Map()).pairings.size == 1
 }

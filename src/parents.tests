@@ -5,7 +5,7 @@ import ./sightings { Check }
 // Gives the likely parents and the other adults of a chick that's banded in A1 in the 2020 season.
 fn parents_from(checks: [Check]) -> Text {
   flock = samples.adults() + [samples.chick(5, "C5", "A1", "2021-02-01")]
-  [chick] = conclude(flock, checks).chicks else panic("there's one chick")
+  [chick] = conclude(flock, checks, Map()).chicks else panic("there's one chick")
   "{chick.likely_parents} {chick.other_adults}"
 }
 
@@ -31,14 +31,14 @@ test "a chick isn't its own parent" {
 
 test "last season's chick isn't the parent of this season's" {
   flock = [samples.chick(5, "C5", "A1", "2021-06-20"), samples.chick(6, "C6", "A1", "2022-02-01")]
-  chicks = conclude(flock, [seen("A1", "2021-07-05", ["C5"])]).chicks
+  chicks = conclude(flock, [seen("A1", "2021-07-05", ["C5"])], Map()).chicks
   expect chicks.map(chick => "{chick.season} {chick.likely_parents} {chick.other_adults}")
     == ["2020 [] []", "2021 [] []"]
 }
 
 test "a chick that was banded outside any burrow is listed without parents" {
   band = birds.Band { ..samples.band("C5", "2021-02-01"), is_chick: true }
-  expect conclude([samples.bird(5, [band])], []).chicks == [
+  expect conclude([samples.bird(5, [band])], [], Map()).chicks == [
     Parentage {
       chick: BirdId(5),
       season: 2020,

@@ -4,7 +4,7 @@ import ./samples { seen }
 import ./sightings { Check }
 
 fn periods_from(checks: [Check], flock: [Bird] = samples.adults()) -> Text {
-  found = conclude(flock, checks).partnerships
+  found = conclude(flock, checks, Map()).partnerships
   found.map(pair => "{pair.birds} {pair.seasons} {pair.ending}").join("; ")
 }
 
@@ -13,7 +13,7 @@ fn together(year: Int, one: Str, other: Str) -> Check { seen("A1", "{year}-11-01
 // Bird 1 is with bird 2 in 2018, and with bird 3 from 2020-11-01.
 fn ending_with(more: [Check], flock: [Bird] = samples.adults()) -> Ending {
   checks = [together(2018, "E11", "E12"), together(2020, "E11", "E23")] + more
-  conclude(flock, checks).partnerships[0].ending
+  conclude(flock, checks, Map()).partnerships[0].ending
 }
 
 fn with_death(date: Str) -> List<Bird> {
@@ -64,7 +64,7 @@ test "a bird that's widowed early in a season hasn't separated" {
 }
 
 fn changes_from(checks: [Check]) -> Text {
-  found = conclude(samples.adults(), checks).partner_changes
+  found = conclude(samples.adults(), checks, Map()).partner_changes
   found
     .map(it => "{it.season} {it.bird}: {it.former_partner} to {it.new_partner}, {it.cause}")
     .join("; ")
@@ -110,5 +110,5 @@ test "a bird that was last seen before its burrow's newcomer isn't known to have
     seen("A1", "2021-02-01", ["E23"]),
     seen("A2", "2021-11-01", ["E11"]),
   ]
-  expect conclude(samples.adults(), checks).partnerships[0].ending == :unknown
+  expect conclude(samples.adults(), checks, Map()).partnerships[0].ending == :unknown
 }

@@ -5,6 +5,7 @@ import ./birds { Band, Bird, Identity, is_candidate, wore }
 import ./conclusions { conclude }
 import ./numbers { Reading }
 import ./register { is_identity }
+import ./rulings { Rulings }
 import ./sightings { Check, Sighting }
 
 // The bird at `at` has one more band, wherever that comes in its list, and all else is as it was.
@@ -24,15 +25,24 @@ pub spec fn are_kept(was: [Sighting], now: [Sighting], bird: Bird, new: Band) ->
   }
 }
 
-pub proof fn keeps_sightings(before: [Bird], after: [Bird], at: Int, new: Band, checks: [Check]) {
+pub proof fn keeps_sightings(
+  before: [Bird],
+  after: [Bird],
+  at: Int,
+  new: Band,
+  checks: [Check],
+  rulings: Rulings,
+) {
   require is_replacement(before, after, at, new)
   require birds.are_in_order(before), birds.are_in_order(after)
 
-  claim if conclude(before, checks) returns was and conclude(after, checks) returns now {
+  claim if conclude(before, checks, rulings) returns was
+      and conclude(after, checks, rulings) returns now {
     are_kept(was.sightings, now.sightings, after[at], new)
   }
 
-  if conclude(before, checks) returns was and conclude(after, checks) returns now {
+  if conclude(before, checks, rulings) returns was
+      and conclude(after, checks, rulings) returns now {
     sightings.same_readings(was.sightings, now.sightings, checks)
     prove every i, sighting in was.sightings {
       if not wore(after[at], new, sighting.date) { now.sightings[i].identity == sighting.identity }

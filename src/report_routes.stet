@@ -50,7 +50,7 @@ fn report_on_birds<T: Copy + Owned>(
       (records.load_birds(edit tx, access.birds()), records.load_checks(edit tx, access.checks()))
     })
 
-    request.compute(() => pick(flock, conclusions.conclude(flock, checks)))
+    request.compute(() => pick(flock, conclusions.conclude(flock, checks, Map())))
   })
 
   Report { items: items else fail error.unavailable("Too many reports are waiting.", code: "busy") }

@@ -3,6 +3,7 @@ import time { Date }
 import ./birds { Band, Bird, BirdId }
 import ./burrow { Burrow }
 import ./numbers { Number, Reading }
+import ./rulings { Ruling, Rulings }
 import ./sightings { Check }
 
 pub fn day(text: Str) -> Date { Date.read(text) else panic("not a date") }
@@ -36,4 +37,9 @@ pub fn adults() -> List<Bird> {
 
 pub fn seen(burrow: Str, date: Str, readings: [Str]) -> Check {
   Check { id: 0, burrow: burrow_named(burrow), date: day(date), readings: readings.map(reading) }
+}
+
+pub fn ruled(burrow: Str, season: Int, residents: [Int]) -> Rulings {
+  ruling = Ruling { id: 1, residents: residents.map(id => BirdId(id)) }
+  Map.of_pairs([((season, burrow_named(burrow)), ruling)])
 }

@@ -3,7 +3,7 @@ import ./samples { band, seen }
 import ./sightings { Check }
 
 fn listed(flock: [Bird], checks: [Check]) -> List<Unsettled> {
-  find_unsettled(flock, conclude(flock, checks))
+  find_unsettled(flock, conclude(flock, checks, Map()))
 }
 
 fn reasons(flock: [Bird], checks: [Check]) -> Text {
