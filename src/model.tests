@@ -252,7 +252,17 @@ pub fn lines_of(found: conclusions.Conclusions) -> List<Text> {
   lines.sorted()
 }
 
+fn Model.are_found(self, ids: [BirdId], burrow: Str, season: Int) -> Bool {
+  ids.all(
+    id => @flock.any(bird => bird.id == id) and not @dates_found(id, burrow, season).is_empty()
+  )
+}
+
 fn Model.why_unsettled(self, burrow: Str, season: Int) -> Text? {
+  if @ruling(burrow, season) is some(ruling) and not @are_found(ruling.residents, burrow, season) {
+    return "stale_ruling"
+  }
+
   adults = @adults(burrow, season)
   if adults.size < 2 or not @pair(burrow, season).is_empty() { return none }
   if adults.size >= 3 { return "third_bird" }
@@ -264,7 +274,7 @@ fn Model.adult_lines(self, burrow: Str, season: Int) -> List<Text> {
   var lines = List<Text>()
   for days in reverse 1..4 {  // A generated season has three dates.
     for bird in @flock {
-      dates = Set.of(@dates_in(bird.id, burrow, season)).keys()
+      dates = Set.of(@dates_found(bird.id, burrow, season)).keys()
       if dates.size != days { continue }
       number = bird.bands[bird.bands.size - 1].number
       lines.push("{bird.id} {number} {dates[0]} {dates[days - 1]} {days}")
@@ -281,7 +291,8 @@ pub fn expected_unsettled(colony: Colony) -> List<Text> {
   for season in first_season..=last_season {
     for burrow in burrows {
       reason = model.why_unsettled(burrow, season) else continue
-      lines.push("{season} {burrow} {model.adult_lines(burrow, season)} {reason}")
+      ruling = model.ruling(burrow, season)?.id else 0
+      lines.push("{season} {burrow} {ruling} {model.adult_lines(burrow, season)} {reason}")
     }
   }
 
@@ -291,7 +302,7 @@ pub fn expected_unsettled(colony: Colony) -> List<Text> {
 pub fn unsettled_lines_of(items: [Unsettled]) -> List<Text> {
   items.map(item => {
     adults = item.adults.map(it => "{it.bird} {it.number} {it.first_seen} {it.last_seen} {it.days}")
-    "{item.season} {item.burrow} {adults} {item.reason}"
+    "{item.season} {item.burrow} {item.ruling else 0} {adults} {item.reason}"
   })
 }
 
@@ -299,8 +310,12 @@ test "the unsettled burrows agree with a plain model" {
   set_time_limit(120s)
   var reasons = Set<unsettled.Reason>()
   for seed in 0..400 {
-    colony = some_colony(u64(seed))
-    items = find_unsettled(colony.flock, conclude(colony.flock, colony.checks, colony.rulings))
+    colony = some_ruled_colony(u64(seed))
+    items = find_unsettled(
+      colony.flock,
+      colony.rulings,
+      conclude(colony.flock, colony.checks, colony.rulings),
+    )
     expect (seed, unsettled_lines_of(items)) == (seed, expected_unsettled(colony))
     reasons.extend(items.map(item => item.reason))
   }

@@ -102,9 +102,12 @@ fn list_chicks(_: Member, request: http.Request, filter: Filter) -> Report<Paren
 }
 
 fn list_unsettled(_: Member, request: http.Request, filter: Filter) -> Report<Unsettled> {
-  report_on_birds(request, (flock, found) => unsettled.find_unsettled(flock, found).filter(item => {
-    filter.allows(item.adults.map(adult => adult.bird), [item.burrow], only(item.season))
-  }))
+  report_on_birds(
+    request,
+    (flock, found) => unsettled.find_unsettled(flock, Map(), found).filter(item => {
+      filter.allows(item.adults.map(adult => adult.bird), [item.burrow], only(item.season))
+    }),
+  )
 }
 
 // For what isn't tied to a burrow.

@@ -1,4 +1,5 @@
 // A warden's word on who lived in a burrow in a season. Any other adult there was a visitor.
+import json { Json }
 import ./birds { BirdId }
 import ./nests { Nest, Place }
 
@@ -17,4 +18,20 @@ fn as_ruled(nest: Nest, rulings: Rulings) -> Nest {
   ruling = rulings.get(nest.place()) else return nest
   adults = nest.adults.filter(stay => ruling.residents.has(stay.bird))
   Nest { ..nest, adults, has_stranger: false }
+}
+
+pub type Status = standing | stale | withdrawn
+pub Status is Json
+
+// The adults that were found in each place, with the visitors.
+pub type Roll { adults: Map<Place, List<BirdId>> }
+
+pub fn Roll.new(found: [Nest]) -> Roll {
+  Roll { adults: Map.of(found, nest => (nest.place(), nest.adults.map(stay => stay.bird))) }
+}
+
+// The status of a ruling that isn't withdrawn.
+pub fn Roll.status(self, place: Place, residents: [BirdId]) -> Status {
+  are_there = residents.all(id => @adults.get(place) is some(adults) and adults.has(id))
+  if are_there { :standing } else { :stale }
 }

@@ -9,58 +9,75 @@ import ./lives
 import ./nests { Nest, Place }
 import ./numbers { Number }
 import ./pairings
+import ./rulings { Roll, Rulings, without_visitors }
 import ./sightings { Sighting }
 
 pub type Reason =
-  | third_bird  // There are three or more adults.
-  | stranger    // An ambiguous reading is a third bird.
-  | death       // One was dead before the other turned up.
-  | rival       // One makes another couple that season.
+  | stale_ruling  // A resident is no longer found there as an adult.
+  | third_bird    // There are three or more adults that aren't visitors.
+  | stranger      // An ambiguous reading is a third bird.
+  | death         // One was dead before the other turned up.
+  | rival         // One makes another couple that season.
 
 // `number` is its latest band's, and `days` counts the dates on which it was found there.
 pub data Adult { bird: BirdId, number: Number, first_seen: Date, last_seen: Date, days: Int }
 
-// `adults` has those with the most days first.
-pub data Unsettled { season: Season, burrow: Burrow, adults: List<Adult>, reason: Reason }
+// `adults` has the visitors too. Those with the most days come first.
+pub data Unsettled {
+  season: Season,
+  burrow: Burrow,
+  ruling: Int?,
+  adults: List<Adult>,
+  reason: Reason,
+}
+
 pub Unsettled is Json { writes_null = true }
 
 // They're in order of season, and then of burrow.
-pub fn find_unsettled(flock: [Bird], found: Conclusions) -> List<Unsettled> {
+pub fn find_unsettled(flock: [Bird], rulings: Rulings, found: Conclusions) -> List<Unsettled> {
   require birds.are_in_order(flock)
 
-  reasons = find_reasons(flock, found)
   by_id = Map.of(flock, bird => (bird.id, bird))
+  stays = Map.of(found.nests, nest => (nest.place(), nest.adults))
   dates = find_dates(flock, found.sightings)
-  found.nests.filter_map(nest => {
-    reason = try reasons.get(nest.place())
-    adults = nest.adults.map(stay => Adult {
+  items = find_reasons(flock, rulings, found).map((place, reason) => {
+    // A stale ruling's burrow may have no records left for that season, and so no nest.
+    adults = (stays.get(place) else []).map(stay => Adult {
       bird: stay.bird,
       number: (by_id[stay.bird].bands.last() else panic("every bird has a band")).number,
       first_seen: stay.first_seen,
       last_seen: stay.last_seen,
-      days: dates[(nest.place(), stay.bird)].size,
+      days: dates[(place, stay.bird)].size,
     })
 
     Unsettled {
-      season: nest.season,
-      burrow: nest.burrow,
+      season: place.0,
+      burrow: place.1,
+      ruling: rulings.get(place)?.id,
       adults: adults.sorted_by(adult => (-adult.days, adult.bird)),
       reason,
     }
   })
+
+  items.sorted_by(item => (item.season, item.burrow))
 }
 
-fn find_reasons(flock: [Bird], found: Conclusions) -> Map<Place, Reason> {
+fn find_reasons(flock: [Bird], rulings: Rulings, found: Conclusions) -> Map<Place, Reason> {
   deaths = lives.find_lives(flock, found.sightings).deaths
   var held_by_a_pair = Set<Place>(), reasons = Map<Place, Reason>()
   for pair in found.pairings {
     for burrow in pair.burrows { held_by_a_pair.add((pair.season, burrow)) }
   }
 
-  for nest in found.nests {
+  for nest in without_visitors(found.nests, rulings) {
     if nest.adults.size >= 2 and not held_by_a_pair.has(nest.place()) {
       reasons[nest.place()] = why_no_pair(nest, deaths)
     }
+  }
+
+  roll = Roll(found.nests)
+  for place, ruling in rulings {
+    if roll.status(place, ruling.residents) == :stale { reasons[place] = :stale_ruling }
   }
 
   reasons

@@ -1,13 +1,13 @@
 import ./conclusions { conclude }
-import ./samples { band, seen }
+import ./samples { band, ruled, seen }
 import ./sightings { Check }
 
-fn listed(flock: [Bird], checks: [Check]) -> List<Unsettled> {
-  find_unsettled(flock, conclude(flock, checks, Map()))
+fn listed(flock: [Bird], checks: [Check], rulings: Rulings = Map()) -> List<Unsettled> {
+  find_unsettled(flock, rulings, conclude(flock, checks, rulings))
 }
 
-fn reasons(flock: [Bird], checks: [Check]) -> Text {
-  listed(flock, checks).map(item => "{item.season} {item.burrow} {item.reason}").join("; ")
+fn reasons(flock: [Bird], checks: [Check], rulings: Rulings = Map()) -> Text {
+  listed(flock, checks, rulings).map(item => "{item.season} {item.burrow} {item.reason}").join("; ")
 }
 
 test "a burrow with a pair, or with fewer than two adults, is settled" {
@@ -45,4 +45,21 @@ test "a bird's days are the different dates of its bandings and sightings there 
   [item] = listed(flock, checks) else panic("one burrow is unsettled")
   expect item.adults.map(adult => "{adult.number} {adult.days} {adult.last_seen}")
     == ["F3 2 2020-12-01", "E11 1 2020-11-01", "E12 1 2020-11-01"]
+}
+
+test "a visitor is listed, but is never the reason" {
+  var flock = samples.adults()
+  checks = [seen("A1", "2020-11-01", ["E11", "E23", "E2?"]), seen("A1", "2020-12-01", ["E12"])]
+  expect reasons(flock, checks, ruled("A1", 2020, [1, 2][..each(0..=2)])) == ""
+  flock[0].died_on = samples.day("2020-11-15")
+  [item] = listed(flock, checks, ruled("A1", 2020, [1, 2])) else panic("one burrow is unsettled")
+  expect item.reason == :death and item.ruling == 1 and item.adults.size == 3
+}
+
+test "a stale ruling is listed in its turn, even if nothing is left of its burrow's season" {
+  checks = [seen("A2", "2020-11-01", ["E11", "E12", "E23"])]
+  expect reasons(samples.adults(), checks, ruled("A2", 2020, [1, 4])) == "2020 A2 stale_ruling"
+  expect reasons(samples.adults(), checks, ruled("A1", 2020, [1]))
+    == "2020 A1 stale_ruling; 2020 A2 third_bird"
+  expect reasons(samples.adults(), [], ruled("A1", 2020, [])) == ""
 }

@@ -108,7 +108,9 @@ test "an unsettled burrow is found by any of its adults" {
     next = `{"bird":1,"number":"E100","first_seen":"2020-11-01","last_seen":"2020-11-01","days":1}`
     for filter in ["", "bird=1", "bird=2&burrow=a1&season=2020"] {
       expect report("/unsettled?{filter}")
-        == `[{"season":2020,"burrow":"A1","adults":[` + "{first},{next}" + `],"reason":"stranger"}]`
+        == `[{"season":2020,"burrow":"A1","ruling":null,"adults":[`
+          + "{first},{next}"
+          + `],"reason":"stranger"}]`
     }
 
     for filter in ["bird=3", "burrow=A2", "season=2021"] {
