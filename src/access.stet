@@ -119,3 +119,9 @@ pub fn corrections() -> sql.Rows<Corrections> { Corrections.rows().read_only() }
 pub fn corrections_to_add(_: Warden) -> sql.Writable<Corrections, sql.Everyone> {
   Corrections.rows()
 }
+
+pub type Rulings {}
+Rulings is tables.Shared { name = "ruling" }
+
+pub fn rulings() -> sql.Rows<Rulings> { Rulings.rows().read_only() }
+pub fn rulings_to_edit(_: Warden) -> sql.Writable<Rulings, sql.Everyone> { Rulings.rows() }

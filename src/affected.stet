@@ -1,11 +1,11 @@
-// Which conclusions differ between two states of the bird register.
+// Which conclusions differ between two states of the records.
 part proofs/affected
 
 import json { Json }
 import time { Date }
 import ./birds { Bird, BirdId, Identity, is_candidate }
 import ./burrow { Burrow }
-import ./conclusions { conclude }
+import ./conclusions { Conclusions, conclude }
 import ./numbers { Reading }
 import ./occupancy { Occupancy }
 import ./pairings { Pairing }
@@ -136,6 +136,44 @@ fn changed_sightings(
   changes
 }
 
+// What a ruling affected.
+pub data Changes is Json {
+  pairings: Difference<Pairing>,
+  partnerships: Difference<Partnership>,
+  partner_changes: Difference<PartnerChange>,
+  occupancy: Difference<Occupancy>,
+  chicks: Difference<Parentage>,
+}
+
+pub fn compare(before: Conclusions, after: Conclusions) -> Changes {
+  claim is_difference(result.pairings, before.pairings, after.pairings)
+  claim is_difference(result.partnerships, before.partnerships, after.partnerships)
+  claim is_difference(result.partner_changes, before.partner_changes, after.partner_changes)
+  claim is_difference(result.occupancy, before.occupancy, after.occupancy)
+  claim is_difference(result.chicks, before.chicks, after.chicks)
+
+  // A new kind of conclusion won't compile until it's listed here. Add it to Affected and to the
+  // claims too.
+  Conclusions {
+    sightings: _,
+    nests: _,  // These are only reported as the unsettled burrows, which are left out.
+    pairings: _,
+    partnerships: _,
+    partner_changes: _,
+    occupancy: _,
+    chicks: _,
+  } = after
+
+  Changes {
+    pairings: difference(before.pairings, after.pairings),
+    partnerships: difference(before.partnerships, after.partnerships),
+    partner_changes: difference(before.partner_changes, after.partner_changes),
+    occupancy: difference(before.occupancy, after.occupancy),
+    chicks: difference(before.chicks, after.chicks),
+  }
+}
+
+// What a correction affected.
 pub data Affected is Json {
   birds_before: Int,
   birds_after: Int,
@@ -192,25 +230,15 @@ pub fn find_affected(
     same_candidates(old_birds, new_birds, sighting, after.sightings[at].identity)
   }
 
-  // A new kind of conclusion won't compile until it's listed here. Add it to the claims too.
-  conclusions.Conclusions {
-    sightings: _,
-    nests: _,  // These are only reported as the unsettled burrows, which are left out.
-    pairings: _,
-    partnerships: _,
-    partner_changes: _,
-    occupancy: _,
-    chicks: _,
-  } = after
-
+  changes = compare(before, after)
   Affected {
     birds_before: old_birds.size,
     birds_after: new_birds.size,
     sightings: changed_sightings(before.sightings, after.sightings, old_birds, new_birds),
-    pairings: difference(before.pairings, after.pairings),
-    partnerships: difference(before.partnerships, after.partnerships),
-    partner_changes: difference(before.partner_changes, after.partner_changes),
-    occupancy: difference(before.occupancy, after.occupancy),
-    chicks: difference(before.chicks, after.chicks),
+    pairings: changes.pairings,
+    partnerships: changes.partnerships,
+    partner_changes: changes.partner_changes,
+    occupancy: changes.occupancy,
+    chicks: changes.chicks,
   }
 }

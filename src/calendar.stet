@@ -32,3 +32,9 @@ pub fn season_of(date: Date) -> Season {
 
   if date.month >= first_month { date.year } else { date.year - 1 }
 }
+
+pub fn check_begun(season: Season) {
+  if season > season_of(island_date(Clock.now())) {
+    fail error.with_field(error.bad_request("That season hasn't begun."), "season")
+  }
+}

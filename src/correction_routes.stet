@@ -135,7 +135,7 @@ fn finish(warden: Warden, edit tx: Tx, done: Edit, old_birds: [Bird]) -> Saved<I
   remove_if_bandless(warden, edit tx, done.before.bird)
   new_birds = records.load_birds(edit tx, access.birds())
   checks = records.load_checks(edit tx, access.checks())
-  found = affected.find_affected(checks, old_birds, new_birds, Map())
+  found = affected.find_affected(checks, old_birds, new_birds, records.load_rulings(edit tx))
   after = done.after.map(record => json.AsText(record))
   records.saved(row.required(tx.execute_one<Int>("""
     insert into {access.corrections_to_add(warden)} (band_id, reason, made_by, before, after, affected)

@@ -124,5 +124,23 @@ pub Migrations is db.Schema {
       "index_burrow_check_by_date",
       "create index concurrently if not exists burrow_check_by_date on burrow_check (date)",
     ),
+
+    // A ruling outlasts a bird that goes from the register, so residents has no foreign key.
+    db.step(
+      "create_ruling",
+      """
+        create table ruling (
+          id bigserial primary key,
+          burrow text not null references burrow,
+          season bigint not null,
+          residents bigint[] not null,
+          reason text not null,
+          made_by bigint not null references account,
+          made_at timestamptz not null default now(),
+          withdrawn_at timestamptz);
+        create unique index one_ruling_in_force on ruling (burrow, season) where withdrawn_at is null
+        """,
+    ),
+    db_rules.on_delete("ruling_is_kept", "ruling", "false"),
   ]
 }

@@ -40,6 +40,7 @@ import ./check_routes
 import ./correction_routes
 import ./database
 import ./report_routes
+import ./ruling_routes
 
 fn add_routes(edit router: http.Router<Bearer>) {
   account_routes.add_routes(edit router)
@@ -48,6 +49,7 @@ fn add_routes(edit router: http.Router<Bearer>) {
   check_routes.add_routes(edit router)
   report_routes.add_routes(edit router)
   correction_routes.add_routes(edit router)
+  ruling_routes.add_routes(edit router)
   router.health("/healthz", () => true)
 }
 

@@ -9,7 +9,9 @@ import server/row
 import ./access { Birds, Checks, Warden }
 import ./birds { Band, Bird, BirdId }
 import ./burrow { Burrow }
+import ./calendar { Season }
 import ./numbers { Number }
+import ./rulings { Ruling, Rulings }
 import ./sightings { Check }
 
 data BirdRow is Row { id: BirdId, died_on: Date? }
@@ -41,6 +43,17 @@ pub const whole_colony = http.Options { cpu: 20s, memory: 2 << 30, time_limit: 6
 
 pub fn load_checks(edit tx: Tx, rows: sql.Rows<Checks>) -> List<Check> {
   tx.all<Check>("select id, burrow, date, readings from {rows} order by date, id")
+}
+
+data RulingRow is Row { id: Int, season: Season, burrow: Burrow, residents: List<BirdId> }
+
+// The database allows one ruling that isn't withdrawn for each burrow and season.
+pub fn load_rulings(edit tx: Tx) -> Rulings {
+  rows = tx.all<RulingRow>("""
+    select id, season, burrow, residents from {access.rulings()}
+    where withdrawn_at is null order by id
+    """)
+  Map.of(rows, it => ((it.season, it.burrow), Ruling { id: it.id, residents: it.residents }))
 }
 
 // The transaction has to give it a band.

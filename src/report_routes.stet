@@ -15,6 +15,7 @@ import ./pairings { Pairing }
 import ./parents { Parentage }
 import ./partnerships { PartnerChange, Partnership }
 import ./records
+import ./rulings { Rulings }
 import ./sightings { Sighting }
 import ./unsettled { Unsettled }
 
@@ -37,20 +38,24 @@ fn report<T: Copy + Owned>(
   request: http.Request,
   pick: pure fn(Conclusions) -> List<T>,
 ) -> Report<T> {
-  report_on_birds(request, (_, found) => pick(found))
+  report_on_records(request, (_, _, found) => pick(found))
 }
 
-fn report_on_birds<T: Copy + Owned>(
+fn report_on_records<T: Copy + Owned>(
   request: http.Request,
-  pick: pure fn([Bird], Conclusions) -> List<T>,
+  pick: pure fn([Bird], Rulings, Conclusions) -> List<T>,
 ) -> Report<T> {
   // Each report holds the whole colony in memory, so a crowd of them has to take turns.
   items = slots.run_when_free("reports", () => 2, 20s, () => {
-    (flock, checks) = db.snapshot(tx => {
-      (records.load_birds(edit tx, access.birds()), records.load_checks(edit tx, access.checks()))
+    (flock, checks, rulings) = db.snapshot(tx => {
+      (
+        records.load_birds(edit tx, access.birds()),
+        records.load_checks(edit tx, access.checks()),
+        records.load_rulings(edit tx),
+      )
     })
 
-    request.compute(() => pick(flock, conclusions.conclude(flock, checks, Map())))
+    request.compute(() => pick(flock, rulings, conclusions.conclude(flock, checks, rulings)))
   })
 
   Report { items: items else fail error.unavailable("Too many reports are waiting.", code: "busy") }
@@ -102,12 +107,11 @@ fn list_chicks(_: Member, request: http.Request, filter: Filter) -> Report<Paren
 }
 
 fn list_unsettled(_: Member, request: http.Request, filter: Filter) -> Report<Unsettled> {
-  report_on_birds(
-    request,
-    (flock, found) => unsettled.find_unsettled(flock, Map(), found).filter(item => {
+  report_on_records(request, (flock, rulings, found) => {
+    unsettled.find_unsettled(flock, rulings, found).filter(item => {
       filter.allows(item.adults.map(adult => adult.bird), [item.burrow], only(item.season))
-    }),
-  )
+    })
+  })
 }
 
 // For what isn't tied to a burrow.

@@ -25,6 +25,7 @@ fn set_up(name: Str) -> Customer {
   as_chick = `{"reason":"A slip.","is_chick":true,"is_new_bird":false}`
   _ = keeper.post("/bands/{first_band}/corrections", as_chick)
   helpers.add_burrows(["{tag}-2"])
+  _ = helpers.rule(tag, 2020, [bird, dead])
   for list in ["/burrows", "/corrections"] {
     _ = volunteer.get("{list}?after={volunteer.get("{list}?limit=1").text_at("next")}")
   }
@@ -38,6 +39,7 @@ fn set_up(name: Str) -> Customer {
       ([volunteer], "select * from band"),
       ([volunteer], "select * from burrow"),
       ([volunteer], "select * from correction"),
+      ([volunteer], "select * from ruling"),
       ([volunteer], "select id, name, role, token_hash::text from account"),
     ],
     refused: [(volunteer, "POST PUT PATCH DELETE /* except /checks/*"), (volunteer, "/accounts/*")],

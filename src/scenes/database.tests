@@ -35,3 +35,16 @@ test "no statement loses a bird's band, or rewrites a correction" {
     expect (report("/birds"), warden().get("/corrections/1").body) == before
   })
 }
+
+test "no statement removes a ruling, or puts two in force for a burrow's season" {
+  with_server(() => {
+    helpers.add_burrows(["A1"])
+    expect helpers.rule("A1", 2020, []).status() == 201
+    expect refusal("delete from ruling").contains("ruling_is_kept")
+    second = refusal("""
+      insert into ruling (burrow, season, residents, reason, made_by)
+      select burrow, season, residents, reason, made_by from ruling
+      """)
+    expect second == "it already exists"
+  })
+}

@@ -65,4 +65,14 @@ pub fn see(burrow: Str, date: Str, readings: [Str]) {
   expect enter_check(warden(), burrow, date, readings).status() == 201
 }
 
+pub fn rule(
+  burrow: Str,
+  season: Int,
+  residents: [Int],
+  reason: Str = "They fed the chick.",
+) -> Reply {
+  body = json.object().text("burrow", burrow).put("season", season).put("residents", residents)
+  warden().post("/rulings", body.text("reason", reason).finish())
+}
+
 pub fn report(path: Str) -> Text { warden().get(path).json_at("items") }

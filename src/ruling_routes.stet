@@ -1,0 +1,80 @@
+// Wardens rule on who lived in a burrow in a season.
+import error
+import format { Flat }
+import json { Json }
+import sql { Row }
+import server/db { Tx }
+import server/http { Created }
+import server/row
+import server/row_ids
+import server/verbs { Verbs }
+import ./access { Bearer, Warden }
+import ./affected { Changes }
+import ./birds { BirdId }
+import ./burrow { Burrow }
+import ./calendar { Season }
+import ./conclusions { conclude }
+import ./records
+import ./rulings { Roll, Ruling, Status }
+
+pub fn add_routes(edit router: http.Router<Bearer>) {
+  router.with(records.whole_colony, group => { group.change("POST /rulings", add_ruling) })
+}
+
+type Residents = List<BirdId>
+  where it.size < 2 or (it.size == 2 and it[0] != it[1]), "must be up to two different birds"
+
+type Reason = Text where not it.is_blank(), "can't be blank"
+
+data NewRuling is Json { burrow: Burrow, season: Season, residents: Residents, reason: Reason }
+
+data Entry {
+  id: Int,
+  burrow: Burrow,
+  season: Season,
+  residents: List<BirdId>,
+  reason: Text,
+  made_by: Int,
+  made_at: Moment,
+}
+
+Entry is Json, Row
+
+data Made is Json { entry: Flat<Entry>, status: Status, affected: Changes }
+
+// A ruling is never deleted, so a repeat may show the reply as it was.
+Made is row_ids.Searchable {
+  skip entry
+  skip affected
+}
+
+// This is one transaction, so no other write is taken for one of the ruling's effects.
+fn add_ruling(warden: Warden, edit tx: Tx, new: NewRuling) -> Created<Made> {
+  calendar.check_begun(new.season)
+  records.check_burrow(edit tx, new.burrow)
+  place = (new.season, new.burrow)
+  var in_force = records.load_rulings(edit tx)
+  if in_force.has(place) {
+    fail error.conflict("That burrow has a ruling for that season.", code: "already_ruled")
+  }
+
+  flock = records.load_birds(edit tx, access.birds())
+  checks = records.load_checks(edit tx, access.checks())
+  before = conclude(flock, checks, in_force)
+  if Roll(before.nests).status(place, new.residents) != :standing {
+    fail error.conflict(
+      "Each resident must have been identified or banded there, as an adult, that season.",
+      code: "not_found_there",
+    )
+  }
+
+  entry = row.required(tx.execute_one<Entry>("""
+    insert into {access.rulings_to_edit(warden)} (burrow, season, residents, reason, made_by)
+    values ({new.burrow}, {new.season}, {new.residents.sorted()}::int8[], {new.reason},
+      {warden.account})
+    returning *
+    """))
+  in_force[place] = Ruling { id: entry.id, residents: entry.residents }
+  changes = affected.compare(before, conclude(flock, checks, in_force))
+  Created(Made { entry: Flat(entry), status: :standing, affected: changes })
+}

@@ -1,0 +1,93 @@
+import keys
+import tasks
+import server/scenarios
+import ./helpers { add_burrows, band_bird, correct, report, rule, see, warden, with_server }
+
+with scenarios
+with Keys, keys.KeyChecks = helpers.fake_keys()
+
+// Birds 1, 2 and 3 are found in A1 in 2020.
+fn crowd() {
+  add_burrows(["A1", "A2"])
+  for number in ["E100", "E101", "E102"] { _ = band_bird(number) }
+  see("A1", "2020-11-01", ["E100", "E101", "E102"])
+}
+
+test "a ruling settles a burrow, and says what it affected" {
+  with_server(() => {
+    crowd()
+    made = rule("a1", 2020, [2, 1])
+    expect made.status() == 201
+      and made.body.starts_with(
+        `{"id":1,"burrow":"A1","season":2020,"residents":[1,2],"reason":"They fed the chick.","made_by":1,`
+      )
+
+    expect made.text_at("made_at").starts_with("2027-03-01")
+      and made.text_at("status") == "standing"
+    expect made.json_at("affected.pairings.added") == report("/pairings")
+    expect made.json_at("affected.pairings.added.0.birds") == "[1,2]"
+    expect made.int_at("affected.occupancy.removed.0.bird") == 3
+    expect report("/unsettled") == "[]"
+
+    // A correction's report takes it into account.
+    expect correct(1, `"number":"E900"`).int_at("affected.pairings.removed.size") == 1
+  })
+}
+
+test "a ruling gets the first refusal that applies, which changes nothing" {
+  with_server(() => {
+    crowd()
+    expect rule("A1", 2020, [1]).status() == 201
+    for residents in ["[1,2,3]", "[1,1]", "null", `["1"]`] {
+      body = `{"burrow":"A1","season":2020,"reason":"Seen.","residents":` + "{residents}}"
+      expect warden().post("/rulings", body).status() == 400
+    }
+
+    for reason in ["", " ", "\t\n", "\u{a0}", "\u{0}"] {
+      expect rule("A1", 2021, [], reason).status() == 400
+    }
+
+    expect rule("A1", 2020, [9], " ").status() == 400
+    expect rule("A3", 2020, [9]).text_at("code") == "unknown_burrow"
+    expect rule("A1", 2027, [9]).text_at("field") == "season"
+    expect rule("A1", 2020, [9]).text_at("code") == "already_ruled"
+    expect rule("A1", 2021, [1]).text_at("code") == "not_found_there"
+    expect rule("A2", 2020, [1]).text_at("code") == "not_found_there"
+    expect rule("A1", 2026, []).int_at("id") == 2
+  })
+}
+
+test "a bird is found where it's banded, but not by an ambiguous reading" {
+  with_server(() => {
+    crowd()
+    see("A2", "2021-11-01", ["E10?"])
+    _ = warden().post("/birds", `{"number":"F1","date":"2021-11-01","burrow":"A2"}`)
+    expect rule("A2", 2021, [1, 4]).text_at("code") == "not_found_there"
+    expect rule("A2", 2021, [4]).status() == 201
+  })
+}
+
+test "of two rulings that are made at once for a burrow's season, one is refused" {
+  with_server(() => {
+    crowd()
+    made = simulate(only: [], () => tasks.map_index(2, i => rule("A1", 2020, [1, 2 + i])))
+    expect made.map(reply => reply.status()).sorted() == [201, 409]
+    for reply in made {
+      if reply.status() == 201 {
+        expect reply.json_at("affected.pairings.added") == report("/pairings")
+      } else {
+        expect reply.text_at("code") == "already_ruled"
+      }
+    }
+  })
+}
+
+test "a ruling is saved once, and a retry is told what it affected, whatever fails" {
+  with_server(() => {
+    crowd()
+    client = warden().with_header("idempotency-key", "k")
+    body = `{"burrow":"A1","season":2020,"residents":[1,2],"reason":"Seen."}`
+    _ = simulate(() => client.post("/rulings", body))
+    expect client.post("/rulings", body).json_at("affected.pairings.added.0.birds") == "[1,2]"
+  })
+}
