@@ -10,6 +10,7 @@ import ./access { Birds, Checks, Warden }
 import ./birds { Band, Bird, BirdId }
 import ./burrow { Burrow }
 import ./calendar { Season }
+import ./conclusions { Conclusions }
 import ./numbers { Number }
 import ./rulings { Ruling, Rulings }
 import ./sightings { Check }
@@ -55,6 +56,19 @@ pub fn load_rulings(edit tx: Tx) -> Rulings {
     """)
   Map.of(rows, it => ((it.season, it.burrow), Ruling { id: it.id, residents: it.residents }))
 }
+
+// All that the conclusions are drawn from.
+pub data Colony { flock: List<Bird>, checks: List<Check>, rulings: Rulings }
+
+pub fn load_colony(edit tx: Tx) -> Colony {
+  Colony {
+    flock: load_birds(edit tx, access.birds()),
+    checks: load_checks(edit tx, access.checks()),
+    rulings: load_rulings(edit tx),
+  }
+}
+
+pub fn Colony.conclude(self) -> Conclusions { conclusions.conclude(@flock, @checks, @rulings) }
 
 // The transaction has to give it a band.
 pub fn add_bird(warden: Warden, edit tx: Tx) -> BirdId {

@@ -6,7 +6,7 @@ import server/http
 import server/slots
 import server/verbs { Verbs }
 import ./access { Bearer, Member }
-import ./birds { Bird, BirdId }
+import ./birds { BirdId }
 import ./burrow { Burrow }
 import ./calendar { Season, season_of }
 import ./conclusions { Conclusions }
@@ -15,7 +15,6 @@ import ./pairings { Pairing }
 import ./parents { Parentage }
 import ./partnerships { PartnerChange, Partnership }
 import ./records
-import ./rulings { Rulings }
 import ./sightings { Sighting }
 import ./unsettled { Unsettled }
 
@@ -31,34 +30,23 @@ pub fn add_routes(edit router: http.Router<Bearer>) {
   })
 }
 
-data Report<T> { items: List<T> }
-Report<T: Json> is Json
+pub data Report<T> { items: List<T> }
+pub Report<T: Json> is Json
+
+// Each report holds the whole colony in memory, so a crowd of them has to take turns.
+pub fn in_turn<T: Owned>(find_items: fn() -> List<T> fails error.Error) -> Report<T> {
+  items = slots.run_when_free("reports", () => 2, 20s, find_items)
+  Report { items: items else fail error.unavailable("Too many reports are waiting.", code: "busy") }
+}
 
 fn report<T: Copy + Owned>(
   request: http.Request,
   pick: pure fn(Conclusions) -> List<T>,
 ) -> Report<T> {
-  report_on_records(request, (_, _, found) => pick(found))
-}
-
-fn report_on_records<T: Copy + Owned>(
-  request: http.Request,
-  pick: pure fn([Bird], Rulings, Conclusions) -> List<T>,
-) -> Report<T> {
-  // Each report holds the whole colony in memory, so a crowd of them has to take turns.
-  items = slots.run_when_free("reports", () => 2, 20s, () => {
-    (flock, checks, rulings) = db.snapshot(tx => {
-      (
-        records.load_birds(edit tx, access.birds()),
-        records.load_checks(edit tx, access.checks()),
-        records.load_rulings(edit tx),
-      )
-    })
-
-    request.compute(() => pick(flock, rulings, conclusions.conclude(flock, checks, rulings)))
+  in_turn(() => {
+    colony = db.snapshot(tx => records.load_colony(edit tx))
+    request.compute(() => pick(colony.conclude()))
   })
-
-  Report { items: items else fail error.unavailable("Too many reports are waiting.", code: "busy") }
 }
 
 // A conclusion is listed if it involves all that's given here.
@@ -107,9 +95,12 @@ fn list_chicks(_: Member, request: http.Request, filter: Filter) -> Report<Paren
 }
 
 fn list_unsettled(_: Member, request: http.Request, filter: Filter) -> Report<Unsettled> {
-  report_on_records(request, (flock, rulings, found) => {
-    unsettled.find_unsettled(flock, rulings, found).filter(item => {
-      filter.allows(item.adults.map(adult => adult.bird), [item.burrow], only(item.season))
+  in_turn(() => {
+    colony = db.snapshot(tx => records.load_colony(edit tx))
+    request.compute(() => {
+      unsettled.find_unsettled(colony.flock, colony.rulings, colony.conclude()).filter(item => {
+        filter.allows(item.adults.map(adult => adult.bird), [item.burrow], only(item.season))
+      })
     })
   })
 }

@@ -8,17 +8,23 @@ import server/http { Created }
 import server/row
 import server/row_ids
 import server/verbs { Verbs }
-import ./access { Bearer, Warden }
+import ./access { Bearer, Member, Warden }
 import ./affected { Changes }
 import ./birds { BirdId }
 import ./burrow { Burrow }
 import ./calendar { Season }
 import ./conclusions { conclude }
 import ./records
+import ./report_routes { Report }
 import ./rulings { Roll, Ruling, Status }
 
 pub fn add_routes(edit router: http.Router<Bearer>) {
-  router.with(records.whole_colony, group => { group.change("POST /rulings", add_ruling) })
+  router.with(records.whole_colony, group => {
+    group.change("POST /rulings", add_ruling)
+    group.read("GET /rulings", list_rulings)
+  })
+
+  router.change("DELETE /rulings/:id", withdraw_ruling)
 }
 
 type Residents = List<BirdId>
@@ -77,4 +83,39 @@ fn add_ruling(warden: Warden, edit tx: Tx, new: NewRuling) -> Created<Made> {
   in_force[place] = Ruling { id: entry.id, residents: entry.residents }
   changes = affected.compare(before, conclude(flock, checks, in_force))
   Created(Made { entry: Flat(entry), status: :standing, affected: changes })
+}
+
+fn withdraw_ruling(warden: Warden, edit tx: Tx, id: Int) {
+  tx.must_change("""
+    update {access.rulings_to_edit(warden)} set withdrawn_at = now()
+    where id = {id} and withdrawn_at is null
+    """)
+}
+
+data Filter is http.Query { burrow: Burrow? = none, season: Season? = none, status: Status? = none }
+data Stored is Row { entry: Entry, withdrawn_at: Moment? }
+data Listed is Json { entry: Flat<Entry>, status: Status }
+
+// A status is worked out from the records, so this is a report.
+fn list_rulings(_: Member, request: http.Request, filter: Filter) -> Report<Listed> {
+  var rows = access.rulings()
+  if filter.burrow is some(burrow) { rows = rows.where("burrow = {burrow}") }
+  if filter.season is some(season) { rows = rows.where("season = {season}") }
+  report_routes.in_turn(() => {
+    (stored, colony) = db.snapshot(tx => {
+      (tx.all<Stored>("select * from {rows} order by id"), records.load_colony(edit tx))
+    })
+
+    request.compute(() => {
+      roll = Roll(colony.conclude().nests)
+      stored
+        .map(it => Listed { entry: Flat(it.entry), status: it.status(roll) })
+        .filter(it => filter.status is none or filter.status == it.status)
+    })
+  })
+}
+
+fn Stored.status(self, roll: Roll) -> Status {
+  if @withdrawn_at is not none { return :withdrawn }
+  roll.status((@entry.season, @entry.burrow), @entry.residents)
 }

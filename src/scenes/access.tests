@@ -1,4 +1,5 @@
 // These find the routes by themselves, so they cover any that are added later.
+import json
 import keys
 import server/access_test { Customer }
 import server/request_search
@@ -25,7 +26,8 @@ fn set_up(name: Str) -> Customer {
   as_chick = `{"reason":"A slip.","is_chick":true,"is_new_bird":false}`
   _ = keeper.post("/bands/{first_band}/corrections", as_chick)
   helpers.add_burrows(["{tag}-2"])
-  _ = helpers.rule(tag, 2020, [bird, dead])
+  ruling = json.object().text("burrow", tag).put("season", 2020).put("residents", [bird, dead])
+  _ = keeper.post("/rulings", ruling.text("reason", "They fed the chick.").finish())
   for list in ["/burrows", "/corrections"] {
     _ = volunteer.get("{list}?after={volunteer.get("{list}?limit=1").text_at("next")}")
   }

@@ -91,3 +91,65 @@ test "a ruling is saved once, and a retry is told what it affected, whatever fai
     expect client.post("/rulings", body).json_at("affected.pairings.added.0.birds") == "[1,2]"
   })
 }
+
+fn ids(query: Str) -> List<Int> {
+  listed = warden().get("/rulings?{query}")
+  List.filled_by(listed.int_at("items.size"), at => listed.int_at("items.{at}.id"))
+}
+
+test "a withdrawn ruling stays on record, counts for nothing, and makes way for another" {
+  with_server(() => {
+    crowd()
+    before = (report("/unsettled"), report("/occupancy"))
+    made = rule("A1", 2020, [1, 2])
+    (whole, _) = made.body.cut_text(`,"affected"`)
+    expect report("/rulings") == "[{whole}}]"
+
+    expect warden().delete("/rulings/1").status() == 204
+    expect (report("/unsettled"), report("/occupancy")) == before
+    expect report("/rulings") == "[{whole.replace("standing", "withdrawn")}}]"
+    for id in [1, 2] { expect warden().delete("/rulings/{id}").status() == 404 }
+    expect rule("A1", 2020, [2, 3]).json_at("affected.pairings.added.0.birds") == "[2,3]"
+  })
+}
+
+test "a ruling is stale for as long as a resident isn't found there, and blocks no change" {
+  with_server(() => {
+    crowd()
+    expect rule("A1", 2020, [1, 2]).status() == 201
+    death = `{"date":"2020-10-01","is_confirmed":true}`
+    expect warden().post("/birds/1/death", death).status() == 201
+    expect ids("status=stale") == [1] and rule("A1", 2020, [2]).text_at("code") == "already_ruled"
+    expect warden().delete("/birds/1/death").status() == 204
+    expect ids("status=standing") == [1]
+
+    expect warden().delete("/checks/1").status() == 204
+    expect report("/unsettled")
+      == `[{"season":2020,"burrow":"A1","ruling":1,"adults":[],"reason":"stale_ruling"}]`
+    see("A1", "2021-06-30", ["E100", "E101"])
+    expect ids("status=standing") == [1] and report("/unsettled") == "[]"
+  })
+}
+
+test "rulings are listed by id, and found by burrow, season and status" {
+  with_server(() => {
+    crowd()
+    (_, _, _) = (rule("A2", 2021, []), rule("A1", 2021, []), rule("A1", 2020, [1]))
+    _ = warden().delete("/rulings/2")
+    expect ids("") == [1, 2, 3] and ids("burrow=a1") == [2, 3] and ids("season=2021") == [1, 2]
+    expect ids("status=standing") == [1, 3] and ids("status=stale").is_empty()
+    expect ids("burrow=A1&season=2021&status=withdrawn") == [2]
+    expect warden().get("/rulings?status=open").status() == 400
+  })
+}
+
+test "a volunteer can read the rulings, and can't make or withdraw one" {
+  with_server(() => {
+    crowd()
+    (_, ann) = (rule("A1", 2020, [1, 2]), helpers.add_account("ann"))
+    before = report("/rulings")
+    body = `{"burrow":"A2","season":2020,"residents":[],"reason":"Seen."}`
+    expect ann.post("/rulings", body).status() == 403 and ann.delete("/rulings/1").status() == 403
+    expect ann.get("/rulings").json_at("items") == before
+  })
+}
