@@ -6,13 +6,14 @@ import time { Date }
 import ./birds { Bird, BirdId, Identity, is_candidate }
 import ./burrow { Burrow }
 import ./conclusions { Conclusions, conclude }
+import ./nests { Nest }
 import ./numbers { Reading }
 import ./occupancy { Occupancy }
 import ./pairings { Pairing }
 import ./parents { Parentage }
 import ./partnerships { PartnerChange, Partnership }
 import ./register
-import ./rulings { Rulings }
+import ./rulings { Roll, Rulings, Status }
 import ./sightings { Check, Sighting }
 
 // One that was altered is in both lists, as it was and as it is.
@@ -136,6 +137,21 @@ fn changed_sightings(
   changes
 }
 
+pub data StatusChange is Json { id: Int, status: Status }
+
+fn changed_rulings(before: [Nest], after: [Nest], rulings: Rulings) -> List<StatusChange> {
+  (was, now) = (Roll(before), Roll(after))
+  var changes = List<StatusChange>()
+  for place, ruling in rulings {
+    status = now.status(place, ruling.residents)
+    if status != was.status(place, ruling.residents) {
+      changes.push(StatusChange { id: ruling.id, status })
+    }
+  }
+
+  changes
+}
+
 // What a ruling affected.
 pub data Changes is Json {
   pairings: Difference<Pairing>,
@@ -156,7 +172,7 @@ pub fn compare(before: Conclusions, after: Conclusions) -> Changes {
   // claims too.
   Conclusions {
     sightings: _,
-    nests: _,  // These are only reported as the unsettled burrows, which are left out.
+    nests: _,  // They aren't a report.
     pairings: _,
     partnerships: _,
     partner_changes: _,
@@ -183,6 +199,7 @@ pub data Affected is Json {
   partner_changes: Difference<PartnerChange>,
   occupancy: Difference<Occupancy>,
   chicks: Difference<Parentage>,
+  rulings: List<StatusChange>,
 }
 
 pub fn find_affected(
@@ -240,5 +257,6 @@ pub fn find_affected(
     partner_changes: changes.partner_changes,
     occupancy: changes.occupancy,
     chicks: changes.chicks,
+    rulings: changed_rulings(before.nests, after.nests, rulings),
   }
 }

@@ -10,7 +10,7 @@ import server/owned
 import server/row
 import server/verbs { Verbs }
 import ./access { Bearer, Member, Warden }
-import ./affected
+import ./affected { StatusChange }
 import ./birds { Bird, BirdId }
 import ./burrow { Burrow }
 import ./calendar
@@ -179,14 +179,17 @@ fn list_corrections(_: Member, filter: Filter, paging: owned.Wanted<100>) -> Pag
 }
 
 // `affected` is as it was written at the time, whatever has been recorded since.
-data Reported is Json { correction: format.Flat<Correction>, affected: json.RawJson }
+data Reported is Json { correction: format.Flat<Correction>, affected: SavedAffected }
 data Stored is Row { correction: Correction, affected: Text }
+
+// One that was saved before there were rulings has no list of them.
+data SavedAffected is Json { rest: json.Unknown, rulings: List<StatusChange> = [] }
 
 fn find_correction(edit tx: Tx, id: Int) -> Reported? {
   stored = try tx.find<Stored>(access.corrections(), id)
   Reported {
     correction: format.Flat(stored.correction),
-    affected: json.RawJson.read_json(stored.affected) else panic("`finish` saves JSON"),
+    affected: json.try_decode<SavedAffected>(stored.affected) else panic("`finish` saves JSON"),
   }
 }
 

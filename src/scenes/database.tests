@@ -48,3 +48,16 @@ test "no statement removes a ruling, or puts two in force for a burrow's season"
     expect second == "it already exists"
   })
 }
+
+test "a correction that was saved before there were rulings shows an empty list of them" {
+  with_server(() => {
+    saved = `{"birds_before":1,"birds_after":0,"sightings":[],"chicks":{"removed":[],"added":[]}}`
+    band = `{"bird":1,"number":"E100","date":"2015-11-01","burrow":null,"is_chick":false}`
+    outcome = refusal("""
+      insert into correction (band_id, reason, made_by, before, affected)
+      values (1, 'Not fitted.', 1, {band}::text::jsonb, {saved})
+      """)
+    expect outcome == "nothing"
+    expect warden().get("/corrections/1").json_at("affected") == `{"rulings":[],` + saved[1..]
+  })
+}

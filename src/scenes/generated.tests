@@ -366,6 +366,7 @@ fn expected_report(before: Served, after: Served) -> Affected {
     partner_changes: compared(was.partner_changes, now.partner_changes),
     occupancy: compared(was.occupancy, now.occupancy),
     chicks: compared(was.chicks, now.chicks),
+    rulings: [],
   }
 }
 

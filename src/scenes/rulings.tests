@@ -153,3 +153,24 @@ test "a volunteer can read the rulings, and can't make or withdraw one" {
     expect ann.get("/rulings").json_at("items") == before
   })
 }
+
+test "a correction lists each ruling whose status it changed, and no other" {
+  with_server(() => {
+    crowd()
+    for season in [2021, 2022, 2023] { see("A1", "{season}-11-01", ["E100", "E101"]) }
+    for season in [2023, 2022, 2021] { expect rule("A1", season, [1]).status() == 201 }
+    (_, _) = (rule("A1", 2020, [2]), warden().delete("/rulings/2"))
+    expect correct(1, `"number":"E900"`).json_at("affected.rulings")
+      == `[{"id":1,"status":"stale"},{"id":3,"status":"stale"}]`
+    expect correct(1, `"number":"E901"`).json_at("affected.rulings") == "[]"
+
+    // As a chick of 2020, it's an adult from 2022.
+    made = correct(1, `"number":"E100","date":"2020-10-01","is_chick":true`)
+    expect made.json_at("affected.rulings") == `[{"id":1,"status":"standing"}]`
+    expect warden().get("/corrections/3").body == made.body
+
+    gone = warden().post("/bands/2/withdrawal", `{"reason":"Not fitted."}`)
+    expect gone.json_at("affected.rulings") == `[{"id":4,"status":"stale"}]`
+    expect warden().get("/rulings").json_at("items.3.residents") == "[2]"
+  })
+}
