@@ -1,6 +1,7 @@
 // A slow, plain version of the rules in README.md, which is compared with `conclude` on small
 // colonies. It shares only the records' types with the code.
 import time { Date }
+import ./affected { StatusChange }
 import ./birds { Band, Bird, BirdId }
 import ./colonies { Colony, burrows, first_season, last_season, some_colony, some_ruled_colony }
 import ./conclusions { conclude }
@@ -256,6 +257,14 @@ fn Model.are_found(self, ids: [BirdId], burrow: Str, season: Int) -> Bool {
   ids.all(
     id => @flock.any(bird => bird.id == id) and not @dates_found(id, burrow, season).is_empty()
   )
+}
+
+pub fn expected_statuses(colony: Colony) -> List<StatusChange> {
+  model = Model(colony)
+  colony.rulings.map((place, ruling) => {
+    stands = model.are_found(ruling.residents, "{place.1}", place.0)
+    StatusChange { id: ruling.id, status: if stands { :standing } else { :stale } }
+  })
 }
 
 fn Model.why_unsettled(self, burrow: Str, season: Int) -> Text? {

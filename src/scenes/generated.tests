@@ -1,15 +1,17 @@
-// Generated colonies are entered through the API, and then given corrections, new bands and deaths.
-// What the server says is compared with a plain list of birds, and with its own earlier reports.
+// Generated colonies are entered through the API, and then given corrections, new bands, deaths and
+// rulings. What the server says is compared with a plain model, and with its own earlier reports.
 import json
 import keys
 import random { Rng }
 import time { Date }
 import server/scenarios { Reply }
-import /src/affected { Affected, Difference, SightingChange }
+import /src/affected { Affected, Changes, Difference, SightingChange, StatusChange }
 import /src/birds { Band, Bird, BirdId }
+import /src/calendar
 import /src/colonies { Colony, some_colony, some_date }
 import /src/conclusions { Conclusions }
 import /src/model
+import /src/rulings { Ruling }
 import /src/samples
 import /src/sightings { Sighting }
 import ./helpers { report, warden, with_server }
@@ -45,7 +47,7 @@ fn replace(bird: BirdId, band: Band) -> Reply {
 
 fn listed<T: json.Json + Owned>(path: Str) -> List<T> { json.decode<List<T>>(report(path)) }
 
-data Served { flock: List<Bird>, found: Conclusions }
+data Served { flock: List<Bird>, found: Conclusions, statuses: List<StatusChange> }
 
 // Reads the birds and every report, which have to be those that the plain model gives.
 fn served(colony: Colony) -> Served {
@@ -65,7 +67,9 @@ fn served(colony: Colony) -> Served {
   expect model.lines_of(found) == model.expected_lines(colony)
   expect model.unsettled_lines_of(listed("/unsettled")) == model.expected_unsettled(colony)
   expect seen.size == colony.checks.sum(entry => entry.readings.size)
-  Served { flock, found }
+  statuses = listed<StatusChange>("/rulings").filter(ruling => ruling.status != :withdrawn)
+  expect statuses == model.expected_statuses(colony)
+  Served { flock, found, statuses }
 }
 
 // Some are on record already, and most are like another that is.
@@ -366,14 +370,19 @@ fn expected_report(before: Served, after: Served) -> Affected {
     partner_changes: compared(was.partner_changes, now.partner_changes),
     occupancy: compared(was.occupancy, now.occupancy),
     chicks: compared(was.chicks, now.chicks),
-    rulings: [],
+    rulings: compared(before.statuses, after.statuses).added,
   }
 }
 
 // Returns the reports of those that were accepted.
 fn try_corrections(seed: u64, slips: [Slip]) -> List<(Slip, Affected)> {
-  var colony = some_colony(seed), rng = random.new(~seed), made = List<(Slip, Affected)>()
+  colony = some_colony(seed)
   enter(colony)
+  correct_entered(colony, seed, slips)
+}
+
+fn correct_entered(entered: Colony, seed: u64, slips: [Slip]) -> List<(Slip, Affected)> {
+  var colony = copy entered, rng = random.new(~seed), made = List<(Slip, Affected)>()
   var before = served(colony), last_id = colony.flock.size
   for slip in slips {
     if before.flock.is_empty() { break }
@@ -410,5 +419,69 @@ test "generated corrections are of every kind, and both take from each list and 
     expect has_both(told.map(it => it.pairings)) and has_both(told.map(it => it.partnerships))
     expect has_both(told.map(it => it.partner_changes))
     expect has_both(told.map(it => it.occupancy)) and has_both(told.map(it => it.chicks))
+  })
+}
+
+// ## Rulings
+
+// Sends a ruling on the burrow and season of some check, and returns what became of it. One that's
+// in the way is withdrawn.
+fn try_ruling(edit rng: Rng, edit colony: Colony, was: Conclusions) -> Text {
+  entry = colony.checks[rng.below(colony.checks.size)]
+  place = (calendar.season_of(entry.date), entry.burrow)
+  residents = colonies.some_residents(edit rng, colony, place.1, place.0)
+  reply = helpers.rule("{place.1}", place.0, residents.map(id => Int(id)))
+  if colony.rulings.get(place) is some(earlier) {
+    expect reply.text_at("code") == "already_ruled"
+    expect warden().delete("/rulings/{earlier.id}").status() == 204
+    colony.rulings.retain((other, _) => other != place)
+    return "withdrawn"
+  }
+
+  alone = Colony { ..colony, rulings: Map.of_pairs([(place, Ruling { id: 0, residents })]) }
+  if model.expected_statuses(alone)[0].status == :stale {
+    expect reply.text_at("code") == "not_found_there"
+    return "refused"
+  }
+
+  colony.rulings[place] = Ruling { id: reply.int_at("id"), residents }
+  now = served(colony).found
+  expect json.decode<Changes>(reply.json_at("affected")) == Changes {
+    pairings: compared(was.pairings, now.pairings),
+    partnerships: compared(was.partnerships, now.partnerships),
+    partner_changes: compared(was.partner_changes, now.partner_changes),
+    occupancy: compared(was.occupancy, now.occupancy),
+    chicks: compared(was.chicks, now.chicks),
+  }
+
+  if now.pairings.size > was.pairings.size { "paired" } else { "made" }
+}
+
+// Makes some rulings and then corrects some bands. Returns what became of the rulings.
+fn try_rulings(seed: u64) -> Set<Text> {
+  var colony = some_colony(seed), rng = random.new(seed +% 1), outcomes = Set<Text>()
+  enter(colony)
+  for _ in 0..8 {
+    before = served(colony)
+    outcomes.add(try_ruling(edit rng, edit colony, before.found))
+  }
+
+  for made in correct_entered(colony, seed, Slip.all) {
+    outcomes.extend(made.1.rulings.map(ruling => "{ruling.status}"))
+  }
+
+  outcomes
+}
+
+test "a ruling, and any correction after it, tells the warden just what changed" (seed: u64) {
+  set_time_limit(120s)
+  with_server(() => { _ = try_rulings(seed) })
+}
+
+// If the generator changes, this may need another seed.
+test "generated rulings make pairs, and are refused, withdrawn and made stale" {
+  set_time_limit(120s)
+  with_server(() => {
+    expect try_rulings(0).has_all(Set.of(["paired", "refused", "withdrawn", "stale"]))
   })
 }
