@@ -93,12 +93,12 @@ def wait_until_up():
     raise SystemExit("the server didn't start")
 
 
-def check_reports():
+def check_reports(visits_a_season=0):
     assert call("/census") == {"birds": 10 * BURROWS, "dead": 5 * BURROWS // 2, "bands": 12 * BURROWS}
     assert len(items("/pairings")) == BURROWS * SEASONS
     assert len(items("/partnerships")) == BURROWS * PARTNERS
     assert len(items("/occupancy")) == BURROWS * (1 + PARTNERS)
-    assert len(items("/sightings?season=2000")) == BURROWS * 6
+    assert len(items("/sightings?season=2000")) == BURROWS * 6 + visits_a_season
 
     changes = items("/partner-changes")
     assert len(changes) == BURROWS * (PARTNERS - 1)
@@ -172,14 +172,17 @@ def check_largest_correction():
     assert call(f"/corrections/{made['id']}") == made
 
 
-server = subprocess.Popen([os.environ["PROGRAM"]], env={**os.environ, "ADMIN_TOKEN": TOKEN})
-try:
-    wait_until_up()
-    run_sql(HISTORY)
-    check_reports()
-    check_writes()
-    check_contradicted_entries()
-    check_largest_correction()
-finally:
-    server.terminate()
-    server.wait()
+def run(*checks):
+    server = subprocess.Popen([os.environ["PROGRAM"]], env={**os.environ, "ADMIN_TOKEN": TOKEN})
+    try:
+        wait_until_up()
+        run_sql(HISTORY)
+        for check in checks:
+            check()
+    finally:
+        server.terminate()
+        server.wait()
+
+
+if __name__ == "__main__":
+    run(check_reports, check_writes, check_contradicted_entries, check_largest_correction)
