@@ -6,14 +6,14 @@ import time { Date }
 import ./birds { Bird, BirdId, Identity, is_candidate }
 import ./burrow { Burrow }
 import ./conclusions { Conclusions, conclude }
-import ./nests { Nest }
+import ./nests { Place }
 import ./numbers { Reading }
 import ./occupancy { Occupancy }
 import ./pairings { Pairing }
 import ./parents { Parentage }
 import ./partnerships { PartnerChange, Partnership }
 import ./register
-import ./rulings { Roll, Rulings, Status }
+import ./rulings { Roll, Ruling, Rulings, Status, is_status }
 import ./sightings { Check, Sighting }
 
 // One that was altered is in both lists, as it was and as it is.
@@ -139,10 +139,73 @@ fn changed_sightings(
 
 pub data StatusChange is Json { id: Int, status: Status }
 
-fn changed_rulings(before: [Nest], after: [Nest], rulings: Rulings) -> List<StatusChange> {
-  (was, now) = (Roll(before), Roll(after))
+// The ruling has that status now, and didn't before.
+spec fn is_new_status(
+  old_birds: [Bird],
+  was: [Sighting],
+  new_birds: [Bird],
+  now: [Sighting],
+  place: Place,
+  ruling: Ruling,
+  status: Status,
+) -> Bool {
+  is_status(new_birds, now, place, ruling.residents, status)
+    and not is_status(old_birds, was, place, ruling.residents, status)
+}
+
+// Each ruling whose status changed is listed with its new one, and nothing else is.
+spec fn are_all_new_statuses(
+  changes: [StatusChange],
+  old_birds: [Bird],
+  was: [Sighting],
+  new_birds: [Bird],
+  now: [Sighting],
+  rulings: Rulings,
+) -> Bool {
+  every change: StatusChange {
+    changes.has(change) == any place, ruling in rulings {
+      ruling.id == change.id
+        and is_new_status(old_birds, was, new_birds, now, place, ruling, change.status)
+    }
+  }
+}
+
+fn changed_rulings(
+  old_birds: [Bird],
+  before: Conclusions,
+  new_birds: [Bird],
+  after: Conclusions,
+  rulings: Rulings,
+) -> List<StatusChange> {
+  proved require nests.are_all_nests(old_birds, before.sightings, before.nests)
+  proved require nests.are_all_nests(new_birds, after.sightings, after.nests)
+  claim are_all_new_statuses(
+    result, old_birds, before.sightings, new_birds, after.sightings, rulings,
+  )
+
+  (was, now) = (Roll(before.nests), Roll(after.nests))
   var changes = List<StatusChange>()
   for place, ruling in rulings {
+    invariant every change in changes {
+      any at, it in rulings {
+        it.id == change.id
+          and is_new_status(
+            old_birds, before.sightings, new_birds, after.sightings, at, it, change.status,
+          )
+      }
+    }
+
+    invariant every at, it in rulings {
+      every status: Status {
+        if not _rest.has(at)
+            and is_new_status(
+              old_birds, before.sightings, new_birds, after.sightings, at, it, status,
+            ) {
+          changes.has(StatusChange { id: it.id, status })
+        }
+      }
+    }
+
     status = now.status(place, ruling.residents)
     if status != was.status(place, ruling.residents) {
       changes.push(StatusChange { id: ruling.id, status })
@@ -221,6 +284,9 @@ pub fn find_affected(
       and is_difference(result.partner_changes, was.partner_changes, now.partner_changes)
       and is_difference(result.occupancy, was.occupancy, now.occupancy)
       and is_difference(result.chicks, was.chicks, now.chicks)
+      and are_all_new_statuses(
+        result.rulings, old_birds, was.sightings, new_birds, now.sightings, rulings,
+      )
   }
 
   // No sighting is put down to another bird, or to none, without the warden hearing of it.
@@ -257,6 +323,6 @@ pub fn find_affected(
     partner_changes: changes.partner_changes,
     occupancy: changes.occupancy,
     chicks: changes.chicks,
-    rulings: changed_rulings(before.nests, after.nests, rulings),
+    rulings: changed_rulings(old_birds, before, new_birds, after, rulings),
   }
 }

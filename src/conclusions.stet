@@ -3,6 +3,7 @@ part proofs/conclusions
 
 import time { Date }
 import ./birds { Bird, BirdId }
+import ./burrow { Burrow }
 import ./calendar { Season }
 import ./evidence
 import ./lives { Lives }
@@ -61,6 +62,18 @@ spec fn is_reported_as_adult(found: Conclusions, id: BirdId, season: Season) -> 
     or any chick in found.chicks { chick.season == season and chick.likely_parents.has(id) }
 }
 
+spec fn is_reported_there(found: Conclusions, id: BirdId, burrow: Burrow, season: Season) -> Bool {
+  (any pair in found.pairings {
+    pair.season == season and pair.burrows.has(burrow) and pair.birds.has(id)
+  })
+    or (any period in found.occupancy {
+      period.bird == id and period.burrow == burrow and period.seasons.has(season)
+    })
+    or any chick in found.chicks {
+      chick.season == season and chick.burrow == some(burrow) and chick.likely_parents.has(id)
+    }
+}
+
 pub fn conclude(flock: [Bird], checks: [Check], rulings: Rulings) -> Conclusions {
   require birds.are_in_order(flock)
 
@@ -69,8 +82,10 @@ pub fn conclude(flock: [Bird], checks: [Check], rulings: Rulings) -> Conclusions
     register.is_identity(flock, sighting.reading, sighting.date, sighting.identity)
   }
 
+  claim nests.are_all_nests(flock, result.sightings, result.nests)
+
   // The pairings are the pairs that the records give, each once, and all of them.
-  claim pairings.are_all_pairs(flock, result.sightings, result.pairings)
+  claim pairings.are_all_pairs(flock, result.sightings, rulings, result.pairings)
   claim result.pairings.all_distinct(pair => (pair.season, pair.birds))
 
   // Nobody is paired with itself, with a chick, or in a burrow where it wasn't found that season.
@@ -135,7 +150,7 @@ pub fn conclude(flock: [Bird], checks: [Check], rulings: Rulings) -> Conclusions
 
   claim parents.are_all_chicks(flock, result.chicks)
   claim every chick in result.chicks {
-    parents.has_likely_parents(flock, result.sightings, result.pairings, chick)
+    parents.has_likely_parents(flock, result.sightings, rulings, result.pairings, chick)
   }
 
   // No chick is its own parent, or the parent of another from its season.
@@ -155,22 +170,52 @@ pub fn conclude(flock: [Bird], checks: [Check], rulings: Rulings) -> Conclusions
     }
   }
 
+  // Where there's a ruling, a partner, an occupant or a parent is named in it, and was found there
+  // as an adult.
+  claim every place, ruling in rulings {
+    every id: BirdId {
+      if is_reported_there(result, id, place.1, place.0) {
+        ruling.residents.has(id)
+          and evidence.was_adult_in(flock, result.sightings, id, place.1, place.0)
+      }
+    }
+  }
+
   known = Register(flock)
   seen = sightings.identify_all(known, checks)
   with_visitors = nests.find_nests(flock, seen)
   found = without_visitors(with_visitors, rulings)
   fates = lives.find_lives(flock, seen)
   pairs = pairings.find_pairings(found, fates.deaths)
-  proof pairings.pairs_are_true(flock, seen, found, fates.deaths, pairs)
-  proof pairs_are_a_history(flock, seen, pairs)
+  proof pairings.pairs_are_true(flock, seen, rulings, found, fates.deaths, pairs)
+  proof pairs_are_a_history(flock, seen, rulings, pairs)
   periods = partnerships.find_partnerships(pairs, fates)
   proof separations_are_true(flock, seen, pairs, fates, periods)
   chicks = parents.find_parents(flock, found, pairs)
   prove every chick in chicks {
-    parents.has_likely_parents(flock, seen, pairs, chick)
-      and every id in chick.likely_parents { not evidence.is_chick_in(flock, id, chick.season) }
+    parents.has_likely_parents(flock, seen, rulings, pairs, chick)
+      and every id in chick.likely_parents {
+        not evidence.is_chick_in(flock, id, chick.season)
+          and chick.burrow is some(burrow)
+          and evidence.lived_in(flock, seen, rulings, id, burrow, chick.season)
+      }
   } by {
-    parents.parents_are_true(flock, seen, found, pairs, chick)
+    parents.parents_are_true(flock, seen, rulings, found, pairs, chick)
+  }
+
+  stays = occupancy.find_occupancy(found, pairs)
+  prove every stay in stays {
+    every season in stay.seasons {
+      evidence.lived_in(flock, seen, rulings, stay.bird, stay.burrow, season)
+    }
+  }
+
+  prove every pair in pairs {
+    every burrow in pair.burrows {
+      every id in pair.birds {
+        evidence.lived_in(flock, seen, rulings, id, burrow, pair.season)
+      }
+    }
   }
 
   Conclusions {
@@ -179,7 +224,7 @@ pub fn conclude(flock: [Bird], checks: [Check], rulings: Rulings) -> Conclusions
     pairings: pairs,
     partnerships: periods,
     partner_changes: partnerships.find_changes(periods),
-    occupancy: occupancy.find_occupancy(found, pairs),
+    occupancy: stays,
     chicks,
   }
 }

@@ -4,6 +4,7 @@ import time { Date }
 import ./birds { Band, Bird, BirdId }
 import ./burrow { Burrow }
 import ./calendar { Season, season_of }
+import ./rulings { Rulings }
 import ./sightings { Sighting }
 
 // It was given a band there that day, or a sighting identified it.
@@ -102,10 +103,62 @@ pub spec fn had_stranger(flock: [Bird], seen: [Sighting], burrow: Burrow, season
   }
 }
 
-// By that date, each of the two had been found there as an adult that season.
+// There's a ruling on that burrow and season, and it doesn't name the bird.
+pub spec fn is_ruled_out(rulings: Rulings, id: BirdId, burrow: Burrow, season: Season) -> Bool {
+  rulings.get((season, burrow)) is some(ruling) and not ruling.residents.has(id)
+}
+
+// It was there as an adult, and not as a visitor.
+pub spec fn lived_on(
+  flock: [Bird],
+  seen: [Sighting],
+  rulings: Rulings,
+  id: BirdId,
+  burrow: Burrow,
+  date: Date,
+) -> Bool {
+  was_adult_on(flock, seen, id, burrow, date)
+    and not is_ruled_out(rulings, id, burrow, season_of(date))
+}
+
+pub spec fn lived_in(
+  flock: [Bird],
+  seen: [Sighting],
+  rulings: Rulings,
+  id: BirdId,
+  burrow: Burrow,
+  season: Season,
+) -> Bool {
+  was_adult_in(flock, seen, id, burrow, season) and not is_ruled_out(rulings, id, burrow, season)
+}
+
+// A stranger only counts where there's no ruling.
+pub spec fn had_third_bird(
+  flock: [Bird],
+  seen: [Sighting],
+  rulings: Rulings,
+  burrow: Burrow,
+  season: Season,
+) -> Bool {
+  had_stranger(flock, seen, burrow, season) and not rulings.has((season, burrow))
+}
+
+// Some resident that's named wasn't found there as an adult that season.
+pub spec fn is_stale(
+  flock: [Bird],
+  seen: [Sighting],
+  residents: [BirdId],
+  burrow: Burrow,
+  season: Season,
+) -> Bool {
+  any id in residents { not was_adult_in(flock, seen, id, burrow, season) }
+}
+
+// By that date, each of the two had been found living there that season.
 pub spec fn had_both_by(
   flock: [Bird],
   seen: [Sighting],
+  rulings: Rulings,
   pair: [BirdId; 2],
   burrow: Burrow,
   season: Season,
@@ -113,37 +166,45 @@ pub spec fn had_both_by(
 ) -> Bool {
   every id in pair {
     any day: Date {
-      day <= date and season_of(day) == season and was_adult_on(flock, seen, id, burrow, day)
+      day <= date and season_of(day) == season and lived_on(flock, seen, rulings, id, burrow, day)
     }
   }
 }
 
-// They're two different adults, nobody else was there, and neither died before both had turned up.
+// They're two different adults, nobody else lived there, and neither died before both had turned
+// up.
 pub spec fn is_couple(
   flock: [Bird],
   seen: [Sighting],
+  rulings: Rulings,
   pair: [BirdId; 2],
   burrow: Burrow,
   season: Season,
 ) -> Bool {
   pair[0] < pair[1]
     and (every id: BirdId {
-      was_adult_in(flock, seen, id, burrow, season) == pair.has(id)
+      lived_in(flock, seen, rulings, id, burrow, season) == pair.has(id)
     })
-    and not had_stranger(flock, seen, burrow, season)
+    and not had_third_bird(flock, seen, rulings, burrow, season)
     and every bird in flock {
       if pair.has(bird.id) and bird.died_on is some(died_on) {
-        had_both_by(flock, seen, pair, burrow, season, died_on)
+        had_both_by(flock, seen, rulings, pair, burrow, season, died_on)
       }
     }
 }
 
 // They're a couple in some burrow, and neither is in another couple that season.
-pub spec fn is_pair(flock: [Bird], seen: [Sighting], pair: [BirdId; 2], season: Season) -> Bool {
-  (any burrow: Burrow { is_couple(flock, seen, pair, burrow, season) })
+pub spec fn is_pair(
+  flock: [Bird],
+  seen: [Sighting],
+  rulings: Rulings,
+  pair: [BirdId; 2],
+  season: Season,
+) -> Bool {
+  (any burrow: Burrow { is_couple(flock, seen, rulings, pair, burrow, season) })
     and every other: [BirdId; 2] {
       every burrow: Burrow {
-        if is_couple(flock, seen, other, burrow, season) {
+        if is_couple(flock, seen, rulings, other, burrow, season) {
           other == pair or not (other.has(pair[0]) or other.has(pair[1]))
         }
       }

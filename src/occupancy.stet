@@ -19,7 +19,9 @@ pub data Occupancy is Json {
 spec fn is_from_nests(found: [Nest], period: Occupancy) -> Bool {
   every season in period.seasons {
     any nest in found {
-      nest.season == season and any stay in nest.adults { stay.bird == period.bird }
+      nest.season == season
+        and nest.burrow == period.burrow
+        and any stay in nest.adults { stay.bird == period.bird }
     }
   }
 }
@@ -42,7 +44,9 @@ pub fn find_occupancy(found: [Nest], pairs: [Pairing]) -> List<Occupancy> {
   for nest in found {
     for stay in nest.adults {
       invariant every period in periods { is_from_nests(found, period) }
-      invariant every key, at in latest { at < periods.size and periods[at].bird == key.0 }
+      invariant every key, at in latest {
+        at < periods.size and (periods[at].bird, periods[at].burrow) == key
+      }
 
       if latest.get((stay.bird, nest.burrow)) is some(at) {
         edit period = periods[at]

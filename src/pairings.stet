@@ -9,6 +9,7 @@ import ./calendar { Season, season_of }
 import ./evidence
 import ./lives
 import ./nests { Nest }
+import ./rulings { Rulings, are_all_ruled_nests, is_ruled_nest }
 import ./sightings { Sighting }
 
 // `birds` has the lower id first. By the date `since`, both had been found in one of the burrows.
@@ -121,23 +122,29 @@ pub spec fn is_by_date(pairs: [Pairing]) -> Bool {
 
 // They're a pair, `burrows` has those in which they're a couple, and `since` is when they first
 // were.
-pub spec fn is_true(flock: [Bird], seen: [Sighting], pair: Pairing) -> Bool {
-  evidence.is_pair(flock, seen, pair.birds, pair.season)
+pub spec fn is_true(flock: [Bird], seen: [Sighting], rulings: Rulings, pair: Pairing) -> Bool {
+  evidence.is_pair(flock, seen, rulings, pair.birds, pair.season)
     and (every burrow: Burrow {
-      pair.burrows.has(burrow) == evidence.is_couple(flock, seen, pair.birds, burrow, pair.season)
+      pair.burrows.has(burrow)
+        == evidence.is_couple(flock, seen, rulings, pair.birds, burrow, pair.season)
     })
     and season_of(pair.since) == pair.season
     and every date: Date {
       (pair.since <= date) == any burrow in pair.burrows {
-        evidence.had_both_by(flock, seen, pair.birds, burrow, pair.season, date)
+        evidence.had_both_by(flock, seen, rulings, pair.birds, burrow, pair.season, date)
       }
     }
 }
 
-pub spec fn are_all_pairs(flock: [Bird], seen: [Sighting], pairs: [Pairing]) -> Bool {
-  (every pair in pairs { is_true(flock, seen, pair) }) and every two: [BirdId; 2] {
+pub spec fn are_all_pairs(
+  flock: [Bird],
+  seen: [Sighting],
+  rulings: Rulings,
+  pairs: [Pairing],
+) -> Bool {
+  (every pair in pairs { is_true(flock, seen, rulings, pair) }) and every two: [BirdId; 2] {
     every season: Season {
-      if evidence.is_pair(flock, seen, two, season) {
+      if evidence.is_pair(flock, seen, rulings, two, season) {
         any pair in pairs { pair.birds == two and pair.season == season }
       }
     }

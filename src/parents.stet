@@ -5,9 +5,10 @@ import json { Json }
 import ./birds { Bird, BirdId }
 import ./burrow { Burrow }
 import ./calendar { Season, season_of }
-import ./evidence { was_adult_in }
+import ./evidence { lived_in }
 import ./nests { Nest }
 import ./pairings { Pairing }
+import ./rulings { Rulings, is_ruled_nest }
 import ./sightings { Sighting }
 
 // `other_adults` are the rest of those that were found in the burrow that season.
@@ -24,6 +25,7 @@ pub Parentage is Json { writes_null = true }
 spec fn is_likely_parent(
   flock: [Bird],
   seen: [Sighting],
+  rulings: Rulings,
   pairs: [Pairing],
   id: BirdId,
   burrow: Burrow,
@@ -33,7 +35,7 @@ spec fn is_likely_parent(
     pair.season == season and pair.burrows.has(burrow) and pair.birds.has(id)
   })
     or ((every other: BirdId {
-      was_adult_in(flock, seen, other, burrow, season) == (other == id)
+      lived_in(flock, seen, rulings, other, burrow, season) == (other == id)
     }) and not any pair in pairs { pair.season == season and pair.birds.has(id) })
 }
 
@@ -57,13 +59,14 @@ pub spec fn are_all_chicks(flock: [Bird], chicks: [Parentage]) -> Bool {
 pub spec fn has_likely_parents(
   flock: [Bird],
   seen: [Sighting],
+  rulings: Rulings,
   pairs: [Pairing],
   chick: Parentage,
 ) -> Bool {
   every id: BirdId {
     chick.likely_parents.has(id)
       == (chick.burrow is some(burrow)
-        and is_likely_parent(flock, seen, pairs, id, burrow, chick.season))
+        and is_likely_parent(flock, seen, rulings, pairs, id, burrow, chick.season))
   }
 }
 

@@ -63,6 +63,8 @@ pub fn find_unsettled(flock: [Bird], rulings: Rulings, found: Conclusions) -> Li
 }
 
 fn find_reasons(flock: [Bird], rulings: Rulings, found: Conclusions) -> Map<Place, Reason> {
+  proved require birds.have_own_ids(flock)
+
   deaths = lives.find_lives(flock, found.sightings).deaths
   var held_by_a_pair = Set<Place>(), reasons = Map<Place, Reason>()
   for pair in found.pairings {

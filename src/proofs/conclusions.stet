@@ -1,8 +1,8 @@
 // What each stage of `conclude` claims, put in the terms that the next one needs.
 part of conclusions
 
-proof fn pairs_are_a_history(flock: [Bird], seen: [Sighting], pairs: [Pairing]) {
-  require every pair in pairs { pairings.is_true(flock, seen, pair) }
+proof fn pairs_are_a_history(flock: [Bird], seen: [Sighting], rulings: Rulings, pairs: [Pairing]) {
+  require every pair in pairs { pairings.is_true(flock, seen, rulings, pair) }
   require pairings.is_by_date(pairs), pairs.all_distinct(pair => (pair.season, pair.birds))
   require every one in pairs {
     every other in pairs { not pairings.are_rivals(one, other) }

@@ -99,33 +99,34 @@ pub spec fn are_pairs_of(found: [Nest], deaths: Map<BirdId, Date>, pairs: [Pairi
     }
 }
 
-proof fn met_by(flock: [Bird], seen: [Sighting], nest: Nest) {
-  require nests.is_true(flock, seen, nest), nest.adults.size == 2
+proof fn met_by(flock: [Bird], seen: [Sighting], rulings: Rulings, nest: Nest) {
+  require is_ruled_nest(flock, seen, rulings, nest), nest.adults.size == 2
   claim season_of(met_on(nest)) == nest.season
   claim every date: Date {
     (met_on(nest) <= date)
-      == evidence.had_both_by(flock, seen, pair_in(nest), nest.burrow, nest.season, date)
+      == evidence.had_both_by(flock, seen, rulings, pair_in(nest), nest.burrow, nest.season, date)
   }
 }
 
 proof fn couple_is_true(
   flock: [Bird],
   seen: [Sighting],
+  rulings: Rulings,
   deaths: Map<BirdId, Date>,
   nest: Nest,
   pair: [BirdId; 2],
 ) {
-  require nests.is_true(flock, seen, nest), lives.are_deaths(flock, deaths)
-  claim evidence.is_couple(flock, seen, pair, nest.burrow, nest.season)
+  require is_ruled_nest(flock, seen, rulings, nest), lives.are_deaths(flock, deaths)
+  claim evidence.is_couple(flock, seen, rulings, pair, nest.burrow, nest.season)
     == (has_couple(nest, deaths) and pair_in(nest) == pair)
 
   prove every id: BirdId {
-    evidence.was_adult_in(flock, seen, id, nest.burrow, nest.season)
+    evidence.lived_in(flock, seen, rulings, id, nest.burrow, nest.season)
       == any stay in nest.adults { stay.bird == id }
   }
 
-  if nest.adults.size == 2 { met_by(flock, seen, nest) }
-  if evidence.is_couple(flock, seen, pair, nest.burrow, nest.season) {
+  if nest.adults.size == 2 { met_by(flock, seen, rulings, nest) }
+  if evidence.is_couple(flock, seen, rulings, pair, nest.burrow, nest.season) {
     prove every stay in nest.adults { pair.has(stay.bird) }
     prove if nest.adults.size > 2 {
       nest.adults[0].bird < nest.adults[1].bird < nest.adults[2].bird
@@ -153,18 +154,19 @@ spec fn has_home(
 spec fn couples_match(
   flock: [Bird],
   seen: [Sighting],
+  rulings: Rulings,
   found: [Nest],
   deaths: Map<BirdId, Date>,
 ) -> Bool {
   (every nest in found {
     if has_couple(nest, deaths) {
-      evidence.is_couple(flock, seen, pair_in(nest), nest.burrow, nest.season)
+      evidence.is_couple(flock, seen, rulings, pair_in(nest), nest.burrow, nest.season)
     }
   })
     and every pair: [BirdId; 2] {
       every burrow: Burrow {
         every season: Season {
-          if evidence.is_couple(flock, seen, pair, burrow, season) {
+          if evidence.is_couple(flock, seen, rulings, pair, burrow, season) {
             has_home(found, deaths, pair, burrow, season)
           }
         }
@@ -175,32 +177,34 @@ spec fn couples_match(
 proof fn couples_are_true(
   flock: [Bird],
   seen: [Sighting],
+  rulings: Rulings,
   found: [Nest],
   deaths: Map<BirdId, Date>,
 ) {
-  require nests.are_all_nests(flock, seen, found), lives.are_deaths(flock, deaths)
-  claim couples_match(flock, seen, found, deaths)
+  require are_all_ruled_nests(flock, seen, rulings, found), lives.are_deaths(flock, deaths)
+  claim couples_match(flock, seen, rulings, found, deaths)
 
   prove every nest in found {
     every pair: [BirdId; 2] {
-      evidence.is_couple(flock, seen, pair, nest.burrow, nest.season)
+      evidence.is_couple(flock, seen, rulings, pair, nest.burrow, nest.season)
         == (has_couple(nest, deaths) and pair_in(nest) == pair)
     }
   } by {
-    couple_is_true(flock, seen, deaths, nest, pair)
+    couple_is_true(flock, seen, rulings, deaths, nest, pair)
   }
 }
 
 proof fn rivals_are_true(
   flock: [Bird],
   seen: [Sighting],
+  rulings: Rulings,
   found: [Nest],
   deaths: Map<BirdId, Date>,
   pair: [BirdId; 2],
   season: Season,
 ) {
-  require couples_match(flock, seen, found, deaths)
-  claim evidence.is_pair(flock, seen, pair, season)
+  require couples_match(flock, seen, rulings, found, deaths)
+  claim evidence.is_pair(flock, seen, rulings, pair, season)
     == (not has_rival(found, deaths, pair, season) and any nest in found {
       has_couple(nest, deaths) and nest.season == season and pair_in(nest) == pair
     })
@@ -209,12 +213,13 @@ proof fn rivals_are_true(
 proof fn pair_is_true(
   flock: [Bird],
   seen: [Sighting],
+  rulings: Rulings,
   found: [Nest],
   deaths: Map<BirdId, Date>,
   pair: Pairing,
 ) {
-  require couples_match(flock, seen, found, deaths),
-    every nest in found { nests.is_true(flock, seen, nest) }
+  require couples_match(flock, seen, rulings, found, deaths),
+    every nest in found { is_ruled_nest(flock, seen, rulings, nest) }
   require is_borne_out(found, deaths, pair), not has_rival(found, deaths, pair.birds, pair.season)
   require every nest in found {
     if has_couple(nest, deaths) and nest.season == pair.season and pair_in(nest) == pair.birds {
@@ -222,41 +227,42 @@ proof fn pair_is_true(
     }
   }
 
-  claim is_true(flock, seen, pair)
+  claim is_true(flock, seen, rulings, pair)
 
-  rivals_are_true(flock, seen, found, deaths, pair.birds, pair.season)
+  rivals_are_true(flock, seen, rulings, found, deaths, pair.birds, pair.season)
   prove every nest in found {
     if is_home_of(nest, deaths, pair) {
       season_of(met_on(nest)) == pair.season and every date: Date {
         (met_on(nest) <= date)
-          == evidence.had_both_by(flock, seen, pair.birds, nest.burrow, pair.season, date)
+          == evidence.had_both_by(flock, seen, rulings, pair.birds, nest.burrow, pair.season, date)
       }
     }
   } by {
-    met_by(flock, seen, nest)
+    met_by(flock, seen, rulings, nest)
   }
 }
 
 pub proof fn pairs_are_true(
   flock: [Bird],
   seen: [Sighting],
+  rulings: Rulings,
   found: [Nest],
   deaths: Map<BirdId, Date>,
   pairs: [Pairing],
 ) {
-  require nests.are_all_nests(flock, seen, found), lives.are_deaths(flock, deaths)
+  require are_all_ruled_nests(flock, seen, rulings, found), lives.are_deaths(flock, deaths)
   require are_pairs_of(found, deaths, pairs),
     pairs.all_distinct(couple => (couple.season, couple.birds))
-  claim are_all_pairs(flock, seen, pairs)
+  claim are_all_pairs(flock, seen, rulings, pairs)
 
-  couples_are_true(flock, seen, found, deaths)
-  prove every pair in pairs { is_true(flock, seen, pair) } by {
-    pair_is_true(flock, seen, found, deaths, pair)
+  couples_are_true(flock, seen, rulings, found, deaths)
+  prove every pair in pairs { is_true(flock, seen, rulings, pair) } by {
+    pair_is_true(flock, seen, rulings, found, deaths, pair)
   }
 
   prove every two: [BirdId; 2] {
     every season: Season {
-      if evidence.is_pair(flock, seen, two, season) {
+      if evidence.is_pair(flock, seen, rulings, two, season) {
         any pair in pairs { pair.birds == two and pair.season == season }
       }
     }

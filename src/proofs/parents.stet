@@ -21,29 +21,30 @@ pub spec fn is_from_nests(found: [Nest], pairs: [Pairing], chick: Parentage) -> 
 pub proof fn parents_are_true(
   flock: [Bird],
   seen: [Sighting],
+  rulings: Rulings,
   found: [Nest],
   pairs: [Pairing],
   chick: Parentage,
 ) {
-  require every nest in found { nests.is_true(flock, seen, nest) }
-  require every pair in pairs { pairings.is_true(flock, seen, pair) }
+  require every nest in found { is_ruled_nest(flock, seen, rulings, nest) }
+  require every pair in pairs { pairings.is_true(flock, seen, rulings, pair) }
   require is_from_nests(found, pairs, chick)
-  claim has_likely_parents(flock, seen, pairs, chick)
+  claim has_likely_parents(flock, seen, rulings, pairs, chick)
   claim every id in chick.likely_parents {
-    chick.burrow is some(burrow) and was_adult_in(flock, seen, id, burrow, chick.season)
+    chick.burrow is some(burrow) and lived_in(flock, seen, rulings, id, burrow, chick.season)
   }
 
   prove every nest in found {
     every id: BirdId {
       nest.adults.map(stay => stay.bird).has(id)
-        == was_adult_in(flock, seen, id, nest.burrow, nest.season)
+        == lived_in(flock, seen, rulings, id, nest.burrow, nest.season)
     }
   }
 
   prove every pair in pairs {
     every burrow in pair.burrows {
       every id: BirdId {
-        pair.birds.has(id) == was_adult_in(flock, seen, id, burrow, pair.season)
+        pair.birds.has(id) == lived_in(flock, seen, rulings, id, burrow, pair.season)
       }
     }
   }
