@@ -3,8 +3,9 @@
 An HTTP service for a seabird colony, with its data in Postgres. Wardens record bandings, replaced
 bands and deaths, and volunteers enter burrow checks, even with only part of a number. The service
 finds which birds each sighting could be, and reports pairings, partnerships, changes of partner,
-burrow occupancy and each chick's likely parents. Reports are worked out from the records on each
-request, so a late entry or a correction shows in all of them at once.
+burrow occupancy and each chick's likely parents. Where visitors leave a burrow unsettled, a warden
+can rule on who lived there. Reports are worked out from the records on each request, so a late entry
+or a correction shows in all of them at once.
 
 ## Running it
 
@@ -50,13 +51,16 @@ optional.
 | `POST /bands/:id/corrections` | `reason`, and any of `number`, `date`, `burrow`, `is_chick`, and either `bird` to move the band or `is_new_bird` to split it off |
 | `POST /bands/:id/withdrawal` | `reason` |
 | `GET /corrections`, `GET /corrections/:id` | `?band=`. A single correction has the conclusions that it `affected` |
-| `GET /pairings`, `/occupancy`, `/chicks` | `?bird=&burrow=&season=` |
+| `POST /rulings` | `burrow`, `season`, `residents` (up to two birds' ids), `reason` |
+| `DELETE /rulings/:id` | Withdraws it. It stays on record, and counts for nothing |
+| `GET /rulings` | `?burrow=&season=&status=` |
+| `GET /pairings`, `/occupancy`, `/chicks`, `/unsettled` | `?bird=&burrow=&season=` |
 | `GET /sightings` | The same, and needs at least one |
 | `GET /partnerships`, `/partner-changes` | `?bird=&season=` |
 
-The reports in the last three rows come whole, in `items`. Other lists are paged, so pass a page's
-`next` as `?after=`. With 20,000 birds and 300,000 checks, a report takes about a second, and a
-correction about two.
+The reports in the last four rows come whole, in `items`. Other lists are paged, so pass a page's
+`next` as `?after=`. With 20,000 birds, 300,000 checks and 15,000 rulings, a report takes about a
+second, and a correction or a ruling about two.
 
 `?season=` finds a partnership or a period of occupancy by any season from its first to its last,
 though its `seasons` lists only those in which it was observed.
@@ -71,6 +75,18 @@ A correction gets 409 `has_death` if it would give a dead bird's latest band to 
 records can't say whose death it was. That's the band that was latest before the correction. Withdraw
 the death, correct the band, and enter the death again.
 
+A ruling gets 409 `already_ruled` if its burrow and season have one that isn't withdrawn, and 409
+`not_found_there` unless each resident was identified or banded there, as an adult, that season. Its
+reply has the conclusions that it `affected`. Its `status` is `standing`, `withdrawn`, or `stale` for
+as long as a resident is no longer found there. A correction's `affected.rulings` has the `id` and
+new `status` of each that it changed.
+
+`/unsettled` lists each burrow and season with a stale ruling, or with no pair despite two or more
+adults that aren't visitors. An item has its `ruling`'s id or null, and as its `reason` the first that
+applies of `stale_ruling`, `third_bird`, `stranger` (an ambiguous reading), `death` and `rival` (one
+makes another couple). Its `adults` include the visitors. Each has the `number` of its latest band,
+`first_seen`, `last_seen` and the count of `days` on which it was found there, and most days come first.
+
 ## How conclusions are drawn
 
 - **Readings.** `?` is one illegible character, and `*` at either end is a part that was out of
@@ -84,6 +100,10 @@ the death, correct the band, and enter the death again.
   aren't if a third was there too, if either makes another couple that season, or if one was dead
   before the other turned up. An ambiguous reading is a third bird if it can't be either of them or a
   chick that was banded there, that season or the one before.
+- **Rulings.** Where a burrow's season has a ruling, any adult that it doesn't name is a visitor. For
+  the other rules here it was never in that burrow that season, though the visit shows that it was
+  alive. No ambiguous reading is a third bird there. A ruling doesn't force a pair, and a resident
+  that's no longer found there counts for nothing.
 - **Partnerships** last until either bird has another partner. The ending is then `death` if one had
   died by that date, `separated` if both were alive on that date or later, and otherwise
   `unknown`. The date is the new pairing's `since`, by which both of its birds had turned up. With no
@@ -102,13 +122,17 @@ the death, correct the band, and enter the death again.
   volunteers have no quota. With 20,000 birds, about 5,000 checks of ten readings such as `*1?1?1?1*`
   make a report take 12 seconds and a correction get 500, until they're withdrawn one by one. Those
   that fit a bird can also slow its death or replacement, unless that's confirmed.
+- **Send rulings one at a time.** Each works out the whole colony twice. In that large colony, 16 at
+  once took 40 seconds and 2.3 GB, held up other writes, and 4 of them got 503.
+- **A reply of over 1 MiB isn't kept for a retry,** which gets 409 `already_done`. A ruling's is only
+  that large if it has some 10,000 visitors.
 
 ## What's proved, and what's tested
 
-Proved, for any birds and checks:
+Proved, for any birds, checks and rulings:
 - **Sightings.** Each reading is one sighting. It's identified when exactly one bird fits it on its
   date, and only then. The candidates that are listed are exactly the birds that fit.
-- **Pairings** are exactly those that the rule above gives, with their burrows and dates. So each is
+- **Pairings** are exactly those that the rules above give, with their burrows and dates. So each is
   two different adults that were found in its burrows that season, none is left out, and no bird has
   two partners in a season.
 - **Partnerships.** Every pairing is in exactly one, and each is a whole run of two birds' pairings,
@@ -118,8 +142,11 @@ Proved, for any birds and checks:
   went on to a new partner, neither had died by then, and each was given a band, or identified in a
   sighting, on that date or later.
 - **Chicks.** Every bird that was banded as a chick is listed once, with exactly the likely parents
-  that the rule above gives. No chick is its own parent. None is a partner, a likely parent or listed
+  that the rules above give. No chick is its own parent. None is a partner, a likely parent or listed
   in a period of occupancy for the season when it was banded, or the next.
+- **Rulings.** Where a burrow's season has one, a bird is only a partner, a likely parent or listed in
+  a period of occupancy for that burrow and season if the ruling names it and it was found there as an
+  adult. One that isn't withdrawn is `stale` exactly when a resident wasn't found there as an adult.
 - **Replacements.** Replacing a band never asks for write access to the birds, whose rows are the
   bird count, or to the checks or the corrections. It only writes by one call of the function that
   adds a band, with the bird, number, date and burrow that were sent. One more band on a bird changes
@@ -128,11 +155,12 @@ Proved, for any birds and checks:
   count of sightings that identified it and can no longer be it is exact, and each that's listed is one.
 - **Corrections.** Given the birds before and after, the report has exactly the pairings,
   partnerships, changes of partner, periods of occupancy and chicks that were removed or added. It
-  has every sighting whose identity or candidates changed, with the candidates lost and gained.
+  has every sighting whose identity or candidates changed, with the candidates lost and gained, and
+  exactly the rulings whose status changed, with the new one.
 
-The proofs start from the birds and checks as they were loaded, and end before a report is filtered
-or written as JSON. They don't see what a SQL statement does, and say nothing of a request that
-panics, which gets a 500.
+The proofs start from the birds, checks and rulings as they were loaded, and end before a report is
+filtered or written as JSON. They don't see what a SQL statement does, and say nothing of a request
+that panics, which gets a 500.
 
 Checked as it runs:
 - In each route's transaction, that the caller's token hasn't been revoked or replaced.
@@ -141,6 +169,8 @@ Checked as it runs:
   band, no two from one day, none from after its death, and a chick's band only as its first.
 - By the database too, that a band is only altered or removed along with a new correction of it, and
   that a correction is never altered or removed. That's why a replacement can't lose an earlier band.
+- By the database too, that a ruling is never removed, and that a burrow's season has at most one that
+  isn't withdrawn.
 
 Only tested:
 - The periods of occupancy, a chick's `other_adults`, and which of `death`, `unknown` and `open` a
@@ -150,6 +180,9 @@ Only tested:
   with that model, and what the warden was told is compared with the reports before and after.
 - That a death or a replacement is refused exactly when it would lose a sighting, and that the
   message names the earliest. That's tried through the API on generated colonies.
+- The list of unsettled burrows, against that model.
+- Making, refusing and withdrawing a ruling, and what it `affected`. That's tried through the API on
+  generated colonies, which are then corrected.
 - That a dead bird's latest band isn't moved to another bird.
 - Parsing readings, today's date on the island, the reports' filters, and who may do what.
 - Races, lost replies, crashes, and a large colony in the built program.

@@ -14,13 +14,17 @@
 // - A pair is missed or made up, or a chick is its own parent. `conclude` rules those out too.
 // - A chick is a partner, an occupant or a parent in its own season or the next. `conclude` claims
 //   that none is.
+// - A ruled burrow has a partner, an occupant or a parent that the ruling doesn't name, or that
+//   wasn't found there as an adult. `conclude` claims that it has none.
+// - A ruling blocks a change to the records. Its status isn't saved, and its residents have no
+//   foreign key. scenes/rulings.tests takes away their sightings and their bands.
 // - A correction moves a dead bird's latest band, and leaves the wrong bird dead. `correct_band`
 //   refuses that, and scenes/corrections.tests tries each band and each way to move it.
 // - A report rests on a record that has been corrected. No conclusion is saved for reports to use.
 // - A conclusion changes and the warden isn't told. `find_affected` claims that it lists each one,
 //   and scenes/generated.tests compares that with the reports before and after.
-// - A volunteer changes a band or a death. access.stet only gives those rows to a warden, and
-//   scenes/access.tests tries each route.
+// - A volunteer changes a band, a death or a ruling. access.stet only gives those rows to a warden,
+//   and scenes/access.tests tries each route.
 // - A token works after it was revoked or replaced. access.stet's callers read it again in the
 //   route's transaction, and package.stet forbids the library's, which don't. The admin's is a
 //   setting, so the routes refuse to change it. scenes/accounts.tests tries each kind of account.
