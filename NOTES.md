@@ -1,12 +1,10 @@
 # Notes
 
 ## Open questions
-- Should a ruling end the period of occupancy of a bird that it doesn't name? A visitor "was never in
-  that burrow that season", and a season with no news ends no period. So if the bird lived there
-  before and after, and the ruling makes no pair, its period spans that season and
-  `/occupancy?season=` finds it. Rule 10 is taken to be about `seasons`, which leaves that one out.
-- Do visitors count toward `third_bird`? They're taken not to, since they aren't why there's no pair.
-  So a burrow with two ruled residents and a visitor is listed as `death` or `rival`, or not at all.
+- What if two standing rulings give one bird different partners in a season? The ticket would make
+  both couples pairs, which rule 4 forbids, and it adds no refusal. So the second ruling is accepted,
+  neither couple is a pair, and both burrows are listed as `rival` until one ruling is withdrawn.
+  Should one of the rulings win instead, or the second be refused?
 
 ## Rules that must always hold
 1. A partial number identifies a bird only when exactly one candidate fits that date.
@@ -24,6 +22,9 @@
 10. Where a burrow's season has a ruling that isn't withdrawn, a bird is only a partner, an occupant or
     a likely parent there if the ruling names it and the records show it there as an adult.
 11. A ruling never blocks another change to the records.
+12. A ruling only makes a pair of two birds that the records show in that burrow, as adults, that season.
+13. In a season where no standing ruling names two birds, a couple is a pair exactly when neither bird
+    makes another.
 
 ## Other rules
 - A season begins on 1 July.
@@ -32,6 +33,16 @@
   that season. So one visit by a known stranger leaves the pair unsettled, until a warden rules on it.
 - A ruling names up to two residents of a burrow in a season, each found there as an adult. Any other
   adult there is a visitor, even one that's entered later, and an ambiguous reading is no third bird.
+- The two residents of a standing ruling are a pair, even if either makes another couple that season,
+  unless that couple has a ruling too. This goes for rulings of any age.
+- That other couple is no pair, and is listed as `rival`. Both its birds still occupy its burrow, and it
+  still counts against any further couple that either makes.
+- A ruling makes no pair if one resident was dead before the other turned up in that burrow, even if
+  the two were a couple in another. Nor does it then count against another ruling.
+- A ruling that makes no pair ends no period of occupancy by itself, since a bird may have lived there
+  unseen. The period's `seasons` leaves that one out, and `/occupancy?season=` still finds it.
+- Visitors don't count toward `third_bird`. So a burrow with two ruled residents and a visitor is listed
+  as `death` or `rival`, or not at all.
 - A visit counts for nothing in that burrow, but still shows that the bird was alive.
 - A ruling is `stale` for as long as a resident isn't found there as an adult. Its visitors remain
   visitors, and it has to be withdrawn before that burrow and season get another.
