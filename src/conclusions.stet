@@ -186,7 +186,7 @@ pub fn conclude(flock: [Bird], checks: [Check], rulings: Rulings) -> Conclusions
   with_visitors = nests.find_nests(flock, seen)
   found = without_visitors(with_visitors, rulings)
   fates = lives.find_lives(flock, seen)
-  pairs = pairings.find_pairings(found, fates.deaths)
+  pairs = pairings.find_pairings(found, fates.deaths, rulings)
   proof pairings.pairs_are_true(flock, seen, rulings, found, fates.deaths, pairs)
   proof pairs_are_a_history(flock, seen, rulings, pairs)
   periods = partnerships.find_partnerships(pairs, fates)

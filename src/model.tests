@@ -117,9 +117,19 @@ fn Model.couple(self, burrow: Str, season: Int) -> List<BirdId> {
   adults
 }
 
+// The two residents of each standing ruling, unless one was dead before the other turned up.
+fn Model.ruled_couples(self, season: Int) -> List<List<BirdId>> {
+  burrows.filter_map(burrow => {
+    residents = (try @ruling(burrow, season)).residents
+    if residents.size != 2 or not @are_found(residents, burrow, season) { return none }
+    if @had_died(burrow, season) { none } else { some(residents.sorted()) }
+  })
+}
+
 fn Model.pair(self, burrow: Str, season: Int) -> List<BirdId> {
-  couple = @couple(burrow, season)
-  others = burrows.map(other => @couple(other, season)).filter(other => other != couple)
+  (couple, ruled) = (@couple(burrow, season), @ruled_couples(season))
+  couples = if ruled.has(couple) { ruled } else { burrows.map(other => @couple(other, season)) }
+  others = couples.filter(other => other != couple)
   if others.any(other => other.any(id => couple.has(id))) { [] } else { couple }
 }
 
@@ -347,6 +357,28 @@ test "the conclusions agree with a plain model" {
 
   // The colonies are busy enough to reach each cause of a change of partner.
   expect kinds == Set.of(["separated", "death", "unknown"])
+}
+
+// This also keeps the comparisons above from passing on colonies where no ruling meets a rival.
+test "generated rulings settle rivals and contradict each other, and no bird gets two partners" {
+  set_time_limit(120s)
+  var outcomes = Set<Bool>()
+  for seed in 0..400 {
+    colony = some_ruled_colony(u64(seed))
+    pairs = conclude(colony.flock, colony.checks, colony.rulings).pairings
+    partners = pairs.flat_map(pair => pair.birds.map(id => (pair.season, id)))
+    expect Set.of(partners).size == partners.size
+    model = Model(colony)
+    for season in first_season..=last_season {
+      for two in model.ruled_couples(season) {
+        others = burrows.map(burrow => model.couple(burrow, season)).filter(other => other != two)
+        if not others.any(other => other.any(id => two.has(id))) { continue }
+        outcomes.add(pairs.any(pair => pair.season == season and pair.birds[..] == two))
+      }
+    }
+  }
+
+  expect outcomes == Set.of([true, false])
 }
 
 test "no bird is its own partner, or grown before its third season" (seed: u64) {

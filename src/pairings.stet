@@ -67,9 +67,9 @@ pub spec fn are_rivals(one: Pairing, other: Pairing) -> Bool {
     and (other.birds.has(one.birds[0]) or other.birds.has(one.birds[1]))
 }
 
-// A bird that's in two couples in a season may have been visiting in either, so neither is a pair.
-// The pairs are in order of `since`.
-pub fn find_pairings(found: [Nest], deaths: Map<BirdId, Date>) -> List<Pairing> {
+// A bird that's in two couples in a season may have been visiting in either, so neither is a pair,
+// unless a warden has ruled for just one of them. The pairs are in order of `since`.
+pub fn find_pairings(found: [Nest], deaths: Map<BirdId, Date>, rulings: Rulings) -> List<Pairing> {
   proved require every nest in found {
     nest.adults.strictly_sorted((one, other) => one.bird < other.bird)
   }
@@ -83,15 +83,28 @@ pub fn find_pairings(found: [Nest], deaths: Map<BirdId, Date>) -> List<Pairing> 
     every other in result { not are_rivals(one, other) }
   }
 
-  without_rivals(find_couples(found, deaths))
+  without_rivals(find_couples(found, deaths), rulings)
 }
 
-fn without_rivals(couples: [Pairing]) -> List<Pairing> {
-  proved require couples.all_distinct(couple => (couple.season, couple.birds))
-  proved require every couple in couples { couple.birds[0] != couple.birds[1] }
-  claim result == couples.filter(couple => not couples.any(other => are_rivals(couple, other)))
+fn without_rivals(couples: [Pairing], rulings: Rulings) -> List<Pairing> {
+  among_all = tally(couples)
+  among_ruled = tally(couples.filter(couple => is_ruled(couple, rulings)))
+  couples.filter(couple => is_alone(couple, among_all) or is_alone(couple, among_ruled))
+}
 
-  var only_couple = Map<(Season, BirdId), [BirdId; 2]?>()
+// One of its burrows has a ruling that names just these two. They were found there, so it stands.
+fn is_ruled(couple: Pairing, rulings: Rulings) -> Bool {
+  couple.burrows.any(burrow => {
+    rulings.get((couple.season, burrow)) is some(ruling)
+      and ruling.residents.all(id => couple.birds.has(id))
+  })
+}
+
+// Each bird's couple in each season, or none if it's in several.
+type Tally = Map<(Season, BirdId), [BirdId; 2]?>
+
+fn tally(couples: [Pairing]) -> Tally {
+  var only_couple = Tally()
   for at, couple in couples {
     invariant is_tally(only_couple, couples[..at])
 
@@ -101,14 +114,12 @@ fn without_rivals(couples: [Pairing]) -> List<Pairing> {
     }
   }
 
-  prove every couple in couples {
-    couple.birds.all(bird => only_couple[(couple.season, bird)] == some(couple.birds))
-      == not couples.any(other => are_rivals(couple, other))
-  }
+  only_couple
+}
 
-  couples.filter(
-    couple => couple.birds.all(bird => only_couple[(couple.season, bird)] == some(couple.birds))
-  )
+// It was counted in the tally, and neither of its birds was in another couple that was.
+fn is_alone(couple: Pairing, only_couple: Tally) -> Bool {
+  couple.birds.all(bird => only_couple.get((couple.season, bird)) == some(some(couple.birds)))
 }
 
 pub spec fn is_by_date(pairs: [Pairing]) -> Bool {
