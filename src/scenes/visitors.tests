@@ -1,9 +1,8 @@
 // A warden settles one island's burrows, on one server. Each part goes on from the last.
-import json
 import keys
 import server/scenarios
-import /src/unsettled { Unsettled }
 import ./helpers { add_burrows, band_bird, correct, report, rule, see, warden, with_server }
+import ./lookups { band, bird, both, listed, only, reasons }
 
 with scenarios
 with Keys, keys.KeyChecks = helpers.fake_keys()
@@ -20,30 +19,6 @@ test "a warden's rulings lead to the right reports" {
     death()
     corrected_residents()
   })
-}
-
-fn bird(number: Str) -> Int { warden().get("/birds?number={number}").int_at("items.0.id") }
-
-fn band(number: Str) -> Int {
-  warden().get("/birds?number={number}").int_at("items.0.bands.0.id")
-}
-
-fn both(one: Str, other: Str) -> Text { "[{bird(one)},{bird(other)}]" }
-
-// One field of the only item in a report.
-fn only(path: Str, field: Str) -> Text {
-  reply = warden().get(path)
-  expect reply.int_at("items.size") == 1
-  reply.json_at("items.0.{field}").trim_chars("\"")
-}
-
-fn listed(query: Str = "") -> List<Unsettled> { json.decode(report("/unsettled?{query}")) }
-
-// Each one's burrow, season, reason and ruling.
-fn reasons(query: Str = "") -> Text {
-  listed(query)
-    .map(it => "{it.burrow} {it.season} {it.reason} {it.ruling.map(id => "{id}") else "null"}")
-    .join("; ")
 }
 
 fn third_bird() {

@@ -1,0 +1,171 @@
+// A warden rules on burrows whose birds make other couples, on one server. Each part goes on from
+// the last.
+import keys
+import tasks
+import server/scenarios
+import ./helpers { add_burrows, band_bird, correct, report, rule, see, warden, with_server }
+import ./lookups { band, bird, both, only, reasons }
+
+with scenarios
+with Keys, keys.KeyChecks = helpers.fake_keys()
+
+const no_change: Str = `{"removed":[],"added":[]}`
+
+test "a warden's word makes a pair of two residents" {
+  with_server(() => {
+    add_burrows(["P", "Q", "R", "S", "T", "U", "V", "W"])
+    ruled_pair()
+    other_couple()
+    further_couple()
+    second_burrow_and_withdrawal()
+    change_of_partner()
+    corrected_resident()
+    dead_resident()
+    lone_resident()
+  })
+}
+
+fn band_chick(number: Str, burrow: Str) {
+  body =
+    `{"date":"2021-03-01","is_chick":true,` + "\"number\":\"{number}\",\"burrow\":\"{burrow}\"}"
+  expect warden().post("/birds", body).status() == 201
+}
+
+fn expect_no_effect(made: scenarios.Reply) {
+  expect made.status() == 201
+  for list in ["pairings", "partnerships", "partner_changes", "occupancy", "chicks"] {
+    expect made.json_at("affected.{list}") == no_change
+  }
+}
+
+fn ruled_pair() {
+  for number in ["A1", "A2", "A3", "A4"] { _ = band_bird(number) }
+  see("Q", "2020-10-20", ["A1", "A3"])
+  see("P", "2020-11-01", ["A1", "A2"])
+  band_chick("C1", "P")
+  band_chick("C2", "Q")
+  expect report("/pairings") == "[]" and reasons() == "P 2020 rival null; Q 2020 rival null"
+
+  made = rule("P", 2020, [bird("A1"), bird("A2")])
+  expect made.json_at("affected.pairings")
+    == `{"removed":[],"added":[{"season":2020,"birds":[1,2],"burrows":["P"],"since":"2020-11-01"}]}`
+  expect made.json_at("affected.partnerships.added") == report("/partnerships")
+  expect only("/partnerships", "ending") == "open"
+  expect made.json_at("affected.chicks.removed")
+    == `[{"chick":5,"season":2020,"burrow":"P","likely_parents":[],"other_adults":[1,2]}]`
+  expect made.json_at("affected.chicks.added")
+    == `[{"chick":5,"season":2020,"burrow":"P","likely_parents":[1,2],"other_adults":[]}]`
+  expect made.json_at("affected.occupancy") == no_change
+}
+
+fn other_couple() {
+  expect reasons() == "Q 2020 rival null"
+  for (number, burrow) in [("A1", "P"), ("A1", "Q"), ("A3", "Q")] {
+    expect only("/occupancy?bird={bird(number)}&burrow={burrow}", "seasons") == "[2020]"
+  }
+
+  expect only("/chicks?burrow=Q", "likely_parents") == "[]"
+  expect only("/chicks?burrow=Q", "other_adults") == both("A1", "A3")
+}
+
+fn further_couple() {
+  see("R", "2020-11-05", ["A3", "A4"])
+  expect reasons() == "Q 2020 rival null; R 2020 rival null"
+  expect only("/pairings", "birds") == both("A1", "A2")
+}
+
+fn second_burrow_and_withdrawal() {
+  see("S", "2020-10-05", ["A1", "A2"])
+  expect report("/pairings")
+    == `[{"season":2020,"birds":[1,2],"burrows":["P","S"],"since":"2020-10-05"}]`
+  expect reasons() == "Q 2020 rival null; R 2020 rival null"
+
+  expect warden().delete("/rulings/1").status() == 204
+  expect report("/pairings") == "[]" and only("/chicks?burrow=P", "likely_parents") == "[]"
+  expect reasons() == "P 2020 rival null; Q 2020 rival null; R 2020 rival null; S 2020 rival null"
+}
+
+fn change_of_partner() {
+  for number in ["B1", "B2", "B3", "B4"] { _ = band_bird(number) }
+  see("T", "2019-11-01", ["B1", "B2"])
+  see("T", "2020-11-01", ["B1", "B3"])
+  see("U", "2020-11-02", ["B3", "B4"])
+  expect only("/partnerships?bird={bird("B2")}", "ending") == "open"
+
+  expect rule("T", 2020, [bird("B1"), bird("B3")]).int_at("id") == 2
+  expect only("/pairings?season=2020", "birds") == both("B1", "B3")
+  expect only("/partnerships?bird={bird("B2")}", "ending") == "unknown"
+  expect ["bird", "season", "former_partner", "new_partner", "cause"].map(
+    field => only("/partner-changes", field)
+  ) == ["{bird("B1")}", "2020", "{bird("B2")}", "{bird("B3")}", "unknown"]
+}
+
+fn corrected_resident() {
+  (first_band, pairs, changes) =
+    (band("B3"), report("/pairings?season=2020"), report("/partner-changes"))
+  away = correct(first_band, `"number":"B7"`)
+  expect away.json_at("affected.rulings") == `[{"id":2,"status":"stale"}]`
+  expect away.json_at("affected.pairings.removed") == pairs
+  expect away.json_at("affected.partner_changes.removed") == changes
+  expect only("/partnerships?bird={bird("B2")}", "ending") == "open"
+
+  back = correct(first_band, `"number":"B3"`)
+  expect back.json_at("affected.rulings") == `[{"id":2,"status":"standing"}]`
+  expect back.json_at("affected.pairings.added") == pairs
+  expect back.json_at("affected.partner_changes.added") == changes
+}
+
+fn dead_resident() {
+  (e1, e2, _) = (band_bird("E1"), band_bird("E2"), band_bird("E3"))
+  see("V", "2020-10-01", ["E1"])
+  see("V", "2020-11-01", ["E2"])
+  expect helpers.record_death(e1, "2020-10-15").status() == 201
+  see("W", "2020-11-02", ["E2", "E3"])
+  expect only("/pairings?bird={e2}", "birds") == both("E2", "E3")
+
+  expect_no_effect(rule("V", 2020, [e1, e2]))
+  expect reasons("burrow=V") == "V 2020 death 3"
+  expect only("/pairings?bird={e2}", "birds") == both("E2", "E3")
+}
+
+fn lone_resident() {
+  see("V", "2021-11-01", ["E2"])
+  see("W", "2021-11-02", ["E2", "E3"])
+  expect_no_effect(rule("V", 2021, [bird("E2")]))
+  expect only("/pairings?burrow=W&season=2021", "birds") == both("E2", "E3")
+}
+
+// Bird 1 makes a couple with 2 in P, and with 3 in Q.
+fn two_couples() {
+  add_burrows(["P", "Q"])
+  for number in ["A1", "A2", "A3"] { _ = band_bird(number) }
+  see("P", "2020-11-01", ["A1", "A2"])
+  see("Q", "2020-11-02", ["A1", "A3"])
+}
+
+test "a ruling that gives a bird a second partner undoes the pair, until either is withdrawn" {
+  with_server(() => {
+    two_couples()
+    pairs = rule("P", 2020, [1, 2]).json_at("affected.pairings.added")
+    second = rule("Q", 2020, [1, 3])
+    expect second.status() == 201 and second.text_at("status") == "standing"
+    expect second.json_at("affected.pairings.removed") == pairs and report("/pairings") == "[]"
+    expect reasons() == "P 2020 rival 1; Q 2020 rival 2"
+
+    expect warden().delete("/rulings/1").status() == 204
+    expect only("/pairings", "birds") == "[1,3]" and reasons() == "P 2020 rival null"
+  })
+}
+
+test "of two such rulings that are made at once, the later is told that it undid the pair" {
+  with_server(() => {
+    two_couples()
+    made = simulate(only: [], () => tasks.map_index(2, i => rule(["P", "Q"][i], 2020, [1, 2 + i])))
+    expect made.all(reply => reply.status() == 201) and report("/pairings") == "[]"
+    told = made.map(reply => {
+      (reply.int_at("affected.pairings.removed.size"), reply.int_at("affected.pairings.added.size"))
+    })
+
+    expect told.sorted() == [(0, 1), (1, 0)]
+  })
+}
