@@ -57,4 +57,23 @@ def check_stale_rulings():
     assert made["affected"]["rulings"] == [{"id": id, "status": "stale"} for id in sorted(item["ruling"] for item in stale)]
 
 
-run(check_visits, check_rulings, check_stale_rulings)
+def check_rivals():
+    # Each ruled burrow's stayer calls at an empty burrow, along with the stayer of the next one that's ruled.
+    before = items("/pairings")
+    run_sql(f"""
+        insert into burrow select 'R' || b from generate_series(1, {BURROWS}) b;
+        insert into burrow_check (burrow, date, readings, note, entered_by)
+          select 'R' || b, make_date({FIRST_SEASON} + s, 10, 1),
+            array[chr(69 + s / 10) || 100000 + 10 * b, chr(69 + s / 10) || 100000 + 10 * ((b + 3) % {BURROWS} + 1)], '', 1
+          from {VISITED}
+        """)
+    assert items("/pairings") == before
+    assert sum(item["reason"] == "rival" for item in items("/unsettled")) == VISITS
+
+    # Ruling for one of those couples contradicts two rulings.
+    made = call("/rulings", {"burrow": "R4", "season": FIRST_SEASON, "residents": [40, 80], "reason": "A slip."})
+    assert [pair["birds"] for pair in made["affected"]["pairings"]["removed"]] == [[40, 41], [80, 81]]
+    assert made["affected"]["pairings"]["added"] == []
+
+
+run(check_visits, check_rulings, check_stale_rulings, check_rivals)
