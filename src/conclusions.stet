@@ -181,6 +181,23 @@ pub fn conclude(flock: [Bird], checks: [Check], rulings: Rulings) -> Conclusions
     }
   }
 
+  // A pair that would be none without a warden's word is named by a standing ruling on one of its
+  // burrows, where both were found as adults that season.
+  claim every pair in result.pairings {
+    evidence.is_only_couple(flock, result.sightings, rulings, pair.birds, pair.season)
+      or pairings.has_ruling(flock, result.sightings, rulings, pair)
+  }
+
+  // In a season where no standing ruling names two birds, the pairs are the couples with no rival.
+  claim every season: Season {
+    every two: [BirdId; 2] {
+      if not evidence.has_two_residents(flock, result.sightings, rulings, season) {
+        (any pair in result.pairings { pair.birds == two and pair.season == season })
+          == evidence.is_only_couple(flock, result.sightings, rulings, two, season)
+      }
+    }
+  }
+
   known = Register(flock)
   seen = sightings.identify_all(known, checks)
   with_visitors = nests.find_nests(flock, seen)
@@ -188,6 +205,7 @@ pub fn conclude(flock: [Bird], checks: [Check], rulings: Rulings) -> Conclusions
   fates = lives.find_lives(flock, seen)
   pairs = pairings.find_pairings(found, fates.deaths, rulings)
   proof pairings.pairs_are_true(flock, seen, rulings, found, fates.deaths, pairs)
+  proof pairings.rulings_add_no_more(flock, seen, rulings, pairs)
   proof pairs_are_a_history(flock, seen, rulings, pairs)
   periods = partnerships.find_partnerships(pairs, fates)
   proof separations_are_true(flock, seen, pairs, fates, periods)

@@ -194,7 +194,7 @@ pub spec fn is_couple(
 }
 
 // They're a couple in some burrow, and neither is in another couple that season.
-pub spec fn is_pair(
+pub spec fn is_only_couple(
   flock: [Bird],
   seen: [Sighting],
   rulings: Rulings,
@@ -209,4 +209,61 @@ pub spec fn is_pair(
         }
       }
     }
+}
+
+// They're a couple in a burrow whose ruling names both, and no other bird.
+pub spec fn is_ruled_couple(
+  flock: [Bird],
+  seen: [Sighting],
+  rulings: Rulings,
+  pair: [BirdId; 2],
+  burrow: Burrow,
+  season: Season,
+) -> Bool {
+  is_couple(flock, seen, rulings, pair, burrow, season)
+    and rulings.get((season, burrow)) is some(ruling)
+    and every id in ruling.residents { pair.has(id) }
+}
+
+// They're a ruled couple in some burrow, and neither is in another ruled couple that season.
+pub spec fn is_only_ruled_couple(
+  flock: [Bird],
+  seen: [Sighting],
+  rulings: Rulings,
+  pair: [BirdId; 2],
+  season: Season,
+) -> Bool {
+  (any burrow: Burrow { is_ruled_couple(flock, seen, rulings, pair, burrow, season) })
+    and every other: [BirdId; 2] {
+      every burrow: Burrow {
+        if is_ruled_couple(flock, seen, rulings, other, burrow, season) {
+          other == pair or not (other.has(pair[0]) or other.has(pair[1]))
+        }
+      }
+    }
+}
+
+pub spec fn is_pair(
+  flock: [Bird],
+  seen: [Sighting],
+  rulings: Rulings,
+  pair: [BirdId; 2],
+  season: Season,
+) -> Bool {
+  is_only_couple(flock, seen, rulings, pair, season)
+    or is_only_ruled_couple(flock, seen, rulings, pair, season)
+}
+
+// Some ruling on that season stands, and names two birds.
+pub spec fn has_two_residents(
+  flock: [Bird],
+  seen: [Sighting],
+  rulings: Rulings,
+  season: Season,
+) -> Bool {
+  any place, ruling in rulings {
+    place.0 == season
+      and ruling.residents.size >= 2
+      and not is_stale(flock, seen, ruling.residents, place.1, season)
+  }
 }

@@ -74,7 +74,7 @@ pub fn find_pairings(found: [Nest], deaths: Map<BirdId, Date>, rulings: Rulings)
     nest.adults.strictly_sorted((one, other) => one.bird < other.bird)
   }
 
-  claim are_pairs_of(found, deaths, result)
+  claim are_pairs_of(found, deaths, rulings, result)
   claim result.all_distinct(couple => (couple.season, couple.birds))
   claim is_by_date(result)
 
@@ -83,17 +83,35 @@ pub fn find_pairings(found: [Nest], deaths: Map<BirdId, Date>, rulings: Rulings)
     every other in result { not are_rivals(one, other) }
   }
 
-  without_rivals(find_couples(found, deaths), rulings)
+  couples = find_couples(found, deaths)
+  pairs = without_rivals(couples, rulings)
+  proof pairs_are_settled(found, deaths, rulings, couples, pairs)
+  pairs
 }
 
 fn without_rivals(couples: [Pairing], rulings: Rulings) -> List<Pairing> {
-  among_all = tally(couples)
-  among_ruled = tally(couples.filter(couple => is_ruled(couple, rulings)))
+  proved require couples.all_distinct(couple => (couple.season, couple.birds))
+  proved require every couple in couples { couple.birds[0] != couple.birds[1] }
+  claim result == couples.filter(couple => prevails(couples, rulings, couple))
+
+  ruled = couples.filter(couple => is_ruled(couple, rulings))
+  (among_all, among_ruled) = (tally(couples), tally(ruled))
+  prove every couple in couples {
+    (is_alone(couple, among_all) or is_alone(couple, among_ruled))
+      == prevails(couples, rulings, couple)
+  } by {
+    alone_is_true(among_all, couples, couple)
+    alone_is_true(among_ruled, ruled, couple)
+    only_named_count(couples, rulings, ruled, couple)
+  }
+
   couples.filter(couple => is_alone(couple, among_all) or is_alone(couple, among_ruled))
 }
 
 // One of its burrows has a ruling that names just these two. They were found there, so it stands.
 fn is_ruled(couple: Pairing, rulings: Rulings) -> Bool {
+  claim result == is_named(rulings, couple)
+
   couple.burrows.any(burrow => {
     rulings.get((couple.season, burrow)) is some(ruling)
       and ruling.residents.all(id => couple.birds.has(id))
@@ -104,6 +122,10 @@ fn is_ruled(couple: Pairing, rulings: Rulings) -> Bool {
 type Tally = Map<(Season, BirdId), [BirdId; 2]?>
 
 fn tally(couples: [Pairing]) -> Tally {
+  proved require couples.all_distinct(couple => (couple.season, couple.birds))
+  proved require every couple in couples { couple.birds[0] != couple.birds[1] }
+  claim is_tally(result, couples)
+
   var only_couple = Tally()
   for at, couple in couples {
     invariant is_tally(only_couple, couples[..at])
@@ -159,5 +181,16 @@ pub spec fn are_all_pairs(
         any pair in pairs { pair.birds == two and pair.season == season }
       }
     }
+  }
+}
+
+// A standing ruling on one of its burrows names both birds, which were found there as adults.
+pub spec fn has_ruling(flock: [Bird], seen: [Sighting], rulings: Rulings, pair: Pairing) -> Bool {
+  any burrow in pair.burrows {
+    rulings.get((pair.season, burrow)) is some(ruling)
+      and not evidence.is_stale(flock, seen, ruling.residents, burrow, pair.season)
+      and every id in pair.birds {
+        ruling.residents.has(id) and evidence.was_adult_in(flock, seen, id, burrow, pair.season)
+      }
   }
 }

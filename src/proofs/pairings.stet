@@ -88,15 +88,150 @@ spec fn has_rival(
   }
 }
 
-pub spec fn are_pairs_of(found: [Nest], deaths: Map<BirdId, Date>, pairs: [Pairing]) -> Bool {
-  (every pair in pairs {
-    is_borne_out(found, deaths, pair) and not has_rival(found, deaths, pair.birds, pair.season)
+spec fn names(rulings: Rulings, pair: [BirdId; 2], burrow: Burrow, season: Season) -> Bool {
+  rulings.get((season, burrow)) is some(ruling) and every id in ruling.residents { pair.has(id) }
+}
+
+spec fn is_named(rulings: Rulings, couple: Pairing) -> Bool {
+  any burrow in couple.burrows { names(rulings, couple.birds, burrow, couple.season) }
+}
+
+spec fn prevails(couples: [Pairing], rulings: Rulings, couple: Pairing) -> Bool {
+  not couples.any(other => are_rivals(couple, other))
+    or (is_named(rulings, couple)
+      and not couples.any(other => is_named(rulings, other) and are_rivals(couple, other)))
+}
+
+spec fn has_ruled_couple(nest: Nest, deaths: Map<BirdId, Date>, rulings: Rulings) -> Bool {
+  has_couple(nest, deaths) and names(rulings, pair_in(nest), nest.burrow, nest.season)
+}
+
+spec fn is_upheld(
+  found: [Nest],
+  deaths: Map<BirdId, Date>,
+  rulings: Rulings,
+  pair: [BirdId; 2],
+  season: Season,
+) -> Bool {
+  (any nest in found {
+    has_ruled_couple(nest, deaths, rulings) and nest.season == season and pair_in(nest) == pair
   })
     and every nest in found {
-      if has_couple(nest, deaths) and not has_rival(found, deaths, pair_in(nest), nest.season) {
+      if has_ruled_couple(nest, deaths, rulings) and nest.season == season {
+        pair_in(nest) == pair or not (pair_in(nest).has(pair[0]) or pair_in(nest).has(pair[1]))
+      }
+    }
+}
+
+spec fn is_settled(
+  found: [Nest],
+  deaths: Map<BirdId, Date>,
+  rulings: Rulings,
+  pair: [BirdId; 2],
+  season: Season,
+) -> Bool {
+  not has_rival(found, deaths, pair, season) or is_upheld(found, deaths, rulings, pair, season)
+}
+
+pub spec fn are_pairs_of(
+  found: [Nest],
+  deaths: Map<BirdId, Date>,
+  rulings: Rulings,
+  pairs: [Pairing],
+) -> Bool {
+  (every pair in pairs {
+    is_borne_out(found, deaths, pair)
+      and is_settled(found, deaths, rulings, pair.birds, pair.season)
+  })
+    and every nest in found {
+      if has_couple(nest, deaths)
+          and is_settled(found, deaths, rulings, pair_in(nest), nest.season) {
         any pair in pairs { covers(pair, nest) }
       }
     }
+}
+
+spec fn is_sole(couples: [Pairing], couple: Pairing) -> Bool {
+  (any one in couples { one.season == couple.season and one.birds == couple.birds })
+    and not couples.any(other => are_rivals(couple, other))
+}
+
+proof fn alone_is_true(only_couple: Tally, couples: [Pairing], couple: Pairing) {
+  require is_tally(only_couple, couples)
+  claim is_alone(couple, only_couple) == is_sole(couples, couple)
+}
+
+proof fn only_named_count(couples: [Pairing], rulings: Rulings, ruled: [Pairing], couple: Pairing) {
+  require couples.all_distinct(one => (one.season, one.birds)), couples.has(couple)
+  require every one in ruled { couples.has(one) and is_named(rulings, one) }
+  require every one in couples {
+    if is_named(rulings, one) { ruled.has(one) }
+  }
+
+  claim (is_sole(couples, couple) or is_sole(ruled, couple)) == prevails(couples, rulings, couple)
+}
+
+proof fn named_is_true(
+  found: [Nest],
+  deaths: Map<BirdId, Date>,
+  rulings: Rulings,
+  couples: [Pairing],
+  couple: Pairing,
+) {
+  require are_couples(found, deaths, couples), couples.has(couple)
+  require couples.all_distinct(one => (one.season, one.birds))
+  claim is_named(rulings, couple) == any nest in found {
+    has_ruled_couple(nest, deaths, rulings)
+      and nest.season == couple.season
+      and pair_in(nest) == couple.birds
+  }
+}
+
+proof fn prevails_if_settled(
+  found: [Nest],
+  deaths: Map<BirdId, Date>,
+  rulings: Rulings,
+  couples: [Pairing],
+  couple: Pairing,
+) {
+  require are_couples(found, deaths, couples), couples.has(couple)
+  require couples.all_distinct(one => (one.season, one.birds))
+  claim prevails(couples, rulings, couple)
+    == is_settled(found, deaths, rulings, couple.birds, couple.season)
+
+  prove couples.any(other => are_rivals(couple, other))
+    == has_rival(found, deaths, couple.birds, couple.season)
+
+  named_is_true(found, deaths, rulings, couples, couple)
+  prove couples.any(other => is_named(rulings, other) and are_rivals(couple, other))
+    == any nest in found {
+      has_ruled_couple(nest, deaths, rulings)
+        and nest.season == couple.season
+        and pair_in(nest) != couple.birds
+        and (pair_in(nest).has(couple.birds[0]) or pair_in(nest).has(couple.birds[1]))
+    }
+}
+
+proof fn pairs_are_settled(
+  found: [Nest],
+  deaths: Map<BirdId, Date>,
+  rulings: Rulings,
+  couples: [Pairing],
+  pairs: [Pairing],
+) {
+  require are_couples(found, deaths, couples), couples.all_distinct(one => (one.season, one.birds))
+  require pairs == couples.filter(couple => prevails(couples, rulings, couple))
+  claim are_pairs_of(found, deaths, rulings, pairs)
+  claim every one in pairs {
+    every other in pairs { not are_rivals(one, other) }
+  }
+
+  prove every couple in couples {
+    prevails(couples, rulings, couple)
+      == is_settled(found, deaths, rulings, couple.birds, couple.season)
+  } by {
+    prevails_if_settled(found, deaths, rulings, couples, couple)
+  }
 }
 
 proof fn met_by(flock: [Bird], seen: [Sighting], rulings: Rulings, nest: Nest) {
@@ -204,7 +339,9 @@ proof fn rivals_are_true(
   season: Season,
 ) {
   require couples_match(flock, seen, rulings, found, deaths)
-  claim evidence.is_pair(flock, seen, rulings, pair, season)
+  claim evidence.is_only_ruled_couple(flock, seen, rulings, pair, season)
+    == is_upheld(found, deaths, rulings, pair, season)
+  claim evidence.is_only_couple(flock, seen, rulings, pair, season)
     == (not has_rival(found, deaths, pair, season) and any nest in found {
       has_couple(nest, deaths) and nest.season == season and pair_in(nest) == pair
     })
@@ -220,7 +357,8 @@ proof fn pair_is_true(
 ) {
   require couples_match(flock, seen, rulings, found, deaths),
     every nest in found { is_ruled_nest(flock, seen, rulings, nest) }
-  require is_borne_out(found, deaths, pair), not has_rival(found, deaths, pair.birds, pair.season)
+  require is_borne_out(found, deaths, pair),
+    is_settled(found, deaths, rulings, pair.birds, pair.season)
   require every nest in found {
     if has_couple(nest, deaths) and nest.season == pair.season and pair_in(nest) == pair.birds {
       covers(pair, nest)
@@ -251,7 +389,7 @@ pub proof fn pairs_are_true(
   pairs: [Pairing],
 ) {
   require are_all_ruled_nests(flock, seen, rulings, found), lives.are_deaths(flock, deaths)
-  require are_pairs_of(found, deaths, pairs),
+  require are_pairs_of(found, deaths, rulings, pairs),
     pairs.all_distinct(couple => (couple.season, couple.birds))
   claim are_all_pairs(flock, seen, rulings, pairs)
 
@@ -266,5 +404,49 @@ pub proof fn pairs_are_true(
         any pair in pairs { pair.birds == two and pair.season == season }
       }
     }
+  } by {
+    rivals_are_true(flock, seen, rulings, found, deaths, two, season)
+  }
+}
+
+proof fn ruling_stands(
+  flock: [Bird],
+  seen: [Sighting],
+  rulings: Rulings,
+  pair: Pairing,
+  burrow: Burrow,
+) {
+  require pair.burrows.has(burrow)
+  require evidence.is_ruled_couple(flock, seen, rulings, pair.birds, burrow, pair.season)
+  claim has_ruling(flock, seen, rulings, pair)
+  claim evidence.has_two_residents(flock, seen, rulings, pair.season)
+
+  prove every id in pair.birds {
+    evidence.lived_in(flock, seen, rulings, id, burrow, pair.season)
+  }
+}
+
+pub proof fn rulings_add_no_more(
+  flock: [Bird],
+  seen: [Sighting],
+  rulings: Rulings,
+  pairs: [Pairing],
+) {
+  require every pair in pairs { is_true(flock, seen, rulings, pair) }
+  claim every pair in pairs {
+    evidence.is_only_couple(flock, seen, rulings, pair.birds, pair.season)
+      or (has_ruling(flock, seen, rulings, pair)
+        and evidence.has_two_residents(flock, seen, rulings, pair.season))
+  }
+
+  prove every pair in pairs {
+    every burrow: Burrow {
+      if evidence.is_ruled_couple(flock, seen, rulings, pair.birds, burrow, pair.season) {
+        has_ruling(flock, seen, rulings, pair)
+          and evidence.has_two_residents(flock, seen, rulings, pair.season)
+      }
+    }
+  } by {
+    ruling_stands(flock, seen, rulings, pair, burrow)
   }
 }
