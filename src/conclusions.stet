@@ -206,6 +206,8 @@ pub fn conclude(flock: [Bird], checks: [Check], rulings: Rulings) -> Conclusions
   pairs = pairings.find_pairings(found, fates.deaths, rulings)
   proof pairings.pairs_are_true(flock, seen, rulings, found, fates.deaths, pairs)
   proof pairings.rulings_add_no_more(flock, seen, rulings, pairs)
+
+  // Partnerships rest on each bird having at most one partner in a season.
   proof pairs_are_a_history(flock, seen, rulings, pairs)
   periods = partnerships.find_partnerships(pairs, fates)
   proof separations_are_true(flock, seen, pairs, fates, periods)

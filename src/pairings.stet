@@ -100,9 +100,7 @@ fn without_rivals(couples: [Pairing], rulings: Rulings) -> List<Pairing> {
     (is_alone(couple, among_all) or is_alone(couple, among_ruled))
       == prevails(couples, rulings, couple)
   } by {
-    alone_is_true(among_all, couples, couple)
     alone_is_true(among_ruled, ruled, couple)
-    only_named_count(couples, rulings, ruled, couple)
   }
 
   couples.filter(couple => is_alone(couple, among_all) or is_alone(couple, among_ruled))

@@ -161,16 +161,6 @@ proof fn alone_is_true(only_couple: Tally, couples: [Pairing], couple: Pairing) 
   claim is_alone(couple, only_couple) == is_sole(couples, couple)
 }
 
-proof fn only_named_count(couples: [Pairing], rulings: Rulings, ruled: [Pairing], couple: Pairing) {
-  require couples.all_distinct(one => (one.season, one.birds)), couples.has(couple)
-  require every one in ruled { couples.has(one) and is_named(rulings, one) }
-  require every one in couples {
-    if is_named(rulings, one) { ruled.has(one) }
-  }
-
-  claim (is_sole(couples, couple) or is_sole(ruled, couple)) == prevails(couples, rulings, couple)
-}
-
 proof fn named_is_true(
   found: [Nest],
   deaths: Map<BirdId, Date>,
@@ -198,9 +188,6 @@ proof fn prevails_if_settled(
   require couples.all_distinct(one => (one.season, one.birds))
   claim prevails(couples, rulings, couple)
     == is_settled(found, deaths, rulings, couple.birds, couple.season)
-
-  prove couples.any(other => are_rivals(couple, other))
-    == has_rival(found, deaths, couple.birds, couple.season)
 
   named_is_true(found, deaths, rulings, couples, couple)
   prove couples.any(other => is_named(rulings, other) and are_rivals(couple, other))
@@ -367,7 +354,17 @@ proof fn pair_is_true(
 
   claim is_true(flock, seen, rulings, pair)
 
-  rivals_are_true(flock, seen, rulings, found, deaths, pair.birds, pair.season)
+  // The rivals decide whether they're a pair, and their own nests give the burrows and the date.
+  prove evidence.is_pair(flock, seen, rulings, pair.birds, pair.season) by {
+    rivals_are_true(flock, seen, rulings, found, deaths, pair.birds, pair.season)
+  }
+
+  // That takes in a burrow with no ruling, even for a pair that needs one.
+  prove every burrow: Burrow {
+    pair.burrows.has(burrow)
+      == evidence.is_couple(flock, seen, rulings, pair.birds, burrow, pair.season)
+  }
+
   prove every nest in found {
     if is_home_of(nest, deaths, pair) {
       season_of(met_on(nest)) == pair.season and every date: Date {
@@ -420,10 +417,6 @@ proof fn ruling_stands(
   require evidence.is_ruled_couple(flock, seen, rulings, pair.birds, burrow, pair.season)
   claim has_ruling(flock, seen, rulings, pair)
   claim evidence.has_two_residents(flock, seen, rulings, pair.season)
-
-  prove every id in pair.birds {
-    evidence.lived_in(flock, seen, rulings, id, burrow, pair.season)
-  }
 }
 
 pub proof fn rulings_add_no_more(
