@@ -3,9 +3,9 @@
 An HTTP service for a seabird colony, with its data in Postgres. Wardens record bandings, replaced
 bands and deaths, and volunteers enter burrow checks, even with only part of a number. The service
 finds which birds each sighting could be, and reports pairings, partnerships, changes of partner,
-burrow occupancy and each chick's likely parents. Where visitors leave a burrow unsettled, a warden
-can rule on who lived there. Reports are worked out from the records on each request, so a late entry
-or a correction shows in all of them at once.
+burrow occupancy and each chick's likely parents. Where a burrow is unsettled, a warden can rule on
+who lived there. Reports are worked out from the records on each request, so a late entry or a
+correction shows in all of them at once.
 
 ## Running it
 
@@ -102,8 +102,13 @@ makes another couple). Its `adults` include the visitors. Each has the `number` 
   chick that was banded there, that season or the one before.
 - **Rulings.** Where a burrow's season has a ruling, any adult that it doesn't name is a visitor. For
   the other rules here it was never in that burrow that season, though the visit shows that it was
-  alive. No ambiguous reading is a third bird there. A ruling doesn't force a pair, and a resident
-  that's no longer found there counts for nothing.
+  alive. No ambiguous reading is a third bird there. A resident that's no longer found there counts
+  for nothing.
+- **Ruled pairs.** The two residents of a standing ruling are a pair even if either makes another
+  couple, though not if one was dead before the other turned up there. Their `burrows` and `since` come
+  from every burrow where they're a couple that season. The other couple is no pair, and still counts
+  against any further couple. If it has a standing ruling too, neither is a pair and both are listed
+  as `rival`, since no bird has two partners in a season. Withdraw the ruling that's wrong.
 - **Partnerships** last until either bird has another partner. The ending is then `death` if one had
   died by that date, `separated` if both were alive on that date or later, and otherwise
   `unknown`. The date is the new pairing's `since`, by which both of its birds had turned up. With no
@@ -147,6 +152,9 @@ Proved, for any birds, checks and rulings:
 - **Rulings.** Where a burrow's season has one, a bird is only a partner, a likely parent or listed in
   a period of occupancy for that burrow and season if the ruling names it and it was found there as an
   adult. One that isn't withdrawn is `stale` exactly when a resident wasn't found there as an adult.
+- **Ruled pairs.** If either bird of a pair makes another couple that season, a standing ruling on one
+  of the pair's burrows names both, and both were found there as adults. In a season where no standing
+  ruling names two birds, the pairs are exactly the couples whose birds make no other.
 - **Replacements.** Replacing a band never asks for write access to the birds, whose rows are the
   bird count, or to the checks or the corrections. It only writes by one call of the function that
   adds a band, with the bird, number, date and burrow that were sent. One more band on a bird changes

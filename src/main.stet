@@ -16,6 +16,10 @@
 //   that none is.
 // - A ruled burrow has a partner, an occupant or a parent that the ruling doesn't name, or that
 //   wasn't found there as an adult. `conclude` claims that it has none.
+// - A ruling pairs birds that weren't found in its burrow as adults, or overrides a rival when it's
+//   stale or names fewer than two. `conclude` claims that none does.
+// - Two rulings give a bird two partners. Neither makes a pair, and scenes/rivals.tests sends both
+//   at once.
 // - A ruling blocks a change to the records. Its status isn't saved, and its residents have no
 //   foreign key. scenes/rulings.tests takes away their sightings and their bands.
 // - A correction moves a dead bird's latest band, and leaves the wrong bird dead. `correct_band`
