@@ -140,38 +140,42 @@ Proved, for any birds, checks and rulings:
 - **Pairings** are exactly those that the rules above give, with their burrows and dates. So each is
   two different adults that were found in its burrows that season, none is left out, and no bird has
   two partners in a season.
-- **Partnerships.** Every pairing is in exactly one, and each is a whole run of two birds' pairings,
-  with no other partner in between. There's one change of partner wherever a bird's next partnership
-  is with another bird, and none elsewhere.
-- **Separations.** A partnership or a change of partner says `separated` exactly when one of the two
-  went on to a new partner, neither had died by then, and each was given a band, or identified in a
-  sighting, on that date or later.
+- **Partnerships.** Every pairing is in exactly one, which lasts until either bird has another
+  partner. There's one change of partner wherever a bird's next partnership is with another bird, and
+  none elsewhere.
+- **Separations.** Two birds are called `separated` exactly when one went on to a new partner, and
+  both are known to have been alive then. That means that neither had died by the new pairing's
+  `since`, and each was given a band, or identified in a sighting, on that date or later.
 - **Chicks.** Every bird that was banded as a chick is listed once, with exactly the likely parents
-  that the rules above give. No chick is its own parent. None is a partner, a likely parent or listed
-  in a period of occupancy for the season when it was banded, or the next.
-- **Rulings.** Where a burrow's season has one, a bird is only a partner, a likely parent or listed in
-  a period of occupancy for that burrow and season if the ruling names it and it was found there as an
-  adult. One that isn't withdrawn is `stale` exactly when a resident wasn't found there as an adult.
-- **Ruled pairs.** If either bird of a pair makes another couple that season, a standing ruling on one
-  of the pair's burrows names both, and both were found there as adults. In a season where no standing
-  ruling names two birds, the pairs are exactly the couples whose birds make no other.
-- **Replacements.** Replacing a band never asks for write access to the birds, whose rows are the
-  bird count, or to the checks or the corrections. It only writes by one call of the function that
-  adds a band, with the bird, number, date and burrow that were sent. One more band on a bird changes
-  no sighting from a day on which it didn't wear that band, and so none from before it was fitted.
-- **Contradicted entries.** Given a bird before and after, the other birds and some checks, the
-  count of sightings that identified it and can no longer be it is exact, and each that's listed is one.
-- **Corrections.** Given the birds before and after, the report has exactly the pairings,
-  partnerships, changes of partner, periods of occupancy and chicks that were removed or added. It
-  has every sighting whose identity or candidates changed, with the candidates lost and gained, and
-  exactly the rulings whose status changed, with the new one.
+  that the rules above give. No chick is its own parent. None is a partner, a likely parent or an
+  occupant in the season when it was banded, or the next.
+- **Rulings.** Until a ruling is withdrawn, only the birds that it names can be partners, likely
+  parents or occupants in its burrow that season, and only if they were found there as adults. It's
+  `stale` exactly when one of them wasn't. Listing that status in `GET /rulings` is only tested.
+- **Ruled pairs.** Two birds are only a pair despite a rival couple if a standing ruling names both,
+  and both were found in its burrow as adults. In a season where no standing ruling names two birds,
+  the pairs are exactly the couples with no rival.
+- **Replacements.** Replacing a band never adds a bird, or changes a check. A new band only changes
+  sightings from the days on which it was worn. That it's saved as it was sent is only tested.
+- **Lost sightings.** Among the checks that are looked at, the count of sightings that a death or a
+  replacement would cost its bird is exact. Choosing the checks, and refusing the entry, are only tested.
+- **Corrections.** `affected` has exactly the pairings, partnerships, changes of partner, periods of
+  occupancy and chicks that were removed or added, and the rulings whose status changed. It has every
+  sighting whose identity or candidates changed, with the candidates lost and gained.
 
-The proofs start from the birds, checks and rulings as they were loaded, and end before a report is
-filtered or written as JSON. They don't see what a SQL statement does, and say nothing of a request
-that panics, which gets a 500.
+What those proofs leave out:
+- They start from the records as they were loaded, and end before a report is filtered or written as
+  JSON. They don't see what a SQL statement does, and say nothing of a request that panics, which gets
+  a 500.
+- A check that's entered while a correction, a ruling, a death or a replacement is being saved can be
+  missed. What it showed may then be undone with no mention in `affected`, and no `seen_later`.
+  REVIEWS.md has examples.
+- "Occupant" means that the season is in a period's `seasons`. A period can span a season in which the
+  bird was ruled a visitor, and `/occupancy?season=` then still finds it.
 
 Checked as it runs:
-- In each route's transaction, that the caller's token hasn't been revoked or replaced.
+- That the caller's token hasn't been revoked or replaced. A write checks that as part of saving. A
+  report checks it before waiting for its turn, so one that's already waiting is still answered.
 - On every report and correction, that the birds were loaded in order of id, with no id twice.
 - By the database at each commit, that a number is on record only once, and that each bird has a
   band, no two from one day, none from after its death, and a chick's band only as its first.
@@ -186,11 +190,11 @@ Only tested:
 - The SQL and the JSON, and that a correction lists no sighting that didn't change. Generated colonies
   are entered, corrected and given new bands through the API. Each time, the reports are compared
   with that model, and what the warden was told is compared with the reports before and after.
-- That a death or a replacement is refused exactly when it would lose a sighting, and that the
-  message names the earliest. That's tried through the API on generated colonies.
+- That a death or a replacement is refused exactly when it would lose a sighting that's already on
+  record, and that the message names the earliest. That's tried through the API on generated colonies.
 - The list of unsettled burrows, against that model.
 - Making, refusing and withdrawing a ruling, and what it `affected`. That's tried through the API on
   generated colonies, which are then corrected.
 - That a dead bird's latest band isn't moved to another bird.
 - Parsing readings, today's date on the island, the reports' filters, and who may do what.
-- Races, lost replies, crashes, and a large colony in the built program.
+- Some races between writes, lost replies, crashes, and a large colony in the built program.
