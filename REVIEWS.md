@@ -75,3 +75,83 @@ Each of these was seen, and follows README.md or NOTES.md, but could hurt a user
 - In the large colony a report took about 2.5 s here, and a correction or a ruling about 4 s, which is
   twice what README.md gives.
 - A ruling is accepted for the season 20 or 202, though a date has to be from 1900.
+
+## 2027-01-07, at 2587c3c
+
+A second review of the same code, which looked where the first didn't. Its three bugs are still open.
+
+Tried, and found right: README.md's example, misspelled, repeated and null fields, numbers such as
+`NULL` and `007`, page limits, today's date on the island, corrections that would put a chick's band
+second, and keys that are reused by another route, account or token. So were a database set to
+`DMY` dates and Auckland's time, a connection that's lost during a correction, clients that leave
+while a report waits, 400 checks at once, 400,000 birds, and 68,000 readings with worn digits. Ten
+callers sent some 25,000 random requests to two servers on one database, and none got a 5xx or broke
+a rule of the database's. Again, no request that was sent alone got a wrong answer.
+
+### Bugs, worst first
+
+**4. A warden's death or replacement is saved after their token was revoked or replaced.**
+- Input: in the large colony, add a warden, who sends `POST /birds/1017/death` for 2011-03-01. After
+  0.05 s, revoke their token as the admin. Once that has its 204, get `/birds/1017`, and get it again
+  when the warden has their reply. For a replacement, send `Z1217` on 2011-03-02 to bird 1217.
+- Right: 401 and no change, as a correction or a ruling gets. A revoked token no longer works, even
+  for a request that had begun (NOTES.md, rule 7), and README.md says that a write checks that as
+  part of saving. It would also be right for the revocation to be answered only after the save.
+- Seen for 10 deaths of 10 and 10 replacements of 10, half of them with the token replaced instead:
+  the revocation was answered, the old token got 401 from `/census`, and the bird was unchanged. About
+  0.1 s later it was dead, or had the new band, and the warden got 409 `already_done`.
+- The gap can be seconds. With 5,000 more checks on 2021-11-01, each of ten `E?1?9?7`, bird 19997's
+  death on 2017-03-01 was saved 3.5 s after the revocation.
+
+**5. Bug 1 isn't only about checks. A correction misses five other kinds of write too.**
+- Input: in the large colony, add burrow X, band XA and XB on 2020-01-01, and enter `XA` in X on
+  2021-11-01. Send a correction of XA's number to XC. After 0.45 s, send one of these, and then get
+  `/pairings?burrow=X`. For the last three, `XB` was also entered in X on 2021-11-02.
+  - A banding of a new bird in X on 2021-11-02.
+  - A replacement of XB's band, in X on that day.
+  - The withdrawal of a check that had a third bird in X.
+  - The withdrawal of a ruling that X had no residents in 2021.
+  - The withdrawal of XB's death, which had been confirmed for 2020-02-01.
+- Right: the pair is in `affected.pairings.removed`, or it's never reported (NOTES.md, rule 5).
+- Seen, 3 times of 3 for each: the write succeeded at once, and `/pairings` showed the pair. The
+  correction then got 201 with no pairing removed, and the pair was gone. README.md only warns of this
+  for a check that's entered.
+
+### For the owner to decide
+
+Each of these was seen, and follows README.md or NOTES.md, but could hurt a user.
+
+- **Revoking a warden's token may not shut them out.** Any warden can take a new token for another's
+  account, or add a warden named `admin` and take its token. Both still worked after their own was
+  revoked, and a ruling was recorded as `made_by` the other warden. No route shows who asked for a token.
+- **One volunteer can stop corrections, in a minute.** In the large colony, 5,000 checks of ten `*E?1?E*`
+  took 62 s to send. A report then took 17 s, a ruling 35 s, and a correction got 500. Revoking the
+  token doesn't help, and `GET /checks` can't pick out one account's checks to withdraw.
+- **A volunteer can undo a warden's ruling, and leave nothing to see.** Withdrawing their own check,
+  however old, made the ruling `stale` and removed the pair. No route shows a withdrawn check or restores
+  it, so a warden's `DELETE` of the wrong id also needs SQL to mend.
+- **A bird that's long dead can be a likely parent.** P has A1 and A2 on 2020-07-05, A2 dies on 2020-07-10,
+  and a chick is banded there on 2021-03-01. Both are its likely parents, and P isn't unsettled. So is a
+  lone adult that first turns up on 2021-06-25, for a chick that was banded on 2021-02-01.
+- **A full number that fits no bird raises no doubt.** R has `D1` and `D9` together twice, but D9's banding
+  was never entered. One call by D2 in April makes D1 and D2 the pair, and R isn't unsettled. A bird
+  that's seen after a mistaken death is passed over in the same way.
+- **A late banding can remove a ruled pair, and nobody is told.** T has `G1?` and `H11` in 2020, and a ruling
+  for G11 and H11. Entering G12's banding of 2016 got a plain 201, made the ruling `stale`, and removed
+  the pair.
+- **A reading that can only be a chick unsettles a pair.** W has `L1`, `L2` and `M1?`, which fits just two of
+  last season's chicks from other burrows. W is listed as `stranger`, though neither would count if it
+  were identified.
+- **Some filters give a misleading list with no warning.** `/partnerships?burrow=Y` and `/pairings?burrow=`
+  return the whole colony's, and a burrow that doesn't exist returns none. `/partnerships?season=2021`
+  leaves out one that's `open` from 2020, and `/occupancy?season=2020` has a bird that was ruled that
+  season's visitor.
+- **A winter breeder's chick has no parents.** A pair in V on 2020-05-20 isn't linked to the chick that's
+  banded there on 2020-10-01, since the season turns on 1 July.
+
+### Also noticed
+
+- A correction's reason may be a single space, though a ruling's can't be blank.
+- A reason with a NUL in it gets 400 "a value is invalid", which names no field.
+- In the large colony a report took about 1 s here, and a correction or a ruling 1 to 2 s, as README.md
+  says. None got 503 beside a keyed check every half second.
