@@ -1,0 +1,148 @@
+// Writes that overlap. A statement takes none of a scene's time, so `while_saving` holds a write up
+// to stand for one that's slow in a large colony.
+import keys
+import sql
+import tasks
+import server/db { Db }
+import server/scenarios { Reply }
+import server/test_db
+import /src/database
+import /src/main
+import ./helpers { add_burrows, band_bird, correct, enter_check, report, rule, see, warden }
+
+with scenarios
+with Keys, keys.KeyChecks = helpers.fake_keys()
+
+// The first write to reach its commit takes lock 2, and waits there while the test has lock 1.
+const hold_at_commit: Sql = """
+  create function hold() returns trigger language plpgsql as $$ begin
+    if pg_try_advisory_xact_lock(2) then perform pg_advisory_xact_lock(1); end if;
+    return null;
+  end $$;
+  do $$ declare name text; begin
+    foreach name in array
+        array['account', 'band', 'bird', 'burrow', 'burrow_check', 'correction', 'ruling'] loop
+      execute format('create constraint trigger hold after insert or update or delete on %I
+        initially deferred for each row execute function hold()', name);
+    end loop;
+  end $$
+  """
+
+fn with_server(scene: fn()) {
+  test_db.run(main.main, database.Migrations.steps, inserts: [hold_at_commit], scene)
+}
+
+// Sends `slow`, which has read all that it needs by the time that `meanwhile` begins, and isn't
+// saved until `delay` later.
+fn while_saving<T: Owned>(
+  slow: concurrent fn() -> Reply,
+  meanwhile: concurrent fn() -> T,
+  delay: Duration = 2s,
+) -> (Reply, T) {
+  (_, reply, result) =
+    tasks.all(() => hold_commits(2s + delay), () => after(1s, slow), () => after(2s, meanwhile))
+  (reply, result)
+}
+
+fn hold_commits(time: Duration) {
+  var connection = test_db.of_scene()
+  connection.idle_transaction_timeout = none
+  with db.Pool = db.new_pool(), Db = connection {
+    db.transaction_no_retry(tx => {
+      _ = tx.one<Text>("select pg_advisory_xact_lock(1)::text")
+      scenarios.wait(time)
+    })
+  }
+}
+
+fn after<T: Owned>(time: Duration, step: fn() -> T) -> T {
+  scenarios.wait(time)
+  step()
+}
+
+// ## A pair that's made while a correction or a ruling is being saved
+
+type Pairing = check | banding | replacement | third_withdrawn | ruling_withdrawn | death_withdrawn
+
+// Leaves XA, which is bird 1, one write short of a pair in X.
+fn prepare(last: Pairing) {
+  add_burrows(["X"])
+  for number in ["XA", "XB", "XD"] { _ = band_bird(number, "2020-01-01") }
+  see("X", "2021-11-01", ["XA"])
+  match last {
+    :check | :banding | :replacement => return
+    :third_withdrawn => see("X", "2021-11-03", ["XD"])
+    :ruling_withdrawn => expect rule("X", 2021, []).status() == 201
+    :death_withdrawn => {
+      death = `{"date":"2020-02-01","is_confirmed":true}`
+      expect warden().post("/birds/2/death", death).status() == 201
+    }
+  }
+
+  see("X", "2021-11-02", ["XB"])
+}
+
+fn make_pair(last: Pairing) -> Reply {
+  band = `{"number":"XE","date":"2021-11-02","burrow":"X"}`
+  match last {
+    :check => enter_check(warden(), "X", "2021-11-02", ["XB"])
+    :banding => warden().post("/birds", band)
+    :replacement => warden().post("/birds/2/replacements", band)
+    :third_withdrawn => warden().delete("/checks/2")
+    :ruling_withdrawn => warden().delete("/rulings/1")
+    :death_withdrawn => warden().delete("/birds/2/death")
+  }
+}
+
+// Returns the reply to `slow`, which has to list any pair that was reported meanwhile.
+fn remove_pair(last: Pairing, slow: concurrent fn() -> Reply) -> Reply {
+  prepare(last)
+  expect report("/pairings?burrow=X") == "[]"
+  (made, reported) = while_saving(slow, () => {
+    expect make_pair(last).status() < 300
+    report("/pairings?burrow=X")
+  })
+
+  expect made.status() == 201 and report("/pairings?burrow=X") == "[]"
+  expect reported == "[]" or made.json_at("affected.pairings.removed") == reported
+  made
+}
+
+test "a correction doesn't remove a pair without saying so, whichever write made the pair" {
+  last = each(Pairing.all)
+  with_server(() => {
+    made = remove_pair(last, () => correct(1, `"number":"XC"`))
+    expect warden().get("/corrections/1").body == made.body
+  })
+}
+
+test "a ruling doesn't remove a pair without saying so" {
+  with_server(() => _ = remove_pair(:check, () => rule("X", 2021, [1])))
+}
+
+// ## A sighting that's entered while a death or a replacement is being saved
+
+// The path and the body of each, for bird 1.
+const endings: List<(Text, Text)> = [
+  ("/birds/1/death", `{"date":"2020-01-01"}`),
+  ("/birds/1/replacements", `{"number":"S1","date":"2020-01-01"}`),
+]
+
+test "an unconfirmed death or replacement is refused, or else a later reading is unmatched" {
+  (path, body) = each(endings)
+  with_server(() => {
+    add_burrows(["P"])
+    _ = band_bird("S0")
+    (entry, seen) = while_saving(
+      () => warden().post(path, body),
+      () => enter_check(warden(), "P", "2021-11-01", ["S0"]),
+    )
+
+    expect seen.status() == 201
+    if seen.text_at("sightings.0.identity.status") == "unmatched" {
+      expect entry.status() == 201
+    } else {
+      expect entry.status() == 409 and entry.text_at("code") == "seen_later"
+    }
+  })
+}
