@@ -146,3 +146,24 @@ test "an unconfirmed death or replacement is refused, or else a later reading is
     }
   })
 }
+
+// ## A token that ends while its warden's write is being saved
+
+test "a warden's write is saved before their token's end is answered, or not at all" {
+  (path, body) = each(endings + [("/bands/1/corrections", `{"reason":"A slip.","number":"S1"}`)])
+  method = each("DELETE", "POST")
+  with_server(() => {
+    (_, hemi) = (band_bird("S0"), helpers.add_account("hemi", "warden"))
+    before = report("/birds")
+    (entry, once_ended) = while_saving(
+      () => hemi.post(path, body),
+      () => {
+        expect warden().call(method, "/accounts/2/token", "").status() < 300
+        report("/birds")
+      },
+    )
+
+    expect report("/birds") == once_ended
+    expect (entry.status() == 401) == (once_ended == before)
+  })
+}
