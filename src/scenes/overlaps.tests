@@ -4,7 +4,7 @@ import keys
 import sql
 import tasks
 import server/db { Db }
-import server/scenarios { Reply }
+import server/scenarios { Reply, TestClient }
 import server/test_db
 import /src/database
 import /src/main
@@ -166,4 +166,106 @@ test "a warden's write is saved before their token's end is answered, or not at 
     expect report("/birds") == once_ended
     expect (entry.status() == 401) == (once_ended == before)
   })
+}
+
+// ## Any two writes
+
+data Write { by: Text, method: Text, path: Text, body: Text = "" }
+
+fn post(by: Str, path: Str, body: Str = "") -> Write { Write { by, method: "POST", path, body } }
+fn delete(by: Str, path: Str) -> Write { Write { by, method: "DELETE", path } }
+
+// One for each route that writes. Most of them change what several of the others would do.
+const writes: List<Write> = [
+  post("ann", "/checks", `{"burrow":"X","date":"2021-11-02","readings":["XB"]}`),
+  delete("ann", "/checks/2"),
+  post("hemi", "/burrows", `{"name":"Y"}`),
+  post("hemi", "/birds", `{"number":"XC","date":"2021-11-02","burrow":"X"}`),
+  post("hemi", "/birds/2/replacements", `{"number":"XE","date":"2021-01-01"}`),
+  post("hemi", "/birds/2/death", `{"date":"2020-12-01"}`),
+  delete("hemi", "/birds/3/death"),
+  post("hemi", "/bands/1/corrections", `{"reason":"A slip.","number":"XC"}`),
+  post("hemi", "/bands/2/withdrawal", `{"reason":"Not fitted."}`),
+  post("hemi", "/rulings", `{"burrow":"X","season":2021,"residents":[1],"reason":"Seen."}`),
+  delete("hemi", "/rulings/1"),
+  post("hemi", "/accounts", `{"name":"bo","role":"volunteer"}`),
+  post("admin", "/accounts/3/token"),
+  delete("hemi", "/accounts/2/token"),
+]
+
+// Returns who may send them.
+fn set_up() -> List<TestClient> {
+  (ann, hemi) = (helpers.add_account("ann"), helpers.add_account("hemi", "warden"))
+  add_burrows(["X"])
+  for number in ["XA", "XB", "XD"] { _ = band_bird(number, "2020-01-01") }
+  expect helpers.record_death(3, "2020-02-01").status() == 201
+  expect enter_check(ann, "X", "2020-11-01", ["XA", "XB"]).status() == 201
+  expect enter_check(ann, "X", "2021-11-01", ["XA", "XD"]).status() == 201
+  expect rule("X", 2020, []).status() == 201
+  [warden(), ann, hemi]
+}
+
+fn Write.send(self, people: [TestClient]) -> Reply {
+  client = people.first_where(it => it.name == @by) else panic("`set_up` has each sender")
+  client.call(@method, @path, @body)
+}
+
+// These have no check's id, since two checks may be numbered in either order.
+fn look() -> List<Text> {
+  ["/birds", "/occupancy", "/pairings", "/burrows", "/accounts"].map(path => report(path))
+}
+
+data Outcome { first: Reply, second: Reply, after_second: List<Text>, at_end: List<Text> }
+
+// What the reply says of the write's effects, without its ids and times.
+fn told(reply: Reply) -> (Int, Text?) {
+  field = ["code", "affected", "sightings"].first_where(name => reply.contains("\"{name}\":"))
+  (reply.status(), field.map(name => reply.json_at(name)))
+}
+
+// A caller whose token ends between a save and its reply is only told that it was done.
+fn is_told_alike(reply: Reply, alone: Reply) -> Bool {
+  if reply.contains("already_done") { alone.status() == 201 } else { told(reply) == told(alone) }
+}
+
+fn Outcome.is_like(self, other: Outcome) -> Bool {
+  is_told_alike(@first, other.first)
+    and is_told_alike(@second, other.second)
+    and (@after_second, @at_end) == (other.after_second, other.at_end)
+}
+
+// Where the first write comes, given that the second is answered before the look that follows it.
+type Place = at_start | before_look | at_end
+
+fn one_at_a_time(first: Write, second: Write, place: Place) -> Outcome {
+  on_new_server(people => {
+    early: Reply? = if place == :at_start { first.send(people) } else { none }
+    second_reply = second.send(people)
+    between: Reply? = if place == :before_look { first.send(people) } else { early }
+    after_second = look()
+    Outcome {
+      first: between else first.send(people),
+      second: second_reply,
+      after_second,
+      at_end: look(),
+    }
+  })
+}
+
+fn on_new_server(scene: fn([TestClient]) -> Outcome) -> Outcome {
+  var outcome: Outcome? = none
+  with_server(() => outcome = scene(set_up()))
+  outcome else panic("the scene has run")
+}
+
+test "two writes that overlap are answered, seen and saved as if they came one at a time" {
+  set_time_limit(10m)
+  (first, second) = (each(writes), each(writes))
+  outcome = on_new_server(people => {
+    (reply, (second_reply, after_second)) =
+      while_saving(() => first.send(people), () => (second.send(people), look()))
+    Outcome { first: reply, second: second_reply, after_second, at_end: look() }
+  })
+
+  expect Place.all.any(place => outcome.is_like(one_at_a_time(first, second, place)))
 }
