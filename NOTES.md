@@ -25,6 +25,8 @@
 12. A ruling only makes a pair of two birds that the records show in that burrow, as adults, that season.
 13. In a season where no standing ruling names two birds, a couple is a pair exactly when neither bird
     makes another.
+14. Writes that overlap leave the records, `affected` and `seen_later` as they'd be had those writes come
+    one at a time, in some order.
 
 ## Other rules
 - A season begins on 1 July.
@@ -83,7 +85,9 @@
   entries and withdrawals of rulings or checks don't, even if they make a ruling stale.
 - A partnership that's still `open` isn't found by a `?season=` after the last in which it was observed.
 - A query parameter that a route doesn't have is ignored, as in `/partnerships?burrow=`.
-- Corrections and rulings that are sent at once are saved one at a time. In a large colony, some of a
-  burst may get 503, and then have changed nothing.
+- Writes are saved one at a time, apart from checks. In a large colony, some of a burst of corrections
+  or rulings may get 503, and then have changed nothing.
+- A revocation waits for a write that has begun, which is then saved. Its sender may get 409
+  `already_done` in place of the usual reply.
 - Two reports run at a time, counting `GET /rulings`. One that has waited 20 seconds for its turn gets
   503.

@@ -12,3 +12,6 @@ limits src/main.stet
   // These callers are only checked when a request begins, and a token may be revoked after that.
   // A handler takes one of src/access's instead.
   nobody may use http.SignedIn.admit, http.Staff.admit, http.MaybeStaff.admit, verbs.HasRole.admit
+
+  // A route has to write in the transaction that admitted its caller, since that holds the lock.
+  nobody may use verbs.Verbs.write, verbs.Verbs.write_stream

@@ -10,6 +10,7 @@ import server/db { Tx }
 import server/http { SignedIn, Staff }
 import server/tables
 import server/verbs
+import ./turns
 
 // ## Callers
 
@@ -53,21 +54,38 @@ fn current_account(edit tx: Tx, bearer: Bearer) -> Int {
     else fail error.new(401, code: "token_revoked")
 }
 
-// A volunteer or a warden.
-pub check Member { pub readonly account: Int, is_warden: Bool }
+// A volunteer or a warden, on a route that only reads.
+pub check Member {}
 
 pub Member is verbs.Caller<Bearer> {
   checks = ["current token"]
+  may_write = false
   fn admit(take by: SignedIn<Bearer>, _given: (), edit tx: Tx) -> Member {
-    Member { account: current_account(edit tx, by.id), is_warden: by.role >= Int(Role.warden) }
+    _ = current_account(edit tx, by.id)
+    Member {}
   }
 }
 
+// A volunteer or a warden, who is entering or withdrawing a check. Neither depends on any other
+// check, so these may write side by side.
+pub check Checker { pub readonly account: Int, is_warden: Bool }
+
+pub Checker is verbs.Caller<Bearer> {
+  checks = ["current token"]
+  fn admit(take by: SignedIn<Bearer>, _given: (), edit tx: Tx) -> Checker {
+    turns.lock_with_other_checks(edit tx)
+    Checker { account: current_account(edit tx, by.id), is_warden: by.role >= Int(Role.warden) }
+  }
+}
+
+// No other write runs beside a warden's, so what it reads is still true when it commits. That goes
+// for its token too, since ending one is a warden's write.
 pub check Warden { pub readonly account: Int }
 
 pub Warden is verbs.Caller<Bearer> {
   checks = ["current token"]
   fn admit(take by: Staff<Bearer>, _given: (), edit tx: Tx) -> Warden {
+    turns.lock_alone(edit tx)
     Warden { account: current_account(edit tx, by.id) }
   }
 }
@@ -102,13 +120,13 @@ Checks is tables.Shared { name = "burrow_check" }
 
 pub fn checks() -> sql.Rows<Checks> { Checks.rows().where("withdrawn_at is null").read_only() }
 
-pub fn own_checks(member: Member) -> sql.Writable<Checks, sql.Everyone> {
-  Checks.rows().restrict_to("entered_by = {member.account}")
+pub fn own_checks(checker: Checker) -> sql.Writable<Checks, sql.Everyone> {
+  Checks.rows().restrict_to("entered_by = {checker.account}")
 }
 
 // A warden may withdraw anyone's check, and a volunteer only their own.
-pub fn checks_to_withdraw(member: Member) -> sql.Writable<Checks, sql.Everyone> {
-  if member.is_warden { Checks.rows() } else { own_checks(member) }
+pub fn checks_to_withdraw(checker: Checker) -> sql.Writable<Checks, sql.Everyone> {
+  if checker.is_warden { Checks.rows() } else { own_checks(checker) }
 }
 
 pub type Corrections {}

@@ -9,7 +9,7 @@ import server/http { Created }
 import server/owned
 import server/row
 import server/verbs { Verbs }
-import ./access { Bearer, Member }
+import ./access { Bearer, Checker, Member }
 import ./birds { BirdId, Identity }
 import ./burrow { Burrow }
 import ./calendar { Season }
@@ -28,12 +28,12 @@ type Note = Text where it.char_count() <= 1000
 
 data NewCheck is Json { burrow: Burrow, date: Date, readings: Readings, note: Note = "" }
 
-fn add_check(member: Member, edit tx: Tx, new: NewCheck) -> Saved<Int> {
+fn add_check(checker: Checker, edit tx: Tx, new: NewCheck) -> Saved<Int> {
   calendar.check_past(new.date)
   records.check_burrow(edit tx, new.burrow)
   records.saved(row.required(tx.execute_one<Int>("""
-    insert into {access.own_checks(member)} (burrow, date, readings, note, entered_by)
-    values ({new.burrow}, {new.date}, {new.readings}::text[], {new.note}, {member.account})
+    insert into {access.own_checks(checker)} (burrow, date, readings, note, entered_by)
+    values ({new.burrow}, {new.date}, {new.readings}::text[], {new.note}, {checker.account})
     returning id
     """)))
 }
@@ -77,7 +77,7 @@ fn find_check(edit tx: Tx, id: Int) -> MatchedCheck? {
   MatchedCheck { entry: Flat(entry), sightings }
 }
 
-fn created_check(_: Member, edit tx: Tx, id: Int) -> Created<MatchedCheck>? {
+fn created_check(_: Checker, edit tx: Tx, id: Int) -> Created<MatchedCheck>? {
   Created(try find_check(edit tx, id))
 }
 
@@ -86,9 +86,9 @@ fn show_check(_: Member, edit tx: Tx, id: Int) -> MatchedCheck {
 }
 
 // The row is kept, since a field record can't be made again.
-fn withdraw_check(member: Member, edit tx: Tx, id: Int) {
+fn withdraw_check(checker: Checker, edit tx: Tx, id: Int) {
   tx.must_change("""
-    update {access.checks_to_withdraw(member)} set withdrawn_at = now()
+    update {access.checks_to_withdraw(checker)} set withdrawn_at = now()
     where id = {id} and withdrawn_at is null
     """)
 }

@@ -27,6 +27,9 @@
 // - A report rests on a record that has been corrected. No conclusion is saved for reports to use.
 // - A conclusion changes and the warden isn't told. `find_affected` claims that it lists each one,
 //   and scenes/generated.tests compares that with the reports before and after.
+// - A write misses another that's saved meanwhile, or is saved after its token has ended. Each
+//   caller that can write takes the lock in turns.stet before it reads anything, and package.stet
+//   forbids routes that write without one. scenes/overlaps.tests tries each pair of writes.
 // - A volunteer changes a band, a death or a ruling. access.stet only gives those rows to a warden,
 //   and scenes/access.tests tries each route.
 // - A token works after it was revoked or replaced. access.stet's callers read it again in the
@@ -76,9 +79,9 @@ pub fn main() {
   // Check the settings first, since a migration can't be undone.
   http_config.validate(host)
 
-  // Transactions behave as if they ran one at a time, across all copies of the server. So what a
-  // handler has checked is still true when it commits.
-  var opened = db.open_from_settings(db.all_serializable())
+  // Each write begins by waiting for its turn, and has to see what was saved while it waited. A
+  // serializable transaction wouldn't.
+  var opened = db.open_from_settings(db.all_read_committed())
 
   // A correction works out what it affects inside its transaction.
   opened.idle_transaction_timeout = 20s

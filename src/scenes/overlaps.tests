@@ -128,15 +128,20 @@ const endings: List<(Text, Text)> = [
   ("/birds/1/replacements", `{"number":"S1","date":"2020-01-01"}`),
 ]
 
+fn read_s0() -> Reply { enter_check(warden(), "P", "2021-11-01", ["S0"]) }
+
 test "an unconfirmed death or replacement is refused, or else a later reading is unmatched" {
   (path, body) = each(endings)
+  is_check_first = each(false, true)
   with_server(() => {
     add_burrows(["P"])
     _ = band_bird("S0")
-    (entry, seen) = while_saving(
-      () => warden().post(path, body),
-      () => enter_check(warden(), "P", "2021-11-01", ["S0"]),
-    )
+    (entry, seen) = if is_check_first {
+      (first, second) = while_saving(read_s0, () => warden().post(path, body))
+      (second, first)
+    } else {
+      while_saving(() => warden().post(path, body), read_s0)
+    }
 
     expect seen.status() == 201
     if seen.text_at("sightings.0.identity.status") == "unmatched" {
@@ -223,9 +228,12 @@ fn told(reply: Reply) -> (Int, Text?) {
   (reply.status(), field.map(name => reply.json_at(name)))
 }
 
-// A caller whose token ends between a save and its reply is only told that it was done.
+// A token that ends while its request is under way gets a code of its own, which says whether the
+// write was saved.
 fn is_told_alike(reply: Reply, alone: Reply) -> Bool {
-  if reply.contains("already_done") { alone.status() == 201 } else { told(reply) == told(alone) }
+  if reply.contains("token_revoked") { return (reply.status(), alone.status()) == (401, 401) }
+  if reply.contains("already_done") { return alone.status() == 201 }
+  told(reply) == told(alone)
 }
 
 fn Outcome.is_like(self, other: Outcome) -> Bool {
