@@ -172,11 +172,11 @@ def check_largest_correction():
     assert call(f"/corrections/{made['id']}") == made
 
 
-def run(*checks):
+def run(*checks, history=HISTORY):
     server = subprocess.Popen([os.environ["PROGRAM"]], env={**os.environ, "ADMIN_TOKEN": TOKEN})
     try:
         wait_until_up()
-        run_sql(HISTORY)
+        run_sql(history)
         for check in checks:
             check()
     finally:
