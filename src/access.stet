@@ -54,6 +54,8 @@ fn current_account(edit tx: Tx, bearer: Bearer) -> Int {
     else fail error.new(401, code: "token_revoked")
 }
 
+pub fn Bearer.check_current(self) { _ = db.snapshot(tx => current_account(edit tx, self)) }
+
 // A volunteer or a warden, on a route that only reads.
 pub check Member {}
 

@@ -52,6 +52,7 @@ import ./correction_routes
 import ./database
 import ./report_routes
 import ./ruling_routes
+import ./turns
 
 fn add_routes(edit router: http.Router<Bearer>) {
   account_routes.add_routes(edit router)
@@ -74,7 +75,8 @@ pub fn main() {
     fail config.invalid("ADMIN_TOKEN", "it's under 16 bytes, so it could be guessed")
   }
 
-  http_config = http.Config { max_body: 65_536, staff_role: Int(Role.warden) }
+  // A write has to be able to outwait the slowest correction or ruling, which takes a minute.
+  http_config = http.Config { max_body: 65_536, time_limit: 2m, staff_role: Int(Role.warden) }
 
   // Check the settings first, since a migration can't be undone.
   http_config.validate(host)
@@ -99,6 +101,7 @@ pub fn main() {
         request => access.sign_in(request, admin_token),
         http.json_errors,
         add_routes,
+        order: turns.WriteQueue { max_body: http_config.max_body },
       )
     }
   })

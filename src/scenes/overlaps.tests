@@ -1,5 +1,6 @@
 // Writes that overlap. A statement takes none of a scene's time, so `while_saving` holds a write up
 // to stand for one that's slow in a large colony.
+import json
 import keys
 import sql
 import tasks
@@ -276,4 +277,69 @@ test "two writes that overlap are answered, seen and saved as if they came one a
   })
 
   expect Place.all.any(place => outcome.is_like(one_at_a_time(first, second, place)))
+}
+
+// ## Waiting for a turn
+
+fn time_of(step: fn()) -> Duration {
+  began = Clock.monotonic()
+  step()
+  Clock.monotonic() - began
+}
+
+test "a crowd of checks outlasts a slow correction, and holds up no read meanwhile" {
+  with_server(() => {
+    prepare(:check)
+    (made, (_, read_time)) = while_saving(
+      () => correct(1, `"number":"XC"`),
+      () => tasks.all(
+        () => tasks.map_index(30, _ => see("X", "2021-11-02", ["XB"])),
+        () => after(1s, () => time_of(() => expect report("/pairings") == "[]")),
+      ),
+      delay: 45s,
+    )
+
+    expect made.status() == 201 and read_time < 1s
+    expect warden().get("/checks").int_at("items.size") == 31
+  })
+}
+
+test "a check and a revocation aren't kept waiting by a warden's queue of rulings" {
+  with_server(() => {
+    hemi = helpers.add_account("hemi", "warden")
+    add_burrows(["X"])
+    _ = while_saving(
+      () => rule("X", 2020, []),
+      () => tasks.all(
+        () => tasks.map_index(20, i => {
+          body = json.object().text("burrow", "X").put("season", 2000 + i).text("reason", "None.")
+          expect hemi.post("/rulings", body.put("residents", List<Int>()).finish()).status() == 401
+        }),
+        () => after(1s, () => see("X", "2021-11-02", [])),
+        () => after(1s, () => expect warden().delete("/accounts/2/token").status() == 204),
+      ),
+      delay: 45s,
+    )
+  })
+}
+
+test "a write whose body is slow to arrive holds up no other" {
+  with_server(() => {
+    _ = tasks.all(
+      () => expect warden().with_slow_body(10s).post("/burrows", `{"name":"X"}`).status() == 201,
+      () => after(1s, () => expect time_of(() => add_burrows(["Y"])) < 1s),
+    )
+  })
+}
+
+test "the queue keeps the usual order of refusals" {
+  with_server(() => {
+    (stranger, ann) = (scenarios.anonymous(), helpers.add_account("ann"))
+    too_large = " ".repeat(70_000)
+    expect stranger.post("/birds/%zz/death", too_large).status() == 400
+    expect stranger.post("/nests", too_large).status() == 404
+    expect stranger.post("/burrows", too_large).status() == 401
+    expect ann.post("/burrows", too_large).status() == 403
+    expect warden().post("/burrows", too_large).status() == 413
+  })
 }
