@@ -101,3 +101,26 @@ test "a volunteer's check isn't saved if their token is revoked while it's arriv
     expect helpers.report("/checks") == "[]"
   })
 }
+
+test "only the admin adds a warden, or gives another warden a token" {
+  with_server(() => {
+    (ann, bob) = (add_account("ann", "warden"), add_account("bob", "warden"))
+    expect ann.post("/accounts/3/token", "").status() == 403 and is_let_in(bob)
+    expect ann.post("/accounts", `{"name":"admin","role":"warden"}`).status() == 403
+    expect ann.get("/accounts").int_at("items.size") == 3
+
+    val = ann.post("/accounts", `{"name":"val","role":"volunteer"}`)
+    expect val.status() == 201 and val.int_at("id") == 4
+    expect ann.post("/accounts/4/token", "").status() == 201
+    admins = ann.post("/accounts/1/token", "")
+    expect admins.status() == 409 and admins.text_at("code") == "token_is_a_setting"
+    expect ann.post("/accounts/99/token", "").status() == 404
+
+    own = ann.post("/accounts/2/token", "")
+    expect own.status() == 201 and ann.get("/burrows").status() == 401
+    renewed = helpers.with_token("ann", own.text_at("token"))
+    expect renewed.delete("/accounts/3/token").status() == 204
+    expect renewed.post("/accounts/3/token", "").status() == 403
+    expect warden().post("/accounts/3/token", "").status() == 201
+  })
+}
