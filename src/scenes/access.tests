@@ -43,12 +43,13 @@ fn set_up(name: Str) -> Customer {
       ([volunteer], "select * from correction"),
       ([volunteer], "select * from ruling"),
       ([volunteer], "select id, name, role, token_hash::text from account"),
+      ([keeper], "select id, name from account where role = 'warden'"),
     ],
     refused: [(volunteer, "POST PUT PATCH DELETE /* except /checks/*"), (volunteer, "/accounts/*")],
   }
 }
 
-test "a volunteer changes nothing but checks" {
+test "a volunteer changes nothing but checks, and a warden adds no warden" {
   set_time_limit(5m)
   access_test.run(with_server, set_up, [:shared("/*")], read_rows: test_db.rows)
 }

@@ -1,6 +1,8 @@
+import json
 import keys
 import tasks
 import server/scenarios { Reply, TestClient, anonymous }
+import /src/access { Role }
 import ./helpers { add_account, warden, with_server }
 
 with scenarios
@@ -122,5 +124,38 @@ test "only the admin adds a warden, or gives another warden a token" {
     expect renewed.delete("/accounts/3/token").status() == 204
     expect renewed.post("/accounts/3/token", "").status() == 403
     expect warden().post("/accounts/3/token", "").status() == 201
+  })
+}
+
+type Ploy = add(Role) | take_token(Int) | revoke(Int)
+
+// Account 5 is the one that an earlier ploy may have added.
+fn all_ploys() -> List<Ploy> {
+  var ploys = Role.all.map(role => Ploy.add(role))
+  for id in 1..=5 { ploys.append([:take_token(id), :revoke(id)]) }
+  ploys
+}
+
+// Returns any token that it gains.
+fn Ploy.try_as(self, client: TestClient) -> TestClient? {
+  reply = match self {
+    :add(role) =>
+      client.post("/accounts", json.object().text("name", "admin").put("role", role).finish())
+    :take_token(id) => client.post("/accounts/{id}/token", "")
+    :revoke(id) => client.delete("/accounts/{id}/token")
+  }
+
+  if not reply.contains(`"token":`) { return none }
+  helpers.with_token(client.name, reply.text_at("token"))
+}
+
+test "whatever a warden has done, revoking them leaves them no warden's token" {
+  ploys = [each(all_ploys()), each(all_ploys())]
+  with_server(() => {
+    var held: List<TestClient> = [add_account("ann", "warden")]
+    (_, _) = (add_account("bob", "warden"), add_account("val"))
+    for ploy in ploys { held.append(held.filter_map(client => ploy.try_as(client))) }
+    expect warden().delete("/accounts/2/token").status() == 204
+    for client in held { expect client.get("/accounts").status() is 401 | 403 }
   })
 }
