@@ -27,6 +27,7 @@
     makes another.
 14. Writes that overlap leave the records, `affected` and `seen_later` as they'd be had those writes come
     one at a time, in some order.
+15. Only the admin and the warden themself can get a token for a warden's account.
 
 ## Other rules
 - A season begins on 1 July.

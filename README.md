@@ -35,6 +35,13 @@ other writes and the accounts are for wardens. A write may be retried safely und
 `Idempotency-Key` header, though asking for a token again gives another. Fields in brackets are
 optional.
 
+Only the admin may add a warden, or give another warden a token, and any other warden gets 403. A warden
+may replace their own token, revoke another's, and add volunteers and give them tokens.
+
+**A warden may have kept a token that they handed out,** and it still works after their own is revoked.
+To shut them out, replace those too. Earlier versions let any warden add wardens and give them tokens,
+and those tokens still work, so look through `GET /accounts`.
+
 | Route | Takes |
 |-|-|
 | `POST /accounts`, `GET /accounts` | `name`, `role` (`volunteer` or `warden`) |

@@ -97,7 +97,23 @@ pub Warden is verbs.Caller<Bearer> {
 pub type Accounts {}
 Accounts is tables.Shared { name = "account" }
 
-pub fn accounts(_: Warden) -> sql.Writable<Accounts, sql.Everyone> { Accounts.rows() }
+pub fn accounts(_: Warden) -> sql.Rows<Accounts> { Accounts.rows().read_only() }
+
+// Only the admin may add a warden.
+pub fn accounts_to_add(warden: Warden, role: Role) -> sql.Writable<Accounts, sql.Everyone> {
+  if role == :warden and warden.account != admin_id { fail error.forbidden() }
+  Accounts.rows().restrict_to("role = {role}")
+}
+
+// Whoever gives a token sees it, so only the admin may give one to another warden. Others get 403.
+pub fn accounts_to_give_tokens(warden: Warden) -> sql.Writable<Accounts, sql.Everyone> {
+  if warden.account == admin_id { return Accounts.rows() }
+  Accounts.rows().restrict_to("true", after_write: "role = 'volunteer' or id = {warden.account}")
+}
+
+pub fn accounts_to_revoke(_: Warden) -> sql.Writable<Accounts, sql.Everyone> {
+  Accounts.rows().restrict_to("true", after_write: "token_hash is null")
+}
 
 pub type Burrows {}
 Burrows is tables.Shared { name = "burrow" }

@@ -26,13 +26,10 @@ data Added is Json, Row { id: Int }
 data Account is Json, Row { id: Int, name: Text, role: Role }
 
 fn add_account(warden: Warden, edit tx: Tx, new: NewAccount) -> Created<Added> {
-  Created(
-    row.required(
-      tx.execute_one<Added>(
-        "insert into {access.accounts(warden)} (name, role) values ({new.name}, {new.role}) returning id"
-      )
-    )
-  )
+  Created(row.required(tx.execute_one<Added>("""
+    insert into {access.accounts_to_add(warden, new.role)} (name, role)
+    values ({new.name}, {new.role}) returning id
+    """)))
 }
 
 fn list_accounts(warden: Warden, paging: owned.Wanted<100>) -> Page<Account> {
@@ -43,13 +40,15 @@ fn list_accounts(warden: Warden, paging: owned.Wanted<100>) -> Page<Account> {
 fn replace_token(warden: Warden, edit tx: Tx, id: Int) -> http.Response {
   check_token_is_stored(id)
   token = auth.new_token()
-  tx.must_change("update {access.accounts(warden)} set token_hash = {token.hash} where id = {id}")
+  tx.must_change("""
+    update {access.accounts_to_give_tokens(warden)} set token_hash = {token.hash} where id = {id}
+    """)
   http.json_with_token(201, "token", token)
 }
 
 fn revoke_token(warden: Warden, edit tx: Tx, id: Int) {
   check_token_is_stored(id)
-  tx.must_change("update {access.accounts(warden)} set token_hash = null where id = {id}")
+  tx.must_change("update {access.accounts_to_revoke(warden)} set token_hash = null where id = {id}")
 }
 
 fn check_token_is_stored(id: Int) {

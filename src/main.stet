@@ -32,6 +32,9 @@
 //   forbids routes that write without one. scenes/overlaps.tests tries each pair of writes.
 // - A volunteer changes a band, a death or a ruling. access.stet only gives those rows to a warden,
 //   and scenes/access.tests tries each route.
+// - A warden gets a token for another warden's account, or adds a warden. access.stet only lets the
+//   admin write those rows, and scenes/accounts.tests tries every two steps that a warden could
+//   take.
 // - A token works after it was revoked or replaced. access.stet's callers read it again in the
 //   route's transaction, and package.stet forbids the library's, which don't. The admin's is a
 //   setting, so the routes refuse to change it. scenes/accounts.tests tries each kind of account.

@@ -54,7 +54,8 @@ test "a change of token that's accepted ends all of the account's earlier tokens
     hemi = add_account("hemi", "warden")
     for change in changes {
       path = "/accounts/{id}/token"
-      reply = if change == :replace { hemi.post(path, "") } else { hemi.delete(path) }
+      giver = if id == 3 { warden() } else { copy hemi }  // Only the admin gives bo a token.
+      reply = if change == :replace { giver.post(path, "") } else { hemi.delete(path) }
       if reply.status() < 300 {
         ended.append(current.filter(held => held.0 == id).map(held => held.1))
         current.retain(held => held.0 != id)
