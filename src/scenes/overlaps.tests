@@ -1,5 +1,5 @@
-// Writes that overlap. A statement takes none of a scene's time, so `while_saving` holds a write up
-// to stand for one that's slow in a large colony.
+// Requests that overlap. A statement takes none of a scene's time, so `while_saving` holds a write
+// up to stand for one that's slow in a large colony.
 import json
 import keys
 import sql
@@ -40,17 +40,20 @@ fn while_saving<T: Owned>(
   meanwhile: concurrent fn() -> T,
   delay: Duration = 2s,
 ) -> (Reply, T) {
-  (_, reply, result) =
-    tasks.all(() => hold_commits(2s + delay), () => after(1s, slow), () => after(2s, meanwhile))
+  (_, reply, result) = tasks.all(
+    () => hold("select pg_advisory_xact_lock(1)", 2s + delay),
+    () => after(1s, slow),
+    () => after(2s, meanwhile),
+  )
   (reply, result)
 }
 
-fn hold_commits(time: Duration) {
+fn hold(lock: sql.Statement, time: Duration) {
   var connection = test_db.of_scene()
   connection.idle_transaction_timeout = none
   with db.Pool = db.new_pool(), Db = connection {
     db.transaction_no_retry(tx => {
-      _ = tx.one<Text>("select pg_advisory_xact_lock(1)::text")
+      tx.execute(lock)
       scenarios.wait(time)
     })
   }
@@ -341,5 +344,37 @@ test "the queue keeps the usual order of refusals" {
     expect stranger.post("/burrows", too_large).status() == 401
     expect ann.post("/burrows", too_large).status() == 403
     expect warden().post("/burrows", too_large).status() == 413
+  })
+}
+
+// ## A token that ends while its reports are waiting
+
+const reports: List<Text> = [
+  "/sightings", "/pairings", "/partnerships", "/partner-changes", "/occupancy", "/chicks",
+  "/unsettled", "/rulings",
+]
+
+test "a report that's waiting when its token ends gets 401, and one that has begun has no news" {
+  path = each(reports)
+
+  // At 30 s, those that are waiting have given up.
+  delay = each(5s, 30s)
+  with_server(() => {
+    ann = helpers.add_account("ann")
+    add_burrows(["X9"])
+    (_, _) = (band_bird("XA"), band_bird("XB"))
+
+    // Two begin, and are held up as they read the last table.
+    (_, replies, _) = tasks.all(
+      () => hold("lock table ruling", delay),
+      () => after(1s, () => tasks.map_index(8, _ => ann.get("{path}?burrow=X9"))),
+      () => after(2s, () => {
+        expect warden().delete("/accounts/2/token").status() == 204
+        see("X9", "2021-11-01", ["XA", "XB"])
+      }),
+    )
+
+    expect replies.count(reply => reply.status() == 401) == 6
+    expect replies.count(reply => reply.status() == 200 and reply.json_at("items") == "[]") == 2
   })
 }
