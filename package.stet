@@ -15,3 +15,8 @@ limits src/main.stet
 
   // A route has to write in the transaction that admitted its caller, since that holds the lock.
   nobody may use verbs.Verbs.write, verbs.Verbs.write_stream
+
+  // A route has to read in a snapshot that finds its caller's token, so it's sent nothing that was
+  // entered after that ended. A `query` does, and src/access gives any other route one.
+  only src/access, deps/server may use db.snapshot, db.long_snapshot, db.outside_transaction
+  nobody may use db.one, db.all, db.find, db.page, db.each_batch, db.raw_rows
