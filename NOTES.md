@@ -14,7 +14,8 @@
 5. After a band record is corrected, no report rests on the old record, and the warden is told every
    conclusion that changed, and each ruling whose status did. The list of unsettled burrows is left out.
 6. Only wardens change the record of bands and deaths, or make or withdraw a ruling.
-7. Once a token is revoked or replaced, it no longer works, even for a request that was still arriving.
+7. Once a token's revocation or replacement is answered, nothing more is saved under it, and it's sent
+   nothing that was entered later.
 8. A bird is never a partner, an occupant or a likely parent in the season when it was banded as a
    chick, or the next.
 9. Unless a warden confirms it, a bird's death or replacement never costs that bird a sighting that
@@ -92,4 +93,4 @@
 - A revocation waits for a write that has begun, which is then saved. Its sender may get 409
   `already_done` in place of the usual reply.
 - Two reports run at a time, counting `GET /rulings`. One that has waited 20 seconds for its turn gets
-  503.
+  503. One whose token ends while it waits gets 401, and one that has begun may finish.

@@ -8,6 +8,7 @@ import sql { Row }
 import server/auth
 import server/db { Tx }
 import server/http { SignedIn, Staff }
+import server/marks
 import server/tables
 import server/verbs
 import ./turns
@@ -57,16 +58,27 @@ fn current_account(edit tx: Tx, bearer: Bearer) -> Int {
 pub fn Bearer.check_current(self) { _ = db.snapshot(tx => current_account(edit tx, self)) }
 
 // A volunteer or a warden, on a route that only reads.
-pub check Member {}
+pub check Member { bearer: Bearer }
 
 pub Member is verbs.Caller<Bearer> {
   checks = ["current token"]
   may_write = false
   fn admit(take by: SignedIn<Bearer>, _given: (), edit tx: Tx) -> Member {
     _ = current_account(edit tx, by.id)
-    Member {}
+    Member { bearer: by.id }
   }
 }
+
+// For a route that reads some time after its caller was admitted. The token is good in the same
+// snapshot, so `load` sees nothing that was entered after it ended.
+pub fn Member.snapshot<R: Owned>(self, load: marks.Snapshot<Tx, R>) -> R {
+  db.snapshot(tx => {
+    _ = current_account(edit tx, @bearer)
+    load(edit tx)
+  })
+}
+
+pub fn Member.check_current(self) { @bearer.check_current() }
 
 // A volunteer or a warden, who is entering or withdrawing a check. Neither depends on any other
 // check, so these may write side by side.

@@ -12,7 +12,7 @@ import ./access { Bearer, Role, Warden }
 
 pub fn add_routes(edit router: http.Router<Bearer>) {
   router.change("POST /accounts", add_account)
-  router.read("GET /accounts", list_accounts)
+  router.query("GET /accounts", list_accounts)
 
   // A token is never stored, so a retry can't be sent the same one. It gets a new one.
   router.change("POST /accounts/:id/token", replace_token, key: :ignored)
@@ -32,8 +32,8 @@ fn add_account(warden: Warden, edit tx: Tx, new: NewAccount) -> Created<Added> {
     """)))
 }
 
-fn list_accounts(warden: Warden, paging: owned.Wanted<100>) -> Page<Account> {
-  db.page<Account>(access.accounts(warden), "id", paging.page())
+fn list_accounts(warden: Warden, edit tx: Tx, paging: owned.Wanted<100>) -> Page<Account> {
+  tx.page<Account>(access.accounts(warden), "id", paging.page())
 }
 
 // The account's last token stops working.

@@ -12,7 +12,7 @@ import ./burrow { Burrow }
 
 pub fn add_routes(edit router: http.Router<Bearer>) {
   router.change("POST /burrows", add_burrow)
-  router.read("GET /burrows", list_burrows)
+  router.query("GET /burrows", list_burrows)
 }
 
 data Named is Json, Row { name: Burrow }
@@ -29,6 +29,6 @@ fn add_burrow(warden: Warden, edit tx: Tx, new: Named) -> Created<Named> {
   Created(new)
 }
 
-fn list_burrows(_: Member, paging: owned.Wanted<500>) -> Page<Named> {
-  db.page<Named>(access.burrows(), "name", paging.page())
+fn list_burrows(_: Member, edit tx: Tx, paging: owned.Wanted<500>) -> Page<Named> {
+  tx.page<Named>(access.burrows(), "name", paging.page())
 }

@@ -18,7 +18,7 @@ import ./records { Saved }
 
 pub fn add_routes(edit router: http.Router<Bearer>) {
   router.change_then("POST /checks", add_check, created_check)
-  router.read("GET /checks", list_checks)
+  router.query("GET /checks", list_checks)
   router.query("GET /checks/:id", show_check)
   router.change("DELETE /checks/:id", withdraw_check)
 }
@@ -51,7 +51,7 @@ Entry is Json, sql.Row
 
 data Filter is http.Query { burrow: Burrow? = none, season: Season? = none }
 
-fn list_checks(_: Member, filter: Filter, paging: owned.Wanted<100>) -> Page<Entry> {
+fn list_checks(_: Member, edit tx: Tx, filter: Filter, paging: owned.Wanted<100>) -> Page<Entry> {
   var rows = access.checks()
   if filter.burrow is some(burrow) { rows = rows.where("burrow = {burrow}") }
   if filter.season is some(season) {
@@ -60,7 +60,7 @@ fn list_checks(_: Member, filter: Filter, paging: owned.Wanted<100>) -> Page<Ent
     )
   }
 
-  db.page<Entry>(rows, "id", paging.page())
+  tx.page<Entry>(rows, "id", paging.page())
 }
 
 data Matched { reading: Reading, identity: Identity, candidates: List<BirdId> }

@@ -24,7 +24,7 @@ pub fn add_routes(edit router: http.Router<Bearer>) {
     group.query("GET /corrections/:id", show_correction)
   })
 
-  router.read("GET /corrections", list_corrections)
+  router.query("GET /corrections", list_corrections)
 }
 
 data BandRecord { bird: BirdId, number: Number, date: Date, burrow: Burrow?, is_chick: Bool }
@@ -172,10 +172,15 @@ Correction is Row
 
 data Filter is http.Query { band: Int? = none }
 
-fn list_corrections(_: Member, filter: Filter, paging: owned.Wanted<100>) -> Page<Correction> {
+fn list_corrections(
+  _: Member,
+  edit tx: Tx,
+  filter: Filter,
+  paging: owned.Wanted<100>,
+) -> Page<Correction> {
   var rows = access.corrections()
   if filter.band is some(band) { rows = rows.where("band_id = {band}") }
-  db.page<Correction>(rows, "id", paging.page())
+  tx.page<Correction>(rows, "id", paging.page())
 }
 
 // `affected` is as it was written at the time, whatever has been recorded since.

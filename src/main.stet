@@ -32,6 +32,8 @@
 //   forbids routes that write without one. scenes/overlaps.tests tries each pair of writes.
 // - A volunteer changes a band, a death or a ruling. access.stet only gives those rows to a warden,
 //   and scenes/access.tests tries each route.
+// - A token is sent a record that was entered after it ended. package.stet only lets a route read
+//   in a snapshot that has found the token, and scenes/overlaps.tests tries each report.
 // - A warden gets a token for another warden's account, or adds a warden. access.stet only lets the
 //   admin write those rows, and scenes/accounts.tests tries every two steps that a warden could
 //   take.

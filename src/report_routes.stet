@@ -1,7 +1,6 @@
 // The reports. Each is worked out afresh from all of the records, as they stood at one moment.
 import error
 import json { Json }
-import server/db
 import server/http
 import server/slots
 import server/verbs { Verbs }
@@ -34,17 +33,25 @@ pub data Report<T> { items: List<T> }
 pub Report<T: Json> is Json
 
 // Each report holds the whole colony in memory, so a crowd of them has to take turns.
-pub fn in_turn<T: Owned>(find_items: fn() -> List<T> fails error.Error) -> Report<T> {
-  items = slots.run_when_free("reports", () => 2, 20s, find_items)
-  Report { items: items else fail error.unavailable("Too many reports are waiting.", code: "busy") }
+pub fn in_turn<T: Owned>(
+  member: Member,
+  find_items: fn() -> List<T> fails error.Error,
+) -> Report<T> {
+  items = slots.run_when_free("reports", () => 2, 20s, find_items) else {
+    member.check_current()
+    fail error.unavailable("Too many reports are waiting.", code: "busy")
+  }
+
+  Report { items }
 }
 
 fn report<T: Copy + Owned>(
+  member: Member,
   request: http.Request,
   pick: pure fn(Conclusions) -> List<T>,
 ) -> Report<T> {
-  in_turn(() => {
-    colony = db.snapshot(tx => records.load_colony(edit tx))
+  in_turn(member, () => {
+    colony = member.snapshot(tx => records.load_colony(edit tx))
     request.compute(() => pick(colony.conclude()))
   })
 }
@@ -64,39 +71,39 @@ fn Filter.allows(self, involved: [BirdId], burrows: [Burrow], span: Span) -> Boo
   true
 }
 
-fn list_sightings(_: Member, request: http.Request, filter: Filter) -> Report<Sighting> {
+fn list_sightings(member: Member, request: http.Request, filter: Filter) -> Report<Sighting> {
   // Unfiltered, this would be every reading that was ever entered.
   error.check(filter != Filter {}, "Give a bird, a burrow or a season.")
-  report(request, found => found.sightings.filter(sighting => {
+  report(member, request, found => found.sightings.filter(sighting => {
     involved: List<BirdId> = if sighting.identity is :identified(known) { [known.bird] } else { [] }
     filter.allows(involved, [sighting.burrow], only(season_of(sighting.date)))
   }))
 }
 
-fn list_pairings(_: Member, request: http.Request, filter: Filter) -> Report<Pairing> {
-  report(request, found => {
+fn list_pairings(member: Member, request: http.Request, filter: Filter) -> Report<Pairing> {
+  report(member, request, found => {
     found.pairings.filter(pair => filter.allows(pair.birds, pair.burrows, only(pair.season)))
   })
 }
 
-fn list_occupancy(_: Member, request: http.Request, filter: Filter) -> Report<Occupancy> {
-  report(request, found => found.occupancy.filter(period => {
+fn list_occupancy(member: Member, request: http.Request, filter: Filter) -> Report<Occupancy> {
+  report(member, request, found => found.occupancy.filter(period => {
     span = Span { first: season_of(period.first_seen), last: season_of(period.last_seen) }
     filter.allows([period.bird], [period.burrow], span)
   }))
 }
 
 // A bird finds its own parents, and the chicks that it's likely to have had.
-fn list_chicks(_: Member, request: http.Request, filter: Filter) -> Report<Parentage> {
-  report(request, found => found.chicks.filter(chick => {
+fn list_chicks(member: Member, request: http.Request, filter: Filter) -> Report<Parentage> {
+  report(member, request, found => found.chicks.filter(chick => {
     burrows: List<Burrow> = if chick.burrow is some(burrow) { [burrow] } else { [] }
     filter.allows(chick.likely_parents + [chick.chick], burrows, only(chick.season))
   }))
 }
 
-fn list_unsettled(_: Member, request: http.Request, filter: Filter) -> Report<Unsettled> {
-  in_turn(() => {
-    colony = db.snapshot(tx => records.load_colony(edit tx))
+fn list_unsettled(member: Member, request: http.Request, filter: Filter) -> Report<Unsettled> {
+  in_turn(member, () => {
+    colony = member.snapshot(tx => records.load_colony(edit tx))
     request.compute(() => {
       unsettled.find_unsettled(colony.flock, colony.rulings, colony.conclude()).filter(item => {
         filter.allows(item.adults.map(adult => adult.bird), [item.burrow], only(item.season))
@@ -112,14 +119,22 @@ fn BirdFilter.allows(self, involved: [BirdId], span: Span) -> Bool {
   Filter { bird: @bird, season: @season }.allows(involved, [], span)
 }
 
-fn list_partnerships(_: Member, request: http.Request, filter: BirdFilter) -> Report<Partnership> {
-  report(request, found => found.partnerships.filter(pair => {
+fn list_partnerships(
+  member: Member,
+  request: http.Request,
+  filter: BirdFilter,
+) -> Report<Partnership> {
+  report(member, request, found => found.partnerships.filter(pair => {
     filter.allows(pair.birds, Span { first: pair.first_season, last: pair.last_season })
   }))
 }
 
-fn list_changes(_: Member, request: http.Request, filter: BirdFilter) -> Report<PartnerChange> {
-  report(request, found => {
+fn list_changes(
+  member: Member,
+  request: http.Request,
+  filter: BirdFilter,
+) -> Report<PartnerChange> {
+  report(member, request, found => {
     found.partner_changes.filter(change => filter.allows([change.bird], only(change.season)))
   })
 }

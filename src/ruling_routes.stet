@@ -97,12 +97,12 @@ data Stored is Row { entry: Entry, withdrawn_at: Moment? }
 data Listed is Json { entry: Flat<Entry>, status: Status }
 
 // A status is worked out from the records, so this is a report.
-fn list_rulings(_: Member, request: http.Request, filter: Filter) -> Report<Listed> {
+fn list_rulings(member: Member, request: http.Request, filter: Filter) -> Report<Listed> {
   var rows = access.rulings()
   if filter.burrow is some(burrow) { rows = rows.where("burrow = {burrow}") }
   if filter.season is some(season) { rows = rows.where("season = {season}") }
-  report_routes.in_turn(() => {
-    (stored, colony) = db.snapshot(tx => {
+  report_routes.in_turn(member, () => {
+    (stored, colony) = member.snapshot(tx => {
       (tx.all<Stored>("select * from {rows} order by id"), records.load_colony(edit tx))
     })
 

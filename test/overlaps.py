@@ -137,5 +137,20 @@ def check_writes_under_ended_tokens():
     end_token_during(1057, *correction(ok("GET", "/birds/1057")), 0.3, "DELETE")
 
 
+def check_reports_under_ended_tokens():
+    x = add_burrow()
+    token_path, token = add_account("volunteer")
+    asked = [pool.submit(send, "GET", f"/sightings?burrow={x}", token=token) for _ in range(8)]
+    time.sleep(0.5)
+    ok("DELETE", token_path)
+
+    # Two run at a time, so any others that have no reply yet are still waiting.
+    waiting = sum(not reply.done() for reply in asked) - 2
+    ok("POST", "/checks", check(x, "2021-11-01", "G100010"))
+    replies = [reply.result() for reply in asked]
+    assert all(status == 401 or (status, answer) == (200, {"items": []}) for status, answer in replies), replies
+    assert sum(status == 401 for status, _ in replies) >= waiting, replies
+
+
 if __name__ == "__main__":
-    run(check_pairs_made_meanwhile, check_steady_flow, check_writes_under_ended_tokens)
+    run(check_pairs_made_meanwhile, check_steady_flow, check_writes_under_ended_tokens, check_reports_under_ended_tokens)

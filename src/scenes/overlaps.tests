@@ -357,8 +357,8 @@ const reports: List<Text> = [
 test "a report that's waiting when its token ends gets 401, and one that has begun has no news" {
   path = each(reports)
 
-  // At 30 s, those that are waiting have given up.
-  delay = each(5s, 30s)
+  // By 40 s, those that were waiting have given up, and the library has ended those that had begun.
+  (delay, finished) = each((5s, 2), (40s, 0))
   with_server(() => {
     ann = helpers.add_account("ann")
     add_burrows(["X9"])
@@ -374,7 +374,8 @@ test "a report that's waiting when its token ends gets 401, and one that has beg
       }),
     )
 
-    expect replies.count(reply => reply.status() == 401) == 6
-    expect replies.count(reply => reply.status() == 200 and reply.json_at("items") == "[]") == 2
+    expect replies.count(reply => reply.status() == 401) == 8 - finished
+    expect replies.count(reply => reply.status() == 200 and reply.json_at("items") == "[]")
+      == finished
   })
 }
