@@ -1,10 +1,7 @@
 # Notes
 
 ## Open questions
-- What if two standing rulings give one bird different partners in a season? The ticket would make
-  both couples pairs, which rule 4 forbids, and it adds no refusal. So the second ruling is accepted,
-  neither couple is a pair, and both burrows are listed as `rival` until one ruling is withdrawn.
-  Should one of the rulings win instead, or the second be refused?
+None.
 
 ## Rules that must always hold
 1. A partial number identifies a bird only when exactly one candidate fits that date.
@@ -39,8 +36,10 @@
   adult there is a visitor, even one that's entered later, and an ambiguous reading is no third bird.
 - The two residents of a standing ruling are a pair, even if either makes another couple that season,
   unless that couple has a ruling too. This goes for rulings of any age.
-- That other couple is no pair, and is listed as `rival`. Both its birds still occupy its burrow, and it
-  still counts against any further couple that either makes.
+- If two standing rulings give one bird different partners in a season, the second is still accepted.
+  Neither couple is a pair, and both burrows are `rival` until one ruling is withdrawn.
+- A couple that loses to a ruled pair is no pair, and is listed as `rival`. Both its birds still occupy
+  its burrow, and it still counts against any further couple that either makes.
 - A ruling makes no pair if one resident was dead before the other turned up in that burrow, even if
   the two were a couple in another. Nor does it then count against another ruling.
 - A ruling that makes no pair ends no period of occupancy by itself, since a bird may have lived there
