@@ -134,8 +134,11 @@ makes another couple). Its `adults` include the visitors. Each has the `number` 
   volunteers have no quota. With 20,000 birds, about 5,000 checks of ten readings such as `*1?1?1?1*`
   make a report take 12 seconds and a correction get 500, until they're withdrawn one by one. Those
   that fit a bird can also slow its death or replacement, unless that's confirmed.
-- **Send rulings one at a time.** Each works out the whole colony twice. In that large colony, 16 at
-  once took 40 seconds and 2.3 GB, held up other writes, and 4 of them got 503.
+- **Writes wait for a warden's.** A check that's sent during a correction or a ruling is saved once
+  that's done, which in that large colony takes about two seconds. Each works out the whole colony
+  twice, so 40 rulings at once took a minute, and of 110, the last 30 got 503.
+- **Stop older copies of the server before starting this one,** since they don't wait their turn. Nor
+  does a change that's made by hand in SQL.
 - **A reply of over 1 MiB isn't kept for a retry,** which gets 409 `already_done`. A ruling's is only
   that large if it has some 10,000 visitors.
 
@@ -174,15 +177,15 @@ What those proofs leave out:
 - They start from the records as they were loaded, and end before a report is filtered or written as
   JSON. They don't see what a SQL statement does, and say nothing of a request that panics, which gets
   a 500.
-- A check that's entered while a correction, a ruling, a death or a replacement is being saved can be
-  missed. What it showed may then be undone with no mention in `affected`, and no `seen_later`.
-  REVIEWS.md has examples.
+- They're about one request. That no other write changes the records while it's being saved rests on
+  a lock in the database, and is only tested.
 - "Occupant" means that the season is in a period's `seasons`. A period can span a season in which the
   bird was ruled a visitor, and `/occupancy?season=` then still finds it.
 
 Checked as it runs:
-- That the caller's token hasn't been revoked or replaced. A write checks that as part of saving. A
-  report checks it before waiting for its turn, so one that's already waiting is still answered.
+- That the caller's token hasn't been revoked or replaced. A write checks that once it has its turn,
+  and a revocation then waits until it's saved. A read checks it in the snapshot that it reads from,
+  which for a report is after its wait.
 - On every report and correction, that the birds were loaded in order of id, with no id twice.
 - By the database at each commit, that a number is on record only once, and that each bird has a
   band, no two from one day, none from after its death, and a chick's band only as its first.
@@ -203,5 +206,8 @@ Only tested:
 - Making, refusing and withdrawing a ruling, and what it `affected`. That's tried through the API on
   generated colonies, which are then corrected.
 - That a dead bird's latest band isn't moved to another bird.
+- That writes that overlap behave as if they came one at a time. That's tried for each pair of the
+  routes that write, and for the slow ones in the large colony.
+- That only the admin and the warden themself can get a token for a warden's account.
 - Parsing readings, today's date on the island, the reports' filters, and who may do what.
-- Some races between writes, lost replies, crashes, and a large colony in the built program.
+- Lost replies, crashes, and a large colony in the built program.

@@ -1,5 +1,8 @@
 # Reviews
 
+Bugs 1 to 5 have since been fixed, and a warden can no longer take another's token. The owner has left
+the other questions as the program has them.
+
 ## 2027-01-07, at a06426e
 
 Tried on the running server: odd numbers, names, notes, dates and seasons, the edges of a season and
