@@ -86,8 +86,8 @@ None.
   entries and withdrawals of rulings or checks don't, even if they make a ruling stale.
 - A partnership that's still `open` isn't found by a `?season=` after the last in which it was observed.
 - A query parameter that a route doesn't have is ignored, as in `/partnerships?burrow=`.
-- Writes are saved one at a time, apart from checks. A check waits for a correction or a ruling that has
-  begun, but not for the rest of a burst, and nor does a revocation. No read waits for a write's turn.
+- Writes are saved one at a time, apart from checks. A check or a revocation waits for a correction or a
+  ruling that has begun, and goes ahead of the rest of a burst, though checks only do so eight at a time.
 - A write that has waited two minutes for its turn gets 503, and has changed nothing.
 - A revocation waits for a write that has begun, which is then saved. Its sender may get 409
   `already_done` in place of the usual reply.

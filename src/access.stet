@@ -24,7 +24,7 @@ pub Role is Row
 pub const admin_id = 1
 
 // Whoever sent a token. ADMIN_TOKEN isn't stored, so it has no hash.
-pub type Bearer { account: Int, token_hash: [u8; 32]? }
+pub type Bearer { pub readonly account: Int, token_hash: [u8; 32]? }
 
 data TokenOwner is Row { id: Int, role: Role }
 

@@ -41,7 +41,7 @@ pub WriteQueue is http.Order<Bearer> {
     arrived.read_body(steps, @max_body) catch _ {}
 
     kind: Text = arrived.pattern(route).split('/').get(1) else panic("a route begins with a slash")
-    queue_for(kind, () => arrived.run(steps, route)) catch e {
+    queue_for(kind, bearer, () => arrived.run(steps, route)) catch e {
       // After a long wait, `run` refuses a token that has ended with a 503.
       if e.status == 503 and e.had_no_effect() { bearer.check_current() }
       fail e
@@ -49,10 +49,18 @@ pub WriteQueue is http.Order<Bearer> {
   }
 }
 
-// All the queues together take at most 13 of the 14 connections that transactions have by default.
-// The request's own time limit ends the wait.
-fn queue_for(kind: Str, run: fn() -> http.Response fails error.Error) -> http.Response {
+// Eight checks leave room in the pool's 16 connections for the other queues, and for reads.
+fn queue_for(
+  kind: Str,
+  bearer: Bearer,
+  run: fn() -> http.Response fails error.Error,
+) -> http.Response {
   at_once = if kind == "checks" { 8 } else { 1 }
-  slots.run_when_free("writes to {kind}", () => at_once, forever, run)
+
+  // If wardens shared this one, they could put off their own revocation by filling it.
+  queue = if kind == "accounts" { "accounts by {bearer.account}" } else { "{kind}" }
+
+  // The request's own time limit ends the wait.
+  slots.run_when_free("writes to {queue}", () => at_once, forever, run)
     else fail error.unavailable("Too many writes are waiting.", code: "busy")
 }

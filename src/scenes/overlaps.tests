@@ -326,6 +326,23 @@ test "a check and a revocation aren't kept waiting by a warden's queue of ruling
   })
 }
 
+test "a warden can't put off their revocation by a queue of writes to the accounts" {
+  with_server(() => {
+    hemi = helpers.add_account("hemi", "warden")
+    add_burrows(["X"])
+    _ = while_saving(
+      () => rule("X", 2020, []),
+      () => tasks.all(
+        () => tasks.map_index(20, _ => hemi.post("/accounts", `{"name":"bo","role":"volunteer"}`)),
+        () => after(1s, () => expect warden().delete("/accounts/2/token").status() == 204),
+      ),
+    )
+
+    // Only the first was already waiting for the lock.
+    expect warden().get("/accounts").int_at("items.size") == 3
+  })
+}
+
 test "a write whose body is slow to arrive holds up no other" {
   with_server(() => {
     _ = tasks.all(
