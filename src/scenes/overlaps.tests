@@ -290,6 +290,54 @@ fn time_of(step: fn()) -> Duration {
   Clock.monotonic() - began
 }
 
+// Holds the lock as another copy of the server would.
+fn hold_write_lock(time: Duration) {
+  hold("select pg_advisory_xact_lock(hashtext(current_schema() || ' colony'))", time)
+}
+
+// Sends the write every five seconds while the lock is held. Returns the seconds that each waited
+// for its 503.
+fn waits_for_refusal(write: Write, count: Size) -> List<Int> {
+  (people, before) = (set_up().map(client => client.with_timeout(5m)), look())
+  (_, waits) = tasks.all(
+    () => hold_write_lock(4m),
+    () => tasks.map_index(count, i => {
+      after(1s + 5s * i, () => time_of(() => expect write.send(people).status() == 503))
+    }),
+  )
+
+  expect look() == before
+  waits.map(waited => waited.seconds())
+}
+
+const whole_colony_paths: List<Text> = [
+  "/birds/2/replacements", "/birds/2/death", "/bands/1/corrections", "/bands/2/withdrawal",
+  "/rulings",
+]
+
+test "a write waits two minutes for the lock, or one if it may load the whole colony" {
+  write = each(writes)
+  limit = if whole_colony_paths.has(write.path) { 60 } else { 120 }
+  with_server(() => expect waits_for_refusal(write, 1) == [limit])
+}
+
+fn write_to(path: Str) -> Write {
+  writes.first_where(write => write.path == path) else panic("each route has a write")
+}
+
+test "time in a queue counts toward those two minutes, and not toward the one" {
+  (path, waits) = each(("/burrows", [120, 120]), ("/rulings", [60, 115]))
+  with_server(() => expect waits_for_refusal(write_to(path), 2) == waits)
+}
+
+// Three leave the queue in time, a minute apart. The library chooses which, once they're so late.
+test "a write gives up after two minutes in its queue" {
+  with_server(() => {
+    waits = waits_for_refusal(write_to("/rulings"), 4)
+    expect waits.count(seconds => seconds == 120) == 1 and waits.all(seconds => seconds < 180)
+  })
+}
+
 test "a crowd of checks outlasts a slow correction, and holds up no read meanwhile" {
   with_server(() => {
     prepare(:check)
