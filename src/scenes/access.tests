@@ -5,7 +5,7 @@ import server/access_test { Customer }
 import server/request_search
 import server/scenarios
 import server/test_db
-import ./helpers { add_account, enter_check, record_death, replace_band, warden, with_server }
+import ./helpers { add_account, enter_check, record_death, replace_band, with_server }
 
 with scenarios
 with Keys, keys.KeyChecks = helpers.fake_keys()

@@ -2,15 +2,12 @@ import keys
 import tasks
 import server/scenarios { Reply }
 import ./helpers {
-  add_burrows, band_bird, correct, record_death, replace_band, report, see, warden, with_server,
+  add_burrows, band_bird, band_birds, band_chick, correct, record_death, replace_band, report, see,
+  warden, with_server, withdraw_band,
 }
 
 with scenarios
 with Keys, keys.KeyChecks = helpers.fake_keys()
-
-fn withdraw(band: Int) -> Reply {
-  warden().post("/bands/{band}/withdrawal", `{"reason":"Not fitted."}`)
-}
 
 test "a replacement that was entered as a new bird is put right, and a change of partner goes" {
   with_server(() => {
@@ -18,7 +15,7 @@ test "a replacement that was entered as a new bird is put right, and a change of
     (_, _, _) = (band_bird("E100"), band_bird("E101"), band_bird("E200", "2020-10-01"))
     see("A1", "2019-11-01", ["E100", "E101"])
     see("A1", "2020-11-01", ["E100", "E200"])
-    _ = warden().post("/birds", `{"number":"C1","date":"2021-02-01","burrow":"A1","is_chick":true}`)
+    _ = band_chick("C1", "A1", "2021-02-01")
 
     made = correct(3, `"bird":2`)
     expect made.status() == 201
@@ -48,7 +45,7 @@ test "a replacement that was entered as a new bird is put right, and a change of
 test "a corrected number can take away the evidence of a separation, though it's another bird's" {
   with_server(() => {
     add_burrows(["A1", "A2"])
-    for number in ["E100", "E101", "E102", "E555"] { _ = band_bird(number) }
+    band_birds(["E100", "E101", "E102", "E555"])
     see("A1", "2019-11-01", ["E100", "E101"])
     see("A1", "2020-11-01", ["E100", "E102"])
     see("A2", "2020-11-01", ["*01"])
@@ -75,10 +72,10 @@ test "a withdrawn replacement leaves the old band on, and a bird goes with its l
     add_burrows(["A1"])
     _ = replace_band(band_bird("E100"), "E200", "2020-10-01")
     see("A1", "2020-11-01", ["E100"])
-    made = withdraw(2)
+    made = withdraw_band(2)
     expect made.json_at("after") == "null" and made.int_at("affected.sightings.0.after.bird") == 1
-    expect withdraw(2).status() == 404
-    expect withdraw(1).int_at("affected.birds_after") == 0
+    expect withdraw_band(2).status() == 404
+    expect withdraw_band(1).int_at("affected.birds_after") == 0
     expect warden().get("/census").body == `{"birds":0,"dead":0,"bands":0}`
   })
 }
@@ -98,7 +95,7 @@ test "a correction that would make a bird's record impossible changes nothing" {
     expect correct(1, `"bird":2,"is_new_bird":true`).status() == 400
     expect correct(2, `"bird":2`).text_at("error").contains("after its death")
     expect correct(2, `"is_chick":true`).text_at("error").contains("as a chick")
-    expect withdraw(3).text_at("code") == "has_death"
+    expect withdraw_band(3).text_at("code") == "has_death"
     expect correct(9, `"bird":1`).status() == 404
     expect report("/birds") == before and report("/corrections") == "[]"
   })

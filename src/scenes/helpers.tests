@@ -7,6 +7,9 @@ import server/scenarios { Reply, TestClient, as_user }
 import server/test_db
 import /src/database
 import /src/main
+import /src/unsettled { Unsettled }
+
+// ## The server and its callers
 
 const admin_token: Str = "the admin's token for tests"
 
@@ -29,6 +32,8 @@ pub fn add_account(name: Str, role: Str = "volunteer") -> TestClient {
   with_token(name, warden().post("/accounts/{id}/token", "").text_at("token"))
 }
 
+// ## Entering records
+
 pub fn add_burrows(names: [Str]) {
   for name in names {
     expect warden().post("/burrows", json.object().text("name", name).finish()).status() == 201
@@ -44,6 +49,18 @@ pub fn band_bird(number: Str, date: Str = "2015-11-01") -> Int {
   warden().post("/birds", banding(number, date)).int_at("id")
 }
 
+pub fn band_birds(numbers: [Str]) {
+  for number in numbers { _ = band_bird(number) }
+}
+
+// Returns the chick's id. The usual date is in the season of 2020.
+pub fn band_chick(number: Str, burrow: Str, date: Str = "2021-03-01") -> Int {
+  body = json.object().text("number", number).text("date", date).text("burrow", burrow)
+  added = warden().post("/birds", body.put("is_chick", true).finish())
+  expect added.status() == 201
+  added.int_at("id")
+}
+
 pub fn replace_band(bird: Int, number: Str, date: Str) -> Reply {
   warden().post("/birds/{bird}/replacements", banding(number, date))
 }
@@ -54,6 +71,10 @@ pub fn record_death(bird: Int, date: Str) -> Reply {
 
 pub fn correct(band: Int, fields: Str) -> Reply {
   warden().post("/bands/{band}/corrections", `{"reason":"See the field book.",` + fields + "}")
+}
+
+pub fn withdraw_band(band: Int) -> Reply {
+  warden().post("/bands/{band}/withdrawal", `{"reason":"Not fitted."}`)
 }
 
 pub fn enter_check(client: TestClient, burrow: Str, date: Str, readings: [Str]) -> Reply {
@@ -75,4 +96,47 @@ pub fn rule(
   warden().post("/rulings", body.text("reason", reason).finish())
 }
 
+// ## Reading them back
+
 pub fn report(path: Str) -> Text { warden().get(path).json_at("items") }
+
+// The id of the bird that has worn that number.
+pub fn bird_with(number: Str) -> Int { warden().get("/birds?number={number}").int_at("items.0.id") }
+
+// The id of that bird's first band.
+pub fn first_band_of(number: Str) -> Int {
+  warden().get("/birds?number={number}").int_at("items.0.bands.0.id")
+}
+
+// Two birds, as a report lists them.
+pub fn both(one: Str, other: Str) -> Text { "[{bird_with(one)},{bird_with(other)}]" }
+
+// One field of the only item in a report.
+pub fn only(path: Str, field: Str) -> Text {
+  reply = warden().get(path)
+  expect reply.int_at("items.size") == 1
+  reply.json_at("items.0.{field}").trim_chars("\"")
+}
+
+pub fn unsettled_items(query: Str = "") -> List<Unsettled> {
+  json.decode(report("/unsettled?{query}"))
+}
+
+// Each unsettled item's burrow, season, reason and ruling.
+pub fn reasons(query: Str = "") -> Text {
+  unsettled_items(query)
+    .map(it => "{it.burrow} {it.season} {it.reason} {it.ruling.map(id => "{id}") else "null"}")
+    .join("; ")
+}
+
+pub const no_change: Str = `{"removed":[],"added":[]}`
+
+// The lists that a ruling's `affected` has, as does a correction's.
+pub const affected_lists: List<Text> = [
+  "pairings", "partnerships", "partner_changes", "occupancy", "chicks",
+]
+
+pub fn expect_no_effect(ruling: Reply) {
+  expect ruling.status() == 201
+  for list in affected_lists { expect ruling.json_at("affected.{list}") == no_change }
+}

@@ -2,7 +2,8 @@
 import keys
 import server/scenarios
 import ./helpers {
-  add_burrows, band_bird, correct, record_death, replace_band, report, see, warden, with_server,
+  add_burrows, band_bird, band_chick, bird_with, correct, record_death, replace_band, report, see,
+  warden, with_server,
 }
 
 with scenarios
@@ -20,8 +21,6 @@ test "a warden's logbook leads to the right reports" {
     season_with_no_news()
   })
 }
-
-fn bird_with(number: Str) -> Int { warden().get("/birds?number={number}").int_at("items.0.id") }
 
 // The identity of the last reading in the latest check of that burrow.
 fn last_identity(burrow: Str) -> Text {
@@ -41,8 +40,7 @@ fn pair_in(burrow: Str, season: Int) -> Text {
 fn late_chick() {
   (h1, h2) = (band_bird("H1"), band_bird("H2"))
   see("Z", "2020-12-01", ["H1", "H2"])
-  banding = `{"number":"H3","date":"2021-06-20","burrow":"Z","is_chick":true}`
-  h3 = warden().post("/birds", banding).int_at("id")
+  h3 = band_chick("H3", "Z", "2021-06-20")
   see("Z", "2021-07-05", ["H1", "H3"])
   expect last_identity("Z") == identified(h3)
   see("Z", "2021-11-01", ["H2"])

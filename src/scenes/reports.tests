@@ -1,7 +1,8 @@
 import keys
 import server/scenarios
 import ./helpers {
-  add_burrows, band_bird, record_death, replace_band, report, see, warden, with_server,
+  add_burrows, band_bird, band_birds, band_chick, record_death, replace_band, report, see, warden,
+  with_server,
 }
 
 with scenarios
@@ -44,7 +45,7 @@ test "a bird that's banded in a burrow is paired with the one that's seen there"
 test "a pair isn't separated until the bird that was left turns up alive" {
   with_server(() => {
     add_burrows(["A1", "A2"])
-    for number in ["E100", "E101", "E102"] { _ = band_bird(number) }
+    band_birds(["E100", "E101", "E102"])
     see("A1", "2019-11-01", ["E100", "E101"])
     _ = replace_band(1, "E200", "2020-10-01")
     see("A1", "2020-11-01", ["E200", "E101"])
@@ -61,7 +62,7 @@ test "a pair isn't separated until the bird that was left turns up alive" {
 test "a change of partner says what became of the last one" {
   with_server(() => {
     add_burrows(["A1"])
-    for number in ["E100", "E101", "E102"] { _ = band_bird(number) }
+    band_birds(["E100", "E101", "E102"])
     see("A1", "2019-11-01", ["E100", "E101"])
     _ = record_death(2, "2020-03-01")
     see("A1", "2021-11-01", ["E100", "E102"])
@@ -86,9 +87,9 @@ test "a new band doesn't begin a new period in a burrow" {
 test "a chick is found by its own id or a parent's" {
   with_server(() => {
     add_burrows(["A1"])
-    for number in ["E100", "E101", "E102"] { _ = band_bird(number) }
+    band_birds(["E100", "E101", "E102"])
     see("A1", "2020-11-01", ["E100", "E101"])
-    _ = warden().post("/birds", `{"number":"C1","date":"2021-02-01","burrow":"A1","is_chick":true}`)
+    _ = band_chick("C1", "A1", "2021-02-01")
     for filter in ["bird=4", "bird=2", "burrow=A1&season=2020"] {
       expect report("/chicks?{filter}")
         == `[{"chick":4,"season":2020,"burrow":"A1","likely_parents":[1,2],"other_adults":[]}]`
@@ -101,7 +102,7 @@ test "a chick is found by its own id or a parent's" {
 test "an unsettled burrow is found by any of its adults" {
   with_server(() => {
     add_burrows(["A1", "A2"])
-    for number in ["E100", "E101", "F200", "F201"] { _ = band_bird(number) }
+    band_birds(["E100", "E101", "F200", "F201"])
     see("A1", "2020-11-01", ["E100", "E101", "F20?"])
     see("A1", "2020-11-02", ["E101"])
     first = `{"bird":2,"number":"E101","first_seen":"2020-11-01","last_seen":"2020-11-02","days":2}`

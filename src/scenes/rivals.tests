@@ -3,13 +3,13 @@
 import keys
 import tasks
 import server/scenarios
-import ./helpers { add_burrows, band_bird, correct, report, rule, see, warden, with_server }
-import ./lookups { band, bird, both, only, reasons }
+import ./helpers {
+  add_burrows, band_bird, band_birds, band_chick, bird_with, both, correct, expect_no_effect,
+  first_band_of, no_change, only, reasons, report, rule, see, warden, with_server,
+}
 
 with scenarios
 with Keys, keys.KeyChecks = helpers.fake_keys()
-
-const no_change: Str = `{"removed":[],"added":[]}`
 
 test "a warden's word makes a pair of two residents" {
   with_server(() => {
@@ -25,28 +25,15 @@ test "a warden's word makes a pair of two residents" {
   })
 }
 
-fn band_chick(number: Str, burrow: Str) {
-  body =
-    `{"date":"2021-03-01","is_chick":true,` + "\"number\":\"{number}\",\"burrow\":\"{burrow}\"}"
-  expect warden().post("/birds", body).status() == 201
-}
-
-fn expect_no_effect(made: scenarios.Reply) {
-  expect made.status() == 201
-  for list in ["pairings", "partnerships", "partner_changes", "occupancy", "chicks"] {
-    expect made.json_at("affected.{list}") == no_change
-  }
-}
-
 fn ruled_pair() {
-  for number in ["A1", "A2", "A3", "A4"] { _ = band_bird(number) }
+  band_birds(["A1", "A2", "A3", "A4"])
   see("Q", "2020-10-20", ["A1", "A3"])
   see("P", "2020-11-01", ["A1", "A2"])
-  band_chick("C1", "P")
-  band_chick("C2", "Q")
+  _ = band_chick("C1", "P")
+  _ = band_chick("C2", "Q")
   expect report("/pairings") == "[]" and reasons() == "P 2020 rival null; Q 2020 rival null"
 
-  made = rule("P", 2020, [bird("A1"), bird("A2")])
+  made = rule("P", 2020, [bird_with("A1"), bird_with("A2")])
   expect made.json_at("affected.pairings")
     == `{"removed":[],"added":[{"season":2020,"birds":[1,2],"burrows":["P"],"since":"2020-11-01"}]}`
   expect made.json_at("affected.partnerships.added") == report("/partnerships")
@@ -61,7 +48,7 @@ fn ruled_pair() {
 fn other_couple() {
   expect reasons() == "Q 2020 rival null"
   for (number, burrow) in [("A1", "P"), ("A1", "Q"), ("A3", "Q")] {
-    expect only("/occupancy?bird={bird(number)}&burrow={burrow}", "seasons") == "[2020]"
+    expect only("/occupancy?bird={bird_with(number)}&burrow={burrow}", "seasons") == "[2020]"
   }
 
   expect only("/chicks?burrow=Q", "likely_parents") == "[]"
@@ -86,28 +73,28 @@ fn second_burrow_and_withdrawal() {
 }
 
 fn change_of_partner() {
-  for number in ["B1", "B2", "B3", "B4"] { _ = band_bird(number) }
+  band_birds(["B1", "B2", "B3", "B4"])
   see("T", "2019-11-01", ["B1", "B2"])
   see("T", "2020-11-01", ["B1", "B3"])
   see("U", "2020-11-02", ["B3", "B4"])
-  expect only("/partnerships?bird={bird("B2")}", "ending") == "open"
+  expect only("/partnerships?bird={bird_with("B2")}", "ending") == "open"
 
-  expect rule("T", 2020, [bird("B1"), bird("B3")]).int_at("id") == 2
+  expect rule("T", 2020, [bird_with("B1"), bird_with("B3")]).int_at("id") == 2
   expect only("/pairings?season=2020", "birds") == both("B1", "B3")
-  expect only("/partnerships?bird={bird("B2")}", "ending") == "unknown"
+  expect only("/partnerships?bird={bird_with("B2")}", "ending") == "unknown"
   expect ["bird", "season", "former_partner", "new_partner", "cause"].map(
     field => only("/partner-changes", field)
-  ) == ["{bird("B1")}", "2020", "{bird("B2")}", "{bird("B3")}", "unknown"]
+  ) == ["{bird_with("B1")}", "2020", "{bird_with("B2")}", "{bird_with("B3")}", "unknown"]
 }
 
 fn corrected_resident() {
   (first_band, pairs, changes) =
-    (band("B3"), report("/pairings?season=2020"), report("/partner-changes"))
+    (first_band_of("B3"), report("/pairings?season=2020"), report("/partner-changes"))
   away = correct(first_band, `"number":"B7"`)
   expect away.json_at("affected.rulings") == `[{"id":2,"status":"stale"}]`
   expect away.json_at("affected.pairings.removed") == pairs
   expect away.json_at("affected.partner_changes.removed") == changes
-  expect only("/partnerships?bird={bird("B2")}", "ending") == "open"
+  expect only("/partnerships?bird={bird_with("B2")}", "ending") == "open"
 
   back = correct(first_band, `"number":"B3"`)
   expect back.json_at("affected.rulings") == `[{"id":2,"status":"standing"}]`
@@ -131,14 +118,14 @@ fn dead_resident() {
 fn lone_resident() {
   see("V", "2021-11-01", ["E2"])
   see("W", "2021-11-02", ["E2", "E3"])
-  expect_no_effect(rule("V", 2021, [bird("E2")]))
+  expect_no_effect(rule("V", 2021, [bird_with("E2")]))
   expect only("/pairings?burrow=W&season=2021", "birds") == both("E2", "E3")
 }
 
 // Bird 1 makes a couple with 2 in P, and with 3 in Q.
 fn two_couples() {
   add_burrows(["P", "Q"])
-  for number in ["A1", "A2", "A3"] { _ = band_bird(number) }
+  band_birds(["A1", "A2", "A3"])
   see("P", "2020-11-01", ["A1", "A2"])
   see("Q", "2020-11-02", ["A1", "A3"])
 }

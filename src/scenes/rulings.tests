@@ -1,7 +1,9 @@
 import keys
 import tasks
 import server/scenarios
-import ./helpers { add_burrows, band_bird, correct, report, rule, see, warden, with_server }
+import ./helpers {
+  add_burrows, band_birds, correct, report, rule, see, warden, with_server, withdraw_band,
+}
 
 with scenarios
 with Keys, keys.KeyChecks = helpers.fake_keys()
@@ -9,7 +11,7 @@ with Keys, keys.KeyChecks = helpers.fake_keys()
 // Birds 1, 2 and 3 are found in A1 in 2020.
 fn crowd() {
   add_burrows(["A1", "A2"])
-  for number in ["E100", "E101", "E102"] { _ = band_bird(number) }
+  band_birds(["E100", "E101", "E102"])
   see("A1", "2020-11-01", ["E100", "E101", "E102"])
 }
 
@@ -169,7 +171,7 @@ test "a correction lists each ruling whose status it changed, and no other" {
     expect made.json_at("affected.rulings") == `[{"id":1,"status":"standing"}]`
     expect warden().get("/corrections/3").body == made.body
 
-    gone = warden().post("/bands/2/withdrawal", `{"reason":"Not fitted."}`)
+    gone = withdraw_band(2)
     expect gone.json_at("affected.rulings") == `[{"id":4,"status":"stale"}]`
     expect warden().get("/rulings").json_at("items.3.residents") == "[2]"
   })

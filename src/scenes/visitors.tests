@@ -1,8 +1,11 @@
 // A warden settles one island's burrows, on one server. Each part goes on from the last.
 import keys
 import server/scenarios
-import ./helpers { add_burrows, band_bird, correct, report, rule, see, warden, with_server }
-import ./lookups { band, bird, both, listed, only, reasons }
+import ./helpers {
+  add_burrows, band_bird, band_birds, band_chick, bird_with, both, correct, expect_no_effect,
+  first_band_of, no_change, only, reasons, report, rule, see, unsettled_items, warden, with_server,
+  withdraw_band,
+}
 
 with scenarios
 with Keys, keys.KeyChecks = helpers.fake_keys()
@@ -26,11 +29,11 @@ fn third_bird() {
   for date in ["2020-11-01", "2020-12-01"] { see("P", date, ["A1"]) }
   for _ in 0..2 { see("P", "2020-11-10", ["A2"]) }
   for date in ["2020-11-15", "2020-11-20"] { see("P", date, ["V1"]) }
-  _ = warden().post("/birds", `{"number":"C1","date":"2021-03-01","burrow":"P","is_chick":true}`)
+  _ = band_chick("C1", "P")
   expect helpers.replace_band(a2, "A9", "2022-01-01").status() == 201
 
   expect report("/pairings") == "[]" and reasons() == "P 2020 third_bird null"
-  expect listed()[0].adults
+  expect unsettled_items()[0].adults
       .map(it => "{it.bird} {it.number} {it.days} {it.first_seen} {it.last_seen}")
     == [
       "{a1} A1 2 2020-11-01 2020-12-01",
@@ -40,32 +43,33 @@ fn third_bird() {
 }
 
 fn visitor_ruled_out() {
-  made = rule("P", 2020, [bird("A2"), bird("A1")])
+  made = rule("P", 2020, [bird_with("A2"), bird_with("A1")])
   expect made.status() == 201 and made.text_at("status") == "standing"
   expect made.json_at("residents") == both("A1", "A2")
   expect made.json_at("affected.pairings")
     == `{"removed":[],"added":[{"season":2020,"birds":[1,2],"burrows":["P"],"since":"2020-11-10"}]}`
   expect made.text_at("affected.partnerships.added.0.ending") == "open"
-  expect made.json_at("affected.partner_changes") == `{"removed":[],"added":[]}`
+  expect made.json_at("affected.partner_changes") == no_change
   expect made.int_at("affected.occupancy.removed.size") == 1
-  expect made.int_at("affected.occupancy.removed.0.bird") == bird("V1")
+  expect made.int_at("affected.occupancy.removed.0.bird") == bird_with("V1")
   expect made.json_at("affected.chicks.removed.0.likely_parents") == "[]"
   expect made.json_at("affected.chicks.added")
     == `[{"chick":4,"season":2020,"burrow":"P","likely_parents":[1,2],"other_adults":[]}]`
-  expect reasons() == "" and warden().get("/sightings?bird={bird("V1")}").int_at("items.size") == 2
+  expect reasons() == ""
+    and warden().get("/sightings?bird={bird_with("V1")}").int_at("items.size") == 2
 }
 
 fn refusals() {
-  a1 = bird("A1")
+  a1 = bird_with("A1")
   again = rule("P", 2020, [a1])
   expect again.status() == 409 and again.text_at("code") == "already_ruled"
   see("P", "2021-07-05", ["C1"])
-  for id in [bird("C1"), a1, 999] {
+  for id in [bird_with("C1"), a1, 999] {
     absent = rule("P", 2021, [id])
     expect absent.status() == 409 and absent.text_at("code") == "not_found_there"
   }
 
-  expect rule("P", 2021, [a1, bird("A2"), bird("V1")]).status() == 400
+  expect rule("P", 2021, [a1, bird_with("A2"), bird_with("V1")]).status() == 400
   expect rule("P", 2021, [a1, a1]).status() == 400
   expect rule("P", 2021, [], " ").status() == 400 and rule("P", 2999, []).status() == 400
 
@@ -76,19 +80,19 @@ fn refusals() {
 }
 
 fn stranger() {
-  for number in ["B1", "B2", "W1", "W2"] { _ = band_bird(number) }
+  band_birds(["B1", "B2", "W1", "W2"])
   see("Q", "2020-11-01", ["B1", "B2"])
   see("Q", "2020-11-05", ["W?"])
   expect reasons() == "Q 2020 stranger null"
-  expect rule("Q", 2020, [bird("B1"), bird("B2")]).status() == 201
+  expect rule("Q", 2020, [bird_with("B1"), bird_with("B2")]).status() == 201
   expect only("/pairings?burrow=Q", "birds") == both("B1", "B2")
   expect warden().get("/sightings?burrow=Q").text_at("items.2.identity.status") == "ambiguous"
 }
 
 fn former_partner_visits() {
-  b2 = bird("B2")
+  b2 = bird_with("B2")
   see("Q", "2021-11-01", ["B1", "W1"])
-  expect rule("Q", 2021, [bird("B1"), bird("W1")]).int_at("id") == 3
+  expect rule("Q", 2021, [bird_with("B1"), bird_with("W1")]).int_at("id") == 3
   expect only("/partnerships?bird={b2}", "ending") == "unknown"
   see("Q", "2021-12-01", ["B2"])
   expect only("/pairings?burrow=Q&season=2021", "birds") == both("B1", "W1")
@@ -97,7 +101,7 @@ fn former_partner_visits() {
 }
 
 fn rivals() {
-  for number in ["D1", "D2", "D3"] { _ = band_bird(number) }
+  band_birds(["D1", "D2", "D3"])
   see("R", "2020-11-01", ["D1", "D2"])
   see("S", "2020-11-02", ["D1", "D3"])
   expect reasons() == "R 2020 rival null; S 2020 rival null"
@@ -119,29 +123,26 @@ fn death() {
   expect helpers.record_death(e1, "2020-10-15").status() == 201
   expect reasons("burrow=T") == "T 2020 death null"
   made = rule("T", 2020, [e1, e2])
-  for list in ["pairings", "partnerships", "partner_changes", "occupancy", "chicks"] {
-    expect made.json_at("affected.{list}") == `{"removed":[],"added":[]}`
-  }
-
-  expect made.status() == 201 and reasons("burrow=T") == "T 2020 death {made.int_at("id")}"
+  expect_no_effect(made)
+  expect reasons("burrow=T") == "T 2020 death {made.int_at("id")}"
 }
 
 fn corrected_residents() {
-  (a1, v1, first_band) = (bird("A1"), bird("V1"), band("A2"))
+  (a1, v1, first_band) = (bird_with("A1"), bird_with("V1"), first_band_of("A2"))
   expect correct(first_band, `"number":"A7"`).json_at("affected.rulings")
     == `[{"id":1,"status":"stale"}]`
   expect report("/pairings?burrow=P") == "[]" and report("/occupancy?bird={v1}") == "[]"
   expect only("/chicks", "likely_parents") == "[{a1}]"
   expect reasons("burrow=P") == "P 2020 stale_ruling 1"
-  expect listed("burrow=P")[0].adults.map(it => Int(it.bird)) == [a1, v1]
-  expect reasons("bird={v1}") == "P 2020 stale_ruling 1" and reasons("bird={bird("A7")}") == ""
+  expect unsettled_items("burrow=P")[0].adults.map(it => Int(it.bird)) == [a1, v1]
+  expect reasons("bird={v1}") == "P 2020 stale_ruling 1" and reasons("bird={bird_with("A7")}") == ""
 
   expect correct(first_band, `"number":"A2"`).json_at("affected.rulings")
     == `[{"id":1,"status":"standing"}]`
   expect only("/pairings?burrow=P", "birds") == both("A1", "A2")
 
-  expect warden().post("/bands/{band("W1")}/withdrawal", `{"reason":"Not fitted."}`).status() == 201
+  expect withdraw_band(first_band_of("W1")).status() == 201
   expect only("/rulings?status=stale", "id") == "3"
   expect report("/pairings?burrow=Q&season=2021") == "[]"
-  expect only("/partnerships?bird={bird("B2")}", "ending") == "open"
+  expect only("/partnerships?bird={bird_with("B2")}", "ending") == "open"
 }
