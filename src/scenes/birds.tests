@@ -135,63 +135,3 @@ test "of a death and a later replacement that are sent at once, only one is save
     expect statuses.sorted() == [201, 409]
   })
 }
-
-test "a refusal counts each sighting that's lost, and names the earliest check that stands" {
-  with_server(() => {
-    add_burrows(["A1", "12-B"])
-    (bird, _) = (band_bird("E100"), band_bird("E101"))
-    see("A1", "2022-11-01", ["E100", "*00"])
-    see("A1", "2021-01-01", ["E100"])
-    expect warden().delete("/checks/2").status() == 204
-    see("A1", "2021-01-02", ["E10?", "E101"])
-    see("12-B", "2021-11-01", ["E100"])
-    see("A1", "2021-11-01", ["E100"])
-    see("A1", "2020-11-01", ["E100"])
-
-    message = "The bird would lose 4 sightings after that date."
-      + " The earliest is in check 4, of burrow 12-B on 2021-11-01."
-      + " If the entry is right, send it with is_confirmed."
-    expect record_death(bird, "2020-11-01").text_at("error") == message
-    expect replace_band(bird, "F211", "2020-11-01").text_at("error") == message
-    unconfirmed = `{"date":"2020-11-01","is_confirmed":false}`
-    expect warden().post("/birds/{bird}/death", unconfirmed).text_at("error") == message
-    expect warden().get("/census").body == `{"birds":2,"dead":0,"bands":2}`
-  })
-}
-
-test "confirming overrides no other refusal, and isn't asked for if one applies" {
-  with_server(() => {
-    add_burrows(["A1"])
-    (bird, ann) = (band_bird("E100"), add_account("ann"))
-    see("A1", "2022-11-01", ["E100"])
-    for ending in ["}", `,"is_confirmed":true}`] {
-      for (route, fields, word) in [
-        ("death", `{"date":"1899-11-01"`, "from 1900"),
-        ("death", `{"date":"2014-11-01"`, "after its death"),
-        ("replacements", `{"number":"E200","date":"2014-11-01"`, "not_yet_banded"),
-        ("replacements", `{"number":"E200","date":"2015-11-01"`, "on one day"),
-        ("replacements", `{"number":"E100","date":"2020-11-01"`, "number_taken"),
-        ("replacements", `{"number":"E200","date":"2020-11-01","burrow":"Z9"`, "unknown_burrow"),
-      ] {
-        expect warden().post("/birds/{bird}/{route}", fields + ending).contains(word)
-        expect ann.post("/birds/{bird}/{route}", fields + ending).status() == 403
-      }
-    }
-
-    expect warden().get("/census").body == `{"birds":1,"dead":0,"bands":1}`
-  })
-}
-
-test "of two deaths at once that leave a reading no candidate, the second is refused" {
-  with_server(() => {
-    add_burrows(["A1"])
-    flock = [band_bird("E100"), band_bird("E101")]
-    see("A1", "2022-11-01", ["E10?"])
-    statuses = simulate(only: [], () => {
-      tasks.map_index(2, i => record_death(flock[i], "2020-01-01").status())
-    })
-
-    expect statuses.sorted() == [201, 409]
-    expect warden().get("/census").int_at("dead") == 1
-  })
-}

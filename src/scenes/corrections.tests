@@ -101,6 +101,27 @@ test "a correction that would make a bird's record impossible changes nothing" {
   })
 }
 
+test "a dead bird's earlier band can be split off, and its latest can't be moved" {
+  with_server(() => {
+    (bird, other) = (band_bird("K1", "2010-01-01"), band_bird("M510"))
+    replaced = replace_band(bird, "K2", "2018-01-01")
+    (earlier, latest) = (replaced.int_at("bands.0.id"), replaced.int_at("bands.1.id"))
+    expect record_death(bird, "2022-01-01").status() == 201
+
+    for fields in [`"is_new_bird":true`, "\"bird\":{other}"] {
+      refused = correct(latest, fields)
+      expect refused.status() == 409 and refused.text_at("code") == "has_death"
+    }
+
+    expect report("/corrections") == "[]" and warden().get("/census").int_at("birds") == 2
+
+    expect correct(earlier, `"is_new_bird":true`).status() == 201
+    expect warden().get("/census").int_at("birds") == 3
+    expect warden().get("/birds?number=K1").json_at("items.0.died_on") == "null"
+    expect warden().get("/birds?number=K2").text_at("items.0.died_on") == "2022-01-01"
+  })
+}
+
 // Gives a new bird some bands, and returns their ids in order of date. A third is entered late.
 fn band_many_times(tag: Int, count: Int) -> (Int, List<Int>) {
   bird = band_bird("E{tag}X0", "2010-01-01")

@@ -118,6 +118,14 @@ pub fn only(path: Str, field: Str) -> Text {
   reply.json_at("items.0.{field}").trim_chars("\"")
 }
 
+// The identity of the last reading in the latest check of that burrow.
+pub fn last_identity(burrow: Str) -> Text {
+  seen = warden().get("/sightings?burrow={burrow}")
+  seen.json_at("items.{seen.int_at("items.size") - 1}.identity")
+}
+
+pub fn identified(bird: Int) -> Text { "\{\"status\":\"identified\",\"bird\":{bird}}" }
+
 pub fn unsettled_items(query: Str = "") -> List<Unsettled> {
   json.decode(report("/unsettled?{query}"))
 }

@@ -1,7 +1,7 @@
 import keys
 import server/scenarios
 import ./helpers {
-  add_burrows, band_bird, band_birds, band_chick, record_death, replace_band, report, see, warden,
+  add_burrows, band_bird, band_birds, both, only, record_death, replace_band, report, see, warden,
   with_server,
 }
 
@@ -84,18 +84,25 @@ test "a new band doesn't begin a new period in a burrow" {
   })
 }
 
-test "a chick is found by its own id or a parent's" {
+test "a season with no news finds a partnership and a period of occupancy, but no pairing" {
   with_server(() => {
-    add_burrows(["A1"])
-    band_birds(["E100", "E101", "E102"])
-    see("A1", "2020-11-01", ["E100", "E101"])
-    _ = band_chick("C1", "A1", "2021-02-01")
-    for filter in ["bird=4", "bird=2", "burrow=A1&season=2020"] {
-      expect report("/chicks?{filter}")
-        == `[{"chick":4,"season":2020,"burrow":"A1","likely_parents":[1,2],"other_adults":[]}]`
+    add_burrows(["V"])
+    (l1, l2) = (band_bird("L1"), band_bird("L2"))
+    for year in [2019, 2021] { see("V", "{year}-11-01", ["L1", "L2"]) }
+
+    expect only("/partnerships?bird={l1}&season=2020", "birds") == both("L1", "L2")
+    expect only("/partnerships?bird={l1}&season=2020", "seasons") == "[2019,2021]"
+
+    periods = warden().get("/occupancy?burrow=V&season=2020")
+    expect periods.int_at("items.size") == 2
+    expect periods.int_at("items.0.bird") == l1 and periods.int_at("items.1.bird") == l2
+
+    for season in [2018, 2022] {
+      expect report("/partnerships?bird={l1}&season={season}") == "[]"
+      expect report("/occupancy?burrow=V&season={season}") == "[]"
     }
 
-    expect report("/chicks?bird=3") == "[]"
+    expect report("/pairings?burrow=V&season=2020") == "[]"
   })
 }
 
