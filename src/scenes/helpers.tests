@@ -96,6 +96,13 @@ pub fn rule(
   warden().post("/rulings", body.text("reason", reason).finish())
 }
 
+// Makes a ruling for the birds that have worn those numbers, and returns its id.
+pub fn rule_for(burrow: Str, season: Int, numbers: [Str]) -> Int {
+  made = rule(burrow, season, numbers.map(number => bird_with(number)))
+  expect made.status() == 201
+  made.int_at("id")
+}
+
 // ## Reading them back
 
 pub fn report(path: Str) -> Text { warden().get(path).json_at("items") }
@@ -135,6 +142,11 @@ pub fn reasons(query: Str = "") -> Text {
   unsettled_items(query)
     .map(it => "{it.burrow} {it.season} {it.reason} {it.ruling.map(id => "{id}") else "null"}")
     .join("; ")
+}
+
+// A correction's `affected.rulings`, if it changed the status of just that one.
+pub fn new_status(ruling: Int, status: Str) -> Text {
+  "[{json.object().put("id", ruling).text("status", status).finish()}]"
 }
 
 pub const no_change: Str = `{"removed":[],"added":[]}`

@@ -105,24 +105,3 @@ test "a season with no news finds a partnership and a period of occupancy, but n
     expect report("/pairings?burrow=V&season=2020") == "[]"
   })
 }
-
-test "an unsettled burrow is found by any of its adults" {
-  with_server(() => {
-    add_burrows(["A1", "A2"])
-    band_birds(["E100", "E101", "F200", "F201"])
-    see("A1", "2020-11-01", ["E100", "E101", "F20?"])
-    see("A1", "2020-11-02", ["E101"])
-    first = `{"bird":2,"number":"E101","first_seen":"2020-11-01","last_seen":"2020-11-02","days":2}`
-    next = `{"bird":1,"number":"E100","first_seen":"2020-11-01","last_seen":"2020-11-01","days":1}`
-    for filter in ["", "bird=1", "bird=2&burrow=a1&season=2020"] {
-      expect report("/unsettled?{filter}")
-        == `[{"season":2020,"burrow":"A1","ruling":null,"adults":[`
-          + "{first},{next}"
-          + `],"reason":"stranger"}]`
-    }
-
-    for filter in ["bird=3", "burrow=A2", "season=2021"] {
-      expect report("/unsettled?{filter}") == "[]"
-    }
-  })
-}

@@ -1,133 +1,97 @@
-// A warden rules on burrows whose birds make other couples, on one server. Each part goes on from
-// the last.
+// A bird that makes two couples in a season, and what a ruling does to each of them.
 import keys
 import tasks
 import server/scenarios
 import ./helpers {
   add_burrows, band_bird, band_birds, band_chick, bird_with, both, correct, expect_no_effect,
-  first_band_of, no_change, only, reasons, report, rule, see, warden, with_server,
+  first_band_of, new_status, no_change, only, reasons, report, rule, rule_for, see, warden,
+  with_server,
 }
 
 with scenarios
 with Keys, keys.KeyChecks = helpers.fake_keys()
 
-test "a warden's word makes a pair of two residents" {
-  with_server(() => {
-    add_burrows(["P", "Q", "R", "S", "T", "U", "V", "W"])
-    ruled_pair()
-    other_couple()
-    further_couple()
-    second_burrow_and_withdrawal()
-    change_of_partner()
-    corrected_resident()
-    dead_resident()
-    lone_resident()
-  })
-}
-
-fn ruled_pair() {
+// In 2020, A1 makes a couple with A2 in P, and with A3 in Q. Each burrow has a chick.
+fn two_couples() {
+  add_burrows(["P", "Q", "R", "S"])
   band_birds(["A1", "A2", "A3", "A4"])
   see("Q", "2020-10-20", ["A1", "A3"])
   see("P", "2020-11-01", ["A1", "A2"])
   _ = band_chick("C1", "P")
   _ = band_chick("C2", "Q")
-  expect report("/pairings") == "[]" and reasons() == "P 2020 rival null; Q 2020 rival null"
-
-  made = rule("P", 2020, [bird_with("A1"), bird_with("A2")])
-  expect made.json_at("affected.pairings")
-    == `{"removed":[],"added":[{"season":2020,"birds":[1,2],"burrows":["P"],"since":"2020-11-01"}]}`
-  expect made.json_at("affected.partnerships.added") == report("/partnerships")
-  expect only("/partnerships", "ending") == "open"
-  expect made.json_at("affected.chicks.removed")
-    == `[{"chick":5,"season":2020,"burrow":"P","likely_parents":[],"other_adults":[1,2]}]`
-  expect made.json_at("affected.chicks.added")
-    == `[{"chick":5,"season":2020,"burrow":"P","likely_parents":[1,2],"other_adults":[]}]`
-  expect made.json_at("affected.occupancy") == no_change
 }
 
-fn other_couple() {
-  expect reasons() == "Q 2020 rival null"
-  for (number, burrow) in [("A1", "P"), ("A1", "Q"), ("A3", "Q")] {
-    expect only("/occupancy?bird={bird_with(number)}&burrow={burrow}", "seasons") == "[2020]"
-  }
+test "a ruling's two residents are a pair, though one makes another couple" {
+  with_server(() => {
+    two_couples()
+    expect report("/pairings") == "[]" and reasons() == "P 2020 rival null; Q 2020 rival null"
 
-  expect only("/chicks?burrow=Q", "likely_parents") == "[]"
-  expect only("/chicks?burrow=Q", "other_adults") == both("A1", "A3")
+    made = rule("P", 2020, [bird_with("A1"), bird_with("A2")])
+    expect made.json_at("affected.pairings")
+      == `{"removed":[],"added":[{"season":2020,"birds":[1,2],"burrows":["P"],"since":"2020-11-01"}]}`
+    expect made.json_at("affected.partnerships.added") == report("/partnerships")
+    expect only("/partnerships", "ending") == "open"
+    expect made.json_at("affected.chicks.removed")
+      == `[{"chick":5,"season":2020,"burrow":"P","likely_parents":[],"other_adults":[1,2]}]`
+    expect made.json_at("affected.chicks.added")
+      == `[{"chick":5,"season":2020,"burrow":"P","likely_parents":[1,2],"other_adults":[]}]`
+    expect made.json_at("affected.occupancy") == no_change
+  })
 }
 
-fn further_couple() {
-  see("R", "2020-11-05", ["A3", "A4"])
-  expect reasons() == "Q 2020 rival null; R 2020 rival null"
-  expect only("/pairings", "birds") == both("A1", "A2")
+test "a couple that loses to a ruled pair still occupies its burrow, and has no chick" {
+  with_server(() => {
+    two_couples()
+    _ = rule_for("P", 2020, ["A1", "A2"])
+    expect reasons() == "Q 2020 rival null"
+    for (number, burrow) in [("A1", "P"), ("A1", "Q"), ("A3", "Q")] {
+      expect only("/occupancy?bird={bird_with(number)}&burrow={burrow}", "seasons") == "[2020]"
+    }
+
+    expect only("/chicks?burrow=Q", "likely_parents") == "[]"
+    expect only("/chicks?burrow=Q", "other_adults") == both("A1", "A3")
+  })
 }
 
-fn second_burrow_and_withdrawal() {
-  see("S", "2020-10-05", ["A1", "A2"])
-  expect report("/pairings")
-    == `[{"season":2020,"birds":[1,2],"burrows":["P","S"],"since":"2020-10-05"}]`
-  expect reasons() == "Q 2020 rival null; R 2020 rival null"
-
-  expect warden().delete("/rulings/1").status() == 204
-  expect report("/pairings") == "[]" and only("/chicks?burrow=P", "likely_parents") == "[]"
-  expect reasons() == "P 2020 rival null; Q 2020 rival null; R 2020 rival null; S 2020 rival null"
+test "a couple that loses to a ruled pair still counts against a further couple" {
+  with_server(() => {
+    two_couples()
+    _ = rule_for("P", 2020, ["A1", "A2"])
+    see("R", "2020-11-05", ["A3", "A4"])
+    expect reasons() == "Q 2020 rival null; R 2020 rival null"
+    expect only("/pairings", "birds") == both("A1", "A2")
+  })
 }
 
-fn change_of_partner() {
-  band_birds(["B1", "B2", "B3", "B4"])
-  see("T", "2019-11-01", ["B1", "B2"])
-  see("T", "2020-11-01", ["B1", "B3"])
-  see("U", "2020-11-02", ["B3", "B4"])
-  expect only("/partnerships?bird={bird_with("B2")}", "ending") == "open"
+test "a ruled pair has every burrow where it's a couple, until the ruling is withdrawn" {
+  with_server(() => {
+    two_couples()
+    id = rule_for("P", 2020, ["A1", "A2"])
+    see("R", "2020-11-05", ["A3", "A4"])
+    see("S", "2020-10-05", ["A1", "A2"])
+    expect report("/pairings")
+      == `[{"season":2020,"birds":[1,2],"burrows":["P","S"],"since":"2020-10-05"}]`
+    expect reasons() == "Q 2020 rival null; R 2020 rival null"
 
-  expect rule("T", 2020, [bird_with("B1"), bird_with("B3")]).int_at("id") == 2
-  expect only("/pairings?season=2020", "birds") == both("B1", "B3")
-  expect only("/partnerships?bird={bird_with("B2")}", "ending") == "unknown"
-  expect ["bird", "season", "former_partner", "new_partner", "cause"].map(
-    field => only("/partner-changes", field)
-  ) == ["{bird_with("B1")}", "2020", "{bird_with("B2")}", "{bird_with("B3")}", "unknown"]
+    expect warden().delete("/rulings/{id}").status() == 204
+    expect report("/pairings") == "[]" and only("/chicks?burrow=P", "likely_parents") == "[]"
+    expect reasons() == "P 2020 rival null; Q 2020 rival null; R 2020 rival null; S 2020 rival null"
+  })
 }
 
-fn corrected_resident() {
-  (first_band, pairs, changes) =
-    (first_band_of("B3"), report("/pairings?season=2020"), report("/partner-changes"))
-  away = correct(first_band, `"number":"B7"`)
-  expect away.json_at("affected.rulings") == `[{"id":2,"status":"stale"}]`
-  expect away.json_at("affected.pairings.removed") == pairs
-  expect away.json_at("affected.partner_changes.removed") == changes
-  expect only("/partnerships?bird={bird_with("B2")}", "ending") == "open"
+test "a ruling that one burrow had no residents leaves the other's couple a pair, until it's withdrawn" {
+  with_server(() => {
+    two_couples()
+    id = rule_for("Q", 2020, [])
+    expect only("/pairings?burrow=P", "birds") == both("A1", "A2")
+    expect report("/occupancy?burrow=Q") == "[]" and reasons() == ""
 
-  back = correct(first_band, `"number":"B3"`)
-  expect back.json_at("affected.rulings") == `[{"id":2,"status":"standing"}]`
-  expect back.json_at("affected.pairings.added") == pairs
-  expect back.json_at("affected.partner_changes.added") == changes
-}
-
-fn dead_resident() {
-  (e1, e2, _) = (band_bird("E1"), band_bird("E2"), band_bird("E3"))
-  see("V", "2020-10-01", ["E1"])
-  see("V", "2020-11-01", ["E2"])
-  expect helpers.record_death(e1, "2020-10-15").status() == 201
-  see("W", "2020-11-02", ["E2", "E3"])
-  expect only("/pairings?bird={e2}", "birds") == both("E2", "E3")
-
-  expect_no_effect(rule("V", 2020, [e1, e2]))
-  expect reasons("burrow=V") == "V 2020 death 3"
-  expect only("/pairings?bird={e2}", "birds") == both("E2", "E3")
-}
-
-fn lone_resident() {
-  see("V", "2021-11-01", ["E2"])
-  see("W", "2021-11-02", ["E2", "E3"])
-  expect_no_effect(rule("V", 2021, [bird_with("E2")]))
-  expect only("/pairings?burrow=W&season=2021", "birds") == both("E2", "E3")
-}
-
-// Bird 1 makes a couple with 2 in P, and with 3 in Q.
-fn two_couples() {
-  add_burrows(["P", "Q"])
-  band_birds(["A1", "A2", "A3"])
-  see("P", "2020-11-01", ["A1", "A2"])
-  see("Q", "2020-11-02", ["A1", "A3"])
+    expect warden().delete("/rulings/{id}").status() == 204
+    expect report("/pairings?burrow=P") == "[]"
+    expect reasons() == "P 2020 rival null; Q 2020 rival null"
+    expect only("/rulings?status=withdrawn", "id") == "{id}"
+    expect warden().delete("/rulings/{id}").status() == 404
+  })
 }
 
 test "a ruling that gives a bird a second partner undoes the pair, until either is withdrawn" {
@@ -154,5 +118,75 @@ test "of two such rulings that are made at once, the later is told that it undid
     })
 
     expect told.sorted() == [(0, 1), (1, 0)]
+  })
+}
+
+// B1 is with B2 in T in 2019, and with B3 in 2020, when B3 is also with B4 in U.
+fn new_partner_with_rival() {
+  add_burrows(["T", "U"])
+  band_birds(["B1", "B2", "B3", "B4"])
+  see("T", "2019-11-01", ["B1", "B2"])
+  see("T", "2020-11-01", ["B1", "B3"])
+  see("U", "2020-11-02", ["B3", "B4"])
+}
+
+test "a ruled pair ends the last partnership, and is a change of partner" {
+  with_server(() => {
+    new_partner_with_rival()
+    expect only("/partnerships?bird={bird_with("B2")}", "ending") == "open"
+
+    _ = rule_for("T", 2020, ["B1", "B3"])
+    expect only("/pairings?season=2020", "birds") == both("B1", "B3")
+    expect only("/partnerships?bird={bird_with("B2")}", "ending") == "unknown"
+    expect ["bird", "season", "former_partner", "new_partner", "cause"].map(
+      field => only("/partner-changes", field)
+    ) == ["{bird_with("B1")}", "2020", "{bird_with("B2")}", "{bird_with("B3")}", "unknown"]
+  })
+}
+
+test "a correction that makes the ruling stale undoes its pair, and the opposite one restores it" {
+  with_server(() => {
+    new_partner_with_rival()
+    id = rule_for("T", 2020, ["B1", "B3"])
+    (first_band, pairs, changes) =
+      (first_band_of("B3"), report("/pairings?season=2020"), report("/partner-changes"))
+    away = correct(first_band, `"number":"B7"`)
+    expect away.json_at("affected.rulings") == new_status(id, "stale")
+    expect away.json_at("affected.pairings.removed") == pairs
+    expect away.json_at("affected.partner_changes.removed") == changes
+    expect only("/partnerships?bird={bird_with("B2")}", "ending") == "open"
+
+    back = correct(first_band, `"number":"B3"`)
+    expect back.json_at("affected.rulings") == new_status(id, "standing")
+    expect back.json_at("affected.pairings.added") == pairs
+    expect back.json_at("affected.partner_changes.added") == changes
+  })
+}
+
+test "a ruling whose one resident died before the other turned up is no rival" {
+  with_server(() => {
+    add_burrows(["V", "W"])
+    (e1, e2, _) = (band_bird("E1"), band_bird("E2"), band_bird("E3"))
+    see("V", "2020-10-01", ["E1"])
+    see("V", "2020-11-01", ["E2"])
+    expect helpers.record_death(e1, "2020-10-15").status() == 201
+    see("W", "2020-11-02", ["E2", "E3"])
+    expect only("/pairings?bird={e2}", "birds") == both("E2", "E3")
+
+    made = rule("V", 2020, [e1, e2])
+    expect_no_effect(made)
+    expect reasons("burrow=V") == "V 2020 death {made.int_at("id")}"
+    expect only("/pairings?bird={e2}", "birds") == both("E2", "E3")
+  })
+}
+
+test "a ruling with a lone resident is no rival" {
+  with_server(() => {
+    add_burrows(["V", "W"])
+    band_birds(["E2", "E3"])
+    see("V", "2021-11-01", ["E2"])
+    see("W", "2021-11-02", ["E2", "E3"])
+    expect_no_effect(rule("V", 2021, [bird_with("E2")]))
+    expect only("/pairings?burrow=W&season=2021", "birds") == both("E2", "E3")
   })
 }

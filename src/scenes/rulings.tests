@@ -59,6 +59,27 @@ test "a ruling gets the first refusal that applies, which changes nothing" {
   })
 }
 
+test "a ruling is a conflict if there's one already, or a resident wasn't there as an adult" {
+  with_server(() => {
+    crowd()
+    chick = helpers.band_chick("C1", "A1")
+    see("A1", "2021-07-05", ["C1"])
+    expect rule("A1", 2020, [1, 2]).status() == 201
+
+    again = rule("A1", 2020, [1])
+    expect again.status() == 409 and again.text_at("code") == "already_ruled"
+    for id in [chick, 1, 999] {
+      absent = rule("A1", 2021, [id])
+      expect absent.status() == 409 and absent.text_at("code") == "not_found_there"
+    }
+
+    // These aren't conflicts, since no records could make them right.
+    expect rule("A1", 2021, [1, 2, 3]).status() == 400 and rule("A1", 2021, [1, 1]).status() == 400
+    expect rule("A1", 2999, []).status() == 400
+    expect ids("") == [1]
+  })
+}
+
 test "a bird is found where it's banded, but not by an ambiguous reading" {
   with_server(() => {
     crowd()
@@ -152,7 +173,7 @@ test "a volunteer can read the rulings, and can't make or withdraw one" {
     before = report("/rulings")
     body = `{"burrow":"A2","season":2020,"residents":[],"reason":"Seen."}`
     expect ann.post("/rulings", body).status() == 403 and ann.delete("/rulings/1").status() == 403
-    expect ann.get("/rulings").json_at("items") == before
+    expect ann.get("/rulings").json_at("items") == before and ann.get("/unsettled").status() == 200
   })
 }
 
