@@ -3,7 +3,7 @@ import keys
 import server/scenarios
 import ./helpers {
   add_burrows, band_bird, band_birds, band_chick, both, enter_check, identified, last_identity,
-  only, report, see, warden, with_server,
+  only, reasons, record_death, report, see, warden, with_server,
 }
 
 with scenarios
@@ -67,5 +67,20 @@ test "a chick can be a partner from the first day of its third season" {
     (_, _) = (band_late_chick(), band_bird("J3"))
     see("Y", "2022-07-01", ["H3", "J3"])
     expect only("/pairings?burrow=Y&season=2022", "birds") == both("H3", "J3")
+  })
+}
+
+test "a bird that died early in the season, or came late, can be a likely parent" {
+  with_server(() => {
+    add_burrows(["P", "Q"])
+    (_, g2, g3) = (band_bird("G1"), band_bird("G2"), band_bird("G3"))
+    see("P", "2020-07-05", ["G1", "G2"])
+    expect record_death(g2, "2020-07-10").status() == 201
+    _ = band_chick("C1", "P", "2021-03-01")
+    expect only("/chicks?burrow=P", "likely_parents") == both("G1", "G2")
+
+    _ = band_chick("C2", "Q", "2021-02-01")
+    see("Q", "2021-06-25", ["G3"])
+    expect only("/chicks?burrow=Q", "likely_parents") == "[{g3}]" and reasons() == ""
   })
 }

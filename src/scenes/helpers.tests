@@ -160,3 +160,8 @@ pub fn expect_no_effect(ruling: Reply) {
   expect ruling.status() == 201
   for list in affected_lists { expect ruling.json_at("affected.{list}") == no_change }
 }
+
+// The names of the fields of a reply's `affected`, in order.
+pub fn affected_fields(reply: Reply) -> List<Text> {
+  json.decode<Map<Text, json.RawJson>>(reply.json_at("affected")).keys()
+}

@@ -66,10 +66,17 @@ fn after<T: Owned>(time: Duration, step: fn() -> T) -> T {
 
 // ## A pair that's made while a correction or a ruling is being saved
 
-type Pairing = check | banding | replacement | third_withdrawn | ruling_withdrawn | death_withdrawn
+// The write that completes the pair.
+type LastWrite =
+  | check
+  | banding
+  | replacement
+  | third_withdrawn
+  | ruling_withdrawn
+  | death_withdrawn
 
 // Leaves XA, which is bird 1, one write short of a pair in X.
-fn prepare(last: Pairing) {
+fn prepare(last: LastWrite) {
   add_burrows(["X"])
   for number in ["XA", "XB", "XD"] { _ = band_bird(number, "2020-01-01") }
   see("X", "2021-11-01", ["XA"])
@@ -86,7 +93,7 @@ fn prepare(last: Pairing) {
   see("X", "2021-11-02", ["XB"])
 }
 
-fn make_pair(last: Pairing) -> Reply {
+fn make_pair(last: LastWrite) -> Reply {
   band = `{"number":"XE","date":"2021-11-02","burrow":"X"}`
   match last {
     :check => enter_check(warden(), "X", "2021-11-02", ["XB"])
@@ -99,7 +106,7 @@ fn make_pair(last: Pairing) -> Reply {
 }
 
 // Returns the reply to `slow`, which has to list any pair that was reported meanwhile.
-fn remove_pair(last: Pairing, slow: concurrent fn() -> Reply) -> Reply {
+fn remove_pair(last: LastWrite, slow: concurrent fn() -> Reply) -> Reply {
   prepare(last)
   expect report("/pairings?burrow=X") == "[]"
   (made, reported) = while_saving(slow, () => {
@@ -113,7 +120,7 @@ fn remove_pair(last: Pairing, slow: concurrent fn() -> Reply) -> Reply {
 }
 
 test "a correction doesn't remove a pair without saying so, whichever write made the pair" {
-  last = each(Pairing.all)
+  last = each(LastWrite.all)
   with_server(() => {
     made = remove_pair(last, () => correct(1, `"number":"XC"`))
     expect warden().get("/corrections/1").body == made.body
@@ -246,14 +253,14 @@ fn Outcome.is_like(self, other: Outcome) -> Bool {
     and (@after_second, @at_end) == (other.after_second, other.at_end)
 }
 
-// Where the first write comes, given that the second is answered before the look that follows it.
-type Place = at_start | before_look | at_end
+// When the first write comes, given that the second is answered before the look that follows it.
+type Timing = at_start | before_look | at_end
 
-fn one_at_a_time(first: Write, second: Write, place: Place) -> Outcome {
+fn one_at_a_time(first: Write, second: Write, timing: Timing) -> Outcome {
   on_new_server(people => {
-    early: Reply? = if place == :at_start { first.send(people) } else { none }
+    early: Reply? = if timing == :at_start { first.send(people) } else { none }
     second_reply = second.send(people)
-    between: Reply? = if place == :before_look { first.send(people) } else { early }
+    between: Reply? = if timing == :before_look { first.send(people) } else { early }
     after_second = look()
     Outcome {
       first: between else first.send(people),
@@ -279,7 +286,7 @@ test "two writes that overlap are answered, seen and saved as if they came one a
     Outcome { first: reply, second: second_reply, after_second, at_end: look() }
   })
 
-  expect Place.all.any(place => outcome.is_like(one_at_a_time(first, second, place)))
+  expect Timing.all.any(timing => outcome.is_like(one_at_a_time(first, second, timing)))
 }
 
 // ## Waiting for a turn

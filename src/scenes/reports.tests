@@ -105,3 +105,17 @@ test "a season with no news finds a partnership and a period of occupancy, but n
     expect report("/pairings?burrow=V&season=2020") == "[]"
   })
 }
+
+test "a filter that's empty, or that a route lacks, is ignored" {
+  with_server(() => {
+    add_burrows(["P", "Q"])
+    band_birds(["L1", "L2"])
+    see("P", "2020-11-01", ["L1", "L2"])
+    for path in ["/pairings?burrow=", "/pairings?burow=Q", "/partnerships?burrow=Q"] {
+      expect only(path, "birds") == both("L1", "L2")
+    }
+
+    expect report("/pairings?burrow=NOPE") == "[]" and report("/partnerships?season=2021") == "[]"
+    expect warden().get("/sightings?burrow=").status() == 400
+  })
+}

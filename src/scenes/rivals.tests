@@ -3,9 +3,9 @@ import keys
 import tasks
 import server/scenarios
 import ./helpers {
-  add_burrows, band_bird, band_birds, band_chick, bird_with, both, correct, expect_no_effect,
-  first_band_of, new_status, no_change, only, reasons, report, rule, rule_for, see, warden,
-  with_server,
+  add_burrows, affected_fields, affected_lists, band_bird, band_birds, band_chick, bird_with, both,
+  correct, expect_no_effect, first_band_of, new_status, no_change, only, reasons, report, rule,
+  rule_for, see, warden, with_server,
 }
 
 with scenarios
@@ -188,5 +188,32 @@ test "a ruling with a lone resident is no rival" {
     see("W", "2021-11-02", ["E2", "E3"])
     expect_no_effect(rule("V", 2021, [bird_with("E2")]))
     expect only("/pairings?burrow=W&season=2021", "birds") == both("E2", "E3")
+  })
+}
+
+test "stray visits make a faithful pair separated, until a warden rules" {
+  with_server(() => {
+    add_burrows(["P", "Q"])
+    band_birds(["A1", "A2", "A3", "A4"])
+    for year in 2019..=2021 { see("P", "{year}-11-01", ["A1", "A2"]) }
+    see("P", "2020-12-01", ["A4"])
+    see("Q", "2020-10-20", ["A1"])
+    see("Q", "2021-01-20", ["A3"])
+    expect partnerships() == ["[1,2] [2019] separated", "[1,3] [2020] unknown", "[1,2] [2021] open"]
+    expect reasons() == "P 2020 third_bird null"
+
+    made = rule("P", 2020, [bird_with("A1"), bird_with("A2")])
+    expect affected_fields(made) == affected_lists
+    expect made.int_at("affected.partner_changes.removed.size") == 2
+    expect partnerships() == ["[1,2] [2019,2020,2021] open"] and reasons() == "Q 2020 rival null"
+  })
+}
+
+// Each partnership's birds, seasons and ending.
+fn partnerships() -> List<Text> {
+  listed = warden().get("/partnerships")
+  List.filled_by(listed.int_at("items.size"), at => {
+    (birds, seasons) = (listed.json_at("items.{at}.birds"), listed.json_at("items.{at}.seasons"))
+    "{birds} {seasons} {listed.text_at("items.{at}.ending")}"
   })
 }

@@ -1,8 +1,13 @@
+// Making, refusing, listing and withdrawing rulings, and what makes one stale. What one does to the
+// reports is in visitors.tests and rivals.tests.
+import json
 import keys
 import tasks
 import server/scenarios
 import ./helpers {
-  add_burrows, band_birds, correct, report, rule, see, warden, with_server, withdraw_band,
+  add_account, add_burrows, affected_fields, affected_lists, band_bird, band_birds, band_chick,
+  banding, correct, enter_check, first_band_of, new_status, only, reasons, report, rule, rule_for,
+  see, warden, with_server, withdraw_band,
 }
 
 with scenarios
@@ -62,7 +67,7 @@ test "a ruling gets the first refusal that applies, which changes nothing" {
 test "a ruling is a conflict if there's one already, or a resident wasn't there as an adult" {
   with_server(() => {
     crowd()
-    chick = helpers.band_chick("C1", "A1")
+    chick = band_chick("C1", "A1")
     see("A1", "2021-07-05", ["C1"])
     expect rule("A1", 2020, [1, 2]).status() == 201
 
@@ -169,7 +174,7 @@ test "rulings are listed by id, and found by burrow, season and status" {
 test "a volunteer can read the rulings, and can't make or withdraw one" {
   with_server(() => {
     crowd()
-    (_, ann) = (rule("A1", 2020, [1, 2]), helpers.add_account("ann"))
+    (_, ann) = (rule("A1", 2020, [1, 2]), add_account("ann"))
     before = report("/rulings")
     body = `{"burrow":"A2","season":2020,"residents":[],"reason":"Seen."}`
     expect ann.post("/rulings", body).status() == 403 and ann.delete("/rulings/1").status() == 403
@@ -195,5 +200,64 @@ test "a correction lists each ruling whose status it changed, and no other" {
     gone = withdraw_band(2)
     expect gone.json_at("affected.rulings") == `[{"id":4,"status":"stale"}]`
     expect warden().get("/rulings").json_at("items.3.residents") == "[2]"
+  })
+}
+
+test "a ruling doesn't follow a band that's moved to another bird" {
+  with_server(() => {
+    add_burrows(["P"])
+    (d1, d2, _) = (band_bird("D1"), band_bird("D2"), band_bird("D7", "2019-11-01"))
+    see("P", "2020-11-01", ["D7", "D2"])
+    _ = band_chick("D8", "P")
+    id = rule_for("P", 2020, ["D7", "D2"])
+
+    made = correct(first_band_of("D7"), "\"bird\":{d1}")
+    expect affected_fields(made)[..4] == ["rulings", "birds_before", "birds_after", "sightings"]
+    expect affected_fields(made)[4..] == affected_lists
+    expect made.int_at("affected.birds_before") == 4 and made.int_at("affected.birds_after") == 3
+    expect made.json_at("affected.rulings") == new_status(id, "stale")
+    expect report("/pairings") == "[]" and only("/chicks", "likely_parents") == "[{d2}]"
+    expect reasons() == "P 2020 stale_ruling {id}"
+  })
+}
+
+test "a late banding can make a ruling stale, and doesn't say so" {
+  with_server(() => {
+    add_burrows(["P"])
+    band_birds(["J11", "K11"])
+    see("P", "2020-11-01", ["J1?", "K11"])
+    _ = rule_for("P", 2020, ["J11", "K11"])
+
+    late = warden().post("/birds", banding("J12", "2016-11-01"))
+    expect late.status() == 201 and not late.contains("affected")
+    expect only("/rulings", "status") == "stale" and report("/pairings") == "[]"
+  })
+}
+
+test "a volunteer who withdraws their check can make a ruling stale" {
+  with_server(() => {
+    add_burrows(["P"])
+    band_birds(["N1", "N2"])
+    ann = add_account("ann")
+    path = "/checks/{enter_check(ann, "P", "2020-11-01", ["N1", "N2"]).int_at("id")}"
+    _ = rule_for("P", 2020, ["N1", "N2"])
+
+    expect ann.delete(path).status() == 204
+    expect only("/rulings", "status") == "stale" and report("/pairings") == "[]"
+    expect warden().get(path).status() == 404
+  })
+}
+
+test "a ruling's reason may be long but not blank, and a correction's blank but not long" {
+  with_server(() => {
+    add_burrows(["P"])
+    _ = band_bird("E100")
+    (band, long) = (first_band_of("E100"), "a".repeat(1001))
+    for (reason, status) in [(" ", 201), (long[..], 400)] {
+      body = json.object().text("number", "E{status}").text("reason", reason).finish()
+      expect warden().post("/bands/{band}/corrections", body).status() == status
+    }
+
+    expect rule("P", 2020, [], " ").status() == 400 and rule("P", 2020, [], long).status() == 201
   })
 }

@@ -2,8 +2,8 @@
 import keys
 import server/scenarios
 import ./helpers {
-  add_burrows, band_bird, band_birds, band_chick, expect_no_effect, reasons, record_death,
-  replace_band, report, rule, see, unsettled_items, with_server,
+  add_burrows, band_bird, band_birds, band_chick, both, expect_no_effect, only, reasons,
+  record_death, replace_band, report, rule, see, unsettled_items, with_server,
 }
 
 with scenarios
@@ -63,5 +63,18 @@ test "a bird that died before the other turned up unsettles a burrow, even with 
     made = rule("T", 2020, [e1, e2])
     expect_no_effect(made)
     expect reasons("burrow=T") == "T 2020 death {made.int_at("id")}"
+  })
+}
+
+test "a full number that fits no bird raises no doubt, until its banding is entered" {
+  with_server(() => {
+    add_burrows(["P"])
+    band_birds(["H1", "H2"])
+    see("P", "2020-11-01", ["H1", "H9"])
+    see("P", "2021-04-01", ["H2"])
+    expect only("/pairings?season=2020", "birds") == both("H1", "H2") and reasons() == ""
+
+    _ = band_bird("H9")
+    expect report("/pairings") == "[]" and reasons() == "P 2020 third_bird null"
   })
 }
