@@ -201,17 +201,17 @@ pub fn conclude(flock: [Bird], checks: [Check], rulings: Rulings) -> Conclusions
   known = Register(flock)
   seen = sightings.identify_all(known, checks)
   with_visitors = nests.find_nests(flock, seen)
-  found = without_visitors(with_visitors, rulings)
+  ruled_nests = without_visitors(with_visitors, rulings)
   fates = lives.find_lives(flock, seen)
-  pairs = pairings.find_pairings(found, fates.deaths, rulings)
-  proof pairings.pairs_are_true(flock, seen, rulings, found, fates.deaths, pairs)
+  pairs = pairings.find_pairings(ruled_nests, fates.deaths, rulings)
+  proof pairings.pairs_are_true(flock, seen, rulings, ruled_nests, fates.deaths, pairs)
   proof pairings.rulings_add_no_more(flock, seen, rulings, pairs)
 
   // Partnerships rest on each bird having at most one partner in a season.
   proof pairs_are_a_history(flock, seen, rulings, pairs)
   periods = partnerships.find_partnerships(pairs, fates)
   proof separations_are_true(flock, seen, pairs, fates, periods)
-  chicks = parents.find_parents(flock, found, pairs)
+  chicks = parents.find_parents(flock, ruled_nests, pairs)
   prove every chick in chicks {
     parents.has_likely_parents(flock, seen, rulings, pairs, chick)
       and every id in chick.likely_parents {
@@ -220,10 +220,10 @@ pub fn conclude(flock: [Bird], checks: [Check], rulings: Rulings) -> Conclusions
           and evidence.lived_in(flock, seen, rulings, id, burrow, chick.season)
       }
   } by {
-    parents.parents_are_true(flock, seen, rulings, found, pairs, chick)
+    parents.parents_are_true(flock, seen, rulings, ruled_nests, pairs, chick)
   }
 
-  stays = occupancy.find_occupancy(found, pairs)
+  stays = occupancy.find_occupancy(ruled_nests, pairs)
   prove every stay in stays {
     every season in stay.seasons {
       evidence.lived_in(flock, seen, rulings, stay.bird, stay.burrow, season)

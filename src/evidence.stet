@@ -133,7 +133,7 @@ pub spec fn lived_in(
 }
 
 // A stranger only counts where there's no ruling.
-pub spec fn had_third_bird(
+pub spec fn had_unruled_stranger(
   flock: [Bird],
   seen: [Sighting],
   rulings: Rulings,
@@ -185,7 +185,7 @@ pub spec fn is_couple(
     and (every id: BirdId {
       lived_in(flock, seen, rulings, id, burrow, season) == pair.has(id)
     })
-    and not had_third_bird(flock, seen, rulings, burrow, season)
+    and not had_unruled_stranger(flock, seen, rulings, burrow, season)
     and every bird in flock {
       if pair.has(bird.id) and bird.died_on is some(died_on) {
         had_both_by(flock, seen, rulings, pair, burrow, season, died_on)

@@ -10,6 +10,8 @@ import ./sightings { Sighting }
 
 pub data Stay { bird: BirdId, first_seen: Date, last_seen: Date }
 
+// A nest's own birds are its adults and its chicks. This module knows nothing of rulings, so the
+// adults include visitors until `rulings.without_visitors` makes it a ruled nest.
 pub data Nest {
   season: Season,
   burrow: Burrow,
@@ -44,12 +46,12 @@ pub spec fn is_true(flock: [Bird], seen: [Sighting], nest: Nest) -> Bool {
     and nest.has_stranger == evidence.had_stranger(flock, seen, nest.burrow, nest.season)
 }
 
-pub spec fn are_all_nests(flock: [Bird], seen: [Sighting], found: [Nest]) -> Bool {
-  (every nest in found { is_true(flock, seen, nest) }) and every id: BirdId {
+pub spec fn are_all_nests(flock: [Bird], seen: [Sighting], with_visitors: [Nest]) -> Bool {
+  (every nest in with_visitors { is_true(flock, seen, nest) }) and every id: BirdId {
     every burrow: Burrow {
       every date: Date {
         if was_adult_on(flock, seen, id, burrow, date) {
-          any nest in found { nest.burrow == burrow and nest.season == season_of(date) }
+          any nest in with_visitors { nest.burrow == burrow and nest.season == season_of(date) }
         }
       }
     }
@@ -67,9 +69,9 @@ pub fn find_nests(flock: [Bird], seen: [Sighting]) -> List<Nest> {
   survey.add_sightings(by_id)
   survey.add_strangers(by_id)
   proof adults_are_listed(flock, seen, survey.nests)
-  var found = survey.nests.map((_, nest) => survey.in_order(nest))
-  found.sort_by(nest => (nest.season, nest.burrow))
-  found
+  var with_visitors = survey.nests.map((_, nest) => survey.in_order(nest))
+  with_visitors.sort_by(nest => (nest.season, nest.burrow))
+  with_visitors
 }
 
 type Nests = Map<Place, Nest>
@@ -116,11 +118,11 @@ fn Survey.add_sightings(edit self, by_id: Map<BirdId, Bird>) {
 
 // This comes last, since a stranger is a bird that's none of the nest's own.
 fn Survey.add_strangers(edit self, by_id: Map<BirdId, Bird>) {
-  proved require is_index(by_id, @flock), has_residents(@flock, @seen, @nests)
-  claim has_residents(@flock, @seen, @nests) and has_strangers(@flock, @seen, @nests, @seen)
+  proved require is_index(by_id, @flock), has_own_birds(@flock, @seen, @nests)
+  claim has_own_birds(@flock, @seen, @nests) and has_strangers(@flock, @seen, @nests, @seen)
 
   for sighting in @seen {
-    invariant has_residents(@flock, @seen, @nests)
+    invariant has_own_birds(@flock, @seen, @nests)
 
     if sighting.identity == :ambiguous { @add_if_stranger(by_id, sighting) }
   }
@@ -141,13 +143,13 @@ fn Survey.add_chick(edit self, id: BirdId, burrow: Burrow, season: Season) {
 }
 
 fn Survey.add_if_stranger(edit self, by_id: Map<BirdId, Bird>, sighting: Sighting) {
-  proved require is_index(by_id, @flock), has_residents(@flock, @seen, @nests)
+  proved require is_index(by_id, @flock), has_own_birds(@flock, @seen, @nests)
   proved require @seen.has(sighting) and sighting.identity == :ambiguous
   claim keeps_all(old @nests, @nests) and has_strangers(@flock, @seen, @nests, [sighting])
 
   spec before = @nests
   edit nest = nest_at(edit @nests, sighting.burrow, season_of(sighting.date))
-  proof residents_are_known(@flock, @seen, before, nest)
+  proof own_birds_are_known(@flock, @seen, before, nest)
   if not nest.could_hold(by_id, sighting) {
     prove evidence.is_stranger(@flock, @seen, sighting)
     nest.has_stranger = true
@@ -155,7 +157,7 @@ fn Survey.add_if_stranger(edit self, by_id: Map<BirdId, Bird>, sighting: Sightin
 }
 
 fn Survey.in_order(self, nest: Nest) -> Nest {
-  proved require has_residents(@flock, @seen, @nests), has_strangers(@flock, @seen, @nests, @seen)
+  proved require has_own_birds(@flock, @seen, @nests), has_strangers(@flock, @seen, @nests, @seen)
   proved require @nests.get((nest.season, nest.burrow)) == some(nest)
   claim is_true(@flock, @seen, result)
   claim result.season == nest.season and result.burrow == nest.burrow
@@ -195,10 +197,10 @@ fn Nest.add_adult(edit self, bird: BirdId, date: Date) {
 // Whether the sighting could be one of the nest's own birds.
 fn Nest.could_hold(self, by_id: Map<BirdId, Bird>, sighting: Sighting) -> Bool {
   claim result == any id, bird in by_id {
-    lives_in(self, id) and birds.is_candidate(bird, sighting.reading, sighting.date)
+    is_own_bird(self, id) and birds.is_candidate(bird, sighting.reading, sighting.date)
   }
 
-  var residents = @adults.map(stay => stay.bird)
-  residents.extend(@chicks)
-  residents.any(id => by_id[id].could_be(sighting.reading, sighting.date))
+  var own_birds = @adults.map(stay => stay.bird)
+  own_birds.extend(@chicks)
+  own_birds.any(id => by_id[id].could_be(sighting.reading, sighting.date))
 }

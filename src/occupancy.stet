@@ -7,7 +7,7 @@ import ./calendar { Season }
 import ./nests { Nest }
 import ./pairings { Pairing }
 
-// `seasons` has those in which the bird was found there.
+// `seasons` has those in which the bird lived there, so not one in which it was only a visitor.
 pub data Occupancy is Json {
   bird: BirdId,
   burrow: Burrow,
@@ -16,9 +16,9 @@ pub data Occupancy is Json {
   seasons: List<Season>,
 }
 
-spec fn is_from_nests(found: [Nest], period: Occupancy) -> Bool {
+spec fn is_from_nests(ruled_nests: [Nest], period: Occupancy) -> Bool {
   every season in period.seasons {
-    any nest in found {
+    any nest in ruled_nests {
       nest.season == season
         and nest.burrow == period.burrow
         and any stay in nest.adults { stay.bird == period.bird }
@@ -26,13 +26,13 @@ spec fn is_from_nests(found: [Nest], period: Occupancy) -> Bool {
   }
 }
 
-// A season with no news doesn't end a period. One in which the bird was only found elsewhere does,
+// A season with no news doesn't end a period. One in which the bird only lived elsewhere does,
 // as does one in which another pair had the burrow. The nests have to be in order of season.
-pub fn find_occupancy(found: [Nest], pairs: [Pairing]) -> List<Occupancy> {
-  claim every period in result { is_from_nests(found, period) }
+pub fn find_occupancy(ruled_nests: [Nest], pairs: [Pairing]) -> List<Occupancy> {
+  claim every period in result { is_from_nests(ruled_nests, period) }
 
   var in_a_burrow = Set<(BirdId, Season)>(), held_by_a_pair = Set<(Burrow, Season)>()
-  for nest in found {
+  for nest in ruled_nests {
     for stay in nest.adults { in_a_burrow.add((stay.bird, nest.season)) }
   }
 
@@ -41,9 +41,9 @@ pub fn find_occupancy(found: [Nest], pairs: [Pairing]) -> List<Occupancy> {
   }
 
   var periods = List<Occupancy>(), latest = Map<(BirdId, Burrow), Size>()
-  for nest in found {
+  for nest in ruled_nests {
     for stay in nest.adults {
-      invariant every period in periods { is_from_nests(found, period) }
+      invariant every period in periods { is_from_nests(ruled_nests, period) }
       invariant every key, at in latest {
         at < periods.size and (periods[at].bird, periods[at].burrow) == key
       }

@@ -34,18 +34,18 @@ pub fn couple_in(nest: Nest, deaths: Map<BirdId, Date>) -> Pairing? {
 }
 
 // A couple that used several burrows in a season is listed once.
-fn find_couples(found: [Nest], deaths: Map<BirdId, Date>) -> List<Pairing> {
-  claim are_couples(found, deaths, result)
+fn find_couples(ruled_nests: [Nest], deaths: Map<BirdId, Date>) -> List<Pairing> {
+  claim are_couples(ruled_nests, deaths, result)
   claim result.all_distinct(couple => (couple.season, couple.birds))
   claim is_by_date(result)
 
   var couples = Map<(Season, [BirdId; 2]), Pairing>()
-  for at, nest in found {
+  for at, nest in ruled_nests {
     invariant every key, couple in couples {
-      key == (couple.season, couple.birds) and is_borne_out(found, deaths, couple)
+      key == (couple.season, couple.birds) and is_borne_out(ruled_nests, deaths, couple)
     }
 
-    invariant every done in found[..at] {
+    invariant every done in ruled_nests[..at] {
       if has_couple(done, deaths) {
         couples.get((done.season, pair_in(done))) is some(couple) and covers(couple, done)
       }
@@ -69,12 +69,16 @@ pub spec fn are_rivals(one: Pairing, other: Pairing) -> Bool {
 
 // A bird that's in two couples in a season may have been visiting in either, so neither is a pair,
 // unless a warden has ruled for just one of them. The pairs are in order of `since`.
-pub fn find_pairings(found: [Nest], deaths: Map<BirdId, Date>, rulings: Rulings) -> List<Pairing> {
-  proved require every nest in found {
+pub fn find_pairings(
+  ruled_nests: [Nest],
+  deaths: Map<BirdId, Date>,
+  rulings: Rulings,
+) -> List<Pairing> {
+  proved require every nest in ruled_nests {
     nest.adults.strictly_sorted((one, other) => one.bird < other.bird)
   }
 
-  claim are_pairs_of(found, deaths, rulings, result)
+  claim are_pairs_of(ruled_nests, deaths, rulings, result)
   claim result.all_distinct(couple => (couple.season, couple.birds))
   claim is_by_date(result)
 
@@ -83,9 +87,9 @@ pub fn find_pairings(found: [Nest], deaths: Map<BirdId, Date>, rulings: Rulings)
     every other in result { not are_rivals(one, other) }
   }
 
-  couples = find_couples(found, deaths)
+  couples = find_couples(ruled_nests, deaths)
   pairs = without_rivals(couples, rulings)
-  proof pairs_are_settled(found, deaths, rulings, couples, pairs)
+  proof pairs_are_settled(ruled_nests, deaths, rulings, couples, pairs)
   pairs
 }
 

@@ -11,7 +11,7 @@ import ./pairings { Pairing }
 import ./rulings { Rulings, is_ruled_nest }
 import ./sightings { Sighting }
 
-// `other_adults` are the rest of those that were found in the burrow that season.
+// `other_adults` are the rest of those that lived in the burrow that season. Visitors are left out.
 pub data Parentage {
   chick: BirdId,
   season: Season,
@@ -70,16 +70,16 @@ pub spec fn has_likely_parents(
   }
 }
 
-// The likely parents are the pair that had the burrow. Failing that, it's the only adult that was
-// found there, unless that one was paired elsewhere.
-pub fn find_parents(flock: [Bird], found: [Nest], pairs: [Pairing]) -> List<Parentage> {
+// The likely parents are the pair that had the burrow. Failing that, it's the only adult that
+// lived there, unless that one was paired elsewhere.
+pub fn find_parents(flock: [Bird], ruled_nests: [Nest], pairs: [Pairing]) -> List<Parentage> {
   proved require birds.have_own_ids(flock)
   claim are_all_chicks(flock, result)
   claim result.all_distinct(chick => chick.chick)
-  claim every chick in result { is_from_nests(found, pairs, chick) }
+  claim every chick in result { is_from_nests(ruled_nests, pairs, chick) }
 
   adults_in =
-    Map.of(found, nest => ((nest.season, nest.burrow), nest.adults.map(stay => stay.bird)))
+    Map.of(ruled_nests, nest => ((nest.season, nest.burrow), nest.adults.map(stay => stay.bird)))
   var held_by_a_pair = Set<(Season, Burrow)>(), paired = Set<(Season, BirdId)>()
   for at, pair in pairs {
     invariant every key: (Season, Burrow) {

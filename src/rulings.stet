@@ -8,6 +8,7 @@ import ./evidence { lived_on }
 import ./nests { Nest, Place }
 import ./sightings { Sighting }
 
+// A resident is a bird that a ruling names.
 pub data Ruling { id: Int, residents: List<BirdId> }
 
 // Those that aren't withdrawn, in order of id.
@@ -28,37 +29,39 @@ pub spec fn is_ruled_nest(flock: [Bird], seen: [Sighting], rulings: Rulings, nes
         }
       }
     })
-    and nest.has_stranger == evidence.had_third_bird(flock, seen, rulings, nest.burrow, nest.season)
+    and nest.has_stranger
+      == evidence.had_unruled_stranger(flock, seen, rulings, nest.burrow, nest.season)
 }
 
 pub spec fn are_all_ruled_nests(
   flock: [Bird],
   seen: [Sighting],
   rulings: Rulings,
-  found: [Nest],
+  ruled_nests: [Nest],
 ) -> Bool {
-  (every nest in found { is_ruled_nest(flock, seen, rulings, nest) }) and every id: BirdId {
+  (every nest in ruled_nests { is_ruled_nest(flock, seen, rulings, nest) }) and every id: BirdId {
     every burrow: Burrow {
       every date: Date {
         if lived_on(flock, seen, rulings, id, burrow, date) {
-          any nest in found { nest.burrow == burrow and nest.season == season_of(date) }
+          any nest in ruled_nests { nest.burrow == burrow and nest.season == season_of(date) }
         }
       }
     }
   }
 }
 
-// The nests as they'd be if no visitor or stranger had come to one that has a ruling.
-pub fn without_visitors(found: [Nest], rulings: Rulings) -> List<Nest> {
+// The ruled nests, which are all of the nests as they'd be if no visitor or stranger had come to
+// one that has a ruling.
+pub fn without_visitors(with_visitors: [Nest], rulings: Rulings) -> List<Nest> {
   claim every flock: List<Bird> {
     every seen: List<Sighting> {
-      if nests.are_all_nests(flock, seen, found) {
+      if nests.are_all_nests(flock, seen, with_visitors) {
         are_all_ruled_nests(flock, seen, rulings, result)
       }
     }
   }
 
-  found.map(nest => as_ruled(nest, rulings))
+  with_visitors.map(nest => as_ruled(nest, rulings))
 }
 
 // A ruling only takes birds away, so a resident that wasn't found there counts for nothing.
@@ -101,14 +104,14 @@ pub spec fn is_status(
     == if evidence.is_stale(flock, seen, residents, place.1, place.0) { :stale } else { :standing }
 }
 
-pub fn Roll.new(found: [Nest]) -> Roll {
+pub fn Roll.new(with_visitors: [Nest]) -> Roll {
   claim every flock: List<Bird> {
     every seen: List<Sighting> {
-      if nests.are_all_nests(flock, seen, found) { is_roll_of(flock, seen, result) }
+      if nests.are_all_nests(flock, seen, with_visitors) { is_roll_of(flock, seen, result) }
     }
   }
 
-  Roll { adults: Map.of(found, nest => (nest.place(), nest.adults.map(stay => stay.bird))) }
+  Roll { adults: Map.of(with_visitors, nest => (nest.place(), nest.adults.map(stay => stay.bird))) }
 }
 
 // The status of a ruling that isn't withdrawn.

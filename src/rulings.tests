@@ -33,7 +33,7 @@ test "a ruling is only about its own burrow and season" {
   expect crowded(each(ruled("A2", 2020, [1, 2]), ruled("A1", 2021, [1, 2]))) == crowded(Map())
 }
 
-test "an ambiguous reading is no third bird where there's a ruling" {
+test "an ambiguous reading is no stranger where there's a ruling" {
   checks = [seen("A1", "2020-11-01", ["E11", "E12", "E2?"])]
   expect pairs_of(conclude(samples.adults(), checks, ruled("A1", 2020, [1, 2])))
     == "2020 [1, 2] 2020-11-01"

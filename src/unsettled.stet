@@ -15,7 +15,7 @@ import ./sightings { Sighting }
 pub type Reason =
   | stale_ruling  // A resident is no longer found there as an adult.
   | third_bird    // There are three or more adults that aren't visitors.
-  | stranger      // An ambiguous reading is a third bird.
+  | stranger      // An ambiguous reading can't be either adult, or a chick of the burrow.
   | death         // One was dead before the other turned up.
   | rival         // One makes another couple that season.
 

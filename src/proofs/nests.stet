@@ -58,7 +58,7 @@ spec fn has_sightings(flock: [Bird], nests: Nests, done: [Sighting]) -> Bool {
   }
 }
 
-spec fn has_residents(flock: [Bird], seen: [Sighting], nests: Nests) -> Bool {
+spec fn has_own_birds(flock: [Bird], seen: [Sighting], nests: Nests) -> Bool {
   has_bandings(flock, nests, flock) and has_sightings(flock, nests, seen)
 }
 
@@ -70,12 +70,12 @@ spec fn has_strangers(flock: [Bird], seen: [Sighting], nests: Nests, done: [Sigh
   }
 }
 
-spec fn lives_in(nest: Nest, id: BirdId) -> Bool {
+spec fn is_own_bird(nest: Nest, id: BirdId) -> Bool {
   nest.chicks.has(id) or any stay in nest.adults { stay.bird == id }
 }
 
 proof fn adults_are_listed(flock: [Bird], seen: [Sighting], nests: Nests) {
-  require has_residents(flock, seen, nests)
+  require has_own_birds(flock, seen, nests)
   claim every id: BirdId {
     every burrow: Burrow {
       every date: Date {
@@ -86,11 +86,11 @@ proof fn adults_are_listed(flock: [Bird], seen: [Sighting], nests: Nests) {
 }
 
 // The nest may be a new one, which isn't among the others yet.
-proof fn residents_are_known(flock: [Bird], seen: [Sighting], nests: Nests, nest: Nest) {
-  require has_residents(flock, seen, nests), is_borne_out(flock, seen, nest)
+proof fn own_birds_are_known(flock: [Bird], seen: [Sighting], nests: Nests, nest: Nest) {
+  require has_own_birds(flock, seen, nests), is_borne_out(flock, seen, nest)
   require if nests.get((nest.season, nest.burrow)) is some(listed) { listed == nest }
   claim every bird in flock {
-    lives_in(nest, bird.id)
+    is_own_bird(nest, bird.id)
       == (evidence.was_adult_in(flock, seen, bird.id, nest.burrow, nest.season)
         or evidence.is_chick_of(flock, bird.id, nest.burrow, nest.season))
   }

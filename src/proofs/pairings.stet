@@ -31,11 +31,11 @@ spec fn is_home_of(nest: Nest, deaths: Map<BirdId, Date>, couple: Pairing) -> Bo
     and couple.burrows.has(nest.burrow)
 }
 
-spec fn is_borne_out(found: [Nest], deaths: Map<BirdId, Date>, couple: Pairing) -> Bool {
+spec fn is_borne_out(ruled_nests: [Nest], deaths: Map<BirdId, Date>, couple: Pairing) -> Bool {
   (every burrow in couple.burrows {
-    any nest in found { is_home_of(nest, deaths, couple) and nest.burrow == burrow }
+    any nest in ruled_nests { is_home_of(nest, deaths, couple) and nest.burrow == burrow }
   })
-    and any nest in found {
+    and any nest in ruled_nests {
       is_home_of(nest, deaths, couple) and met_on(nest) == couple.since
     }
 }
@@ -48,12 +48,13 @@ spec fn covers(couple: Pairing, nest: Nest) -> Bool {
     and couple.since <= met_on(nest)
 }
 
-spec fn are_couples(found: [Nest], deaths: Map<BirdId, Date>, couples: [Pairing]) -> Bool {
-  (every couple in couples { is_borne_out(found, deaths, couple) }) and every nest in found {
-    if has_couple(nest, deaths) {
-      any couple in couples { covers(couple, nest) }
+spec fn are_couples(ruled_nests: [Nest], deaths: Map<BirdId, Date>, couples: [Pairing]) -> Bool {
+  (every couple in couples { is_borne_out(ruled_nests, deaths, couple) })
+    and every nest in ruled_nests {
+      if has_couple(nest, deaths) {
+        any couple in couples { covers(couple, nest) }
+      }
     }
-  }
 }
 
 spec fn is_tally(only_couple: Map<(Season, BirdId), [BirdId; 2]?>, done: [Pairing]) -> Bool {
@@ -75,12 +76,12 @@ spec fn is_tally(only_couple: Map<(Season, BirdId), [BirdId; 2]?>, done: [Pairin
 }
 
 spec fn has_rival(
-  found: [Nest],
+  ruled_nests: [Nest],
   deaths: Map<BirdId, Date>,
   pair: [BirdId; 2],
   season: Season,
 ) -> Bool {
-  any nest in found {
+  any nest in ruled_nests {
     has_couple(nest, deaths)
       and nest.season == season
       and pair_in(nest) != pair
@@ -107,16 +108,16 @@ spec fn has_ruled_couple(nest: Nest, deaths: Map<BirdId, Date>, rulings: Rulings
 }
 
 spec fn is_upheld(
-  found: [Nest],
+  ruled_nests: [Nest],
   deaths: Map<BirdId, Date>,
   rulings: Rulings,
   pair: [BirdId; 2],
   season: Season,
 ) -> Bool {
-  (any nest in found {
+  (any nest in ruled_nests {
     has_ruled_couple(nest, deaths, rulings) and nest.season == season and pair_in(nest) == pair
   })
-    and every nest in found {
+    and every nest in ruled_nests {
       if has_ruled_couple(nest, deaths, rulings) and nest.season == season {
         pair_in(nest) == pair or not (pair_in(nest).has(pair[0]) or pair_in(nest).has(pair[1]))
       }
@@ -124,28 +125,29 @@ spec fn is_upheld(
 }
 
 spec fn is_settled(
-  found: [Nest],
+  ruled_nests: [Nest],
   deaths: Map<BirdId, Date>,
   rulings: Rulings,
   pair: [BirdId; 2],
   season: Season,
 ) -> Bool {
-  not has_rival(found, deaths, pair, season) or is_upheld(found, deaths, rulings, pair, season)
+  not has_rival(ruled_nests, deaths, pair, season)
+    or is_upheld(ruled_nests, deaths, rulings, pair, season)
 }
 
 pub spec fn are_pairs_of(
-  found: [Nest],
+  ruled_nests: [Nest],
   deaths: Map<BirdId, Date>,
   rulings: Rulings,
   pairs: [Pairing],
 ) -> Bool {
   (every pair in pairs {
-    is_borne_out(found, deaths, pair)
-      and is_settled(found, deaths, rulings, pair.birds, pair.season)
+    is_borne_out(ruled_nests, deaths, pair)
+      and is_settled(ruled_nests, deaths, rulings, pair.birds, pair.season)
   })
-    and every nest in found {
+    and every nest in ruled_nests {
       if has_couple(nest, deaths)
-          and is_settled(found, deaths, rulings, pair_in(nest), nest.season) {
+          and is_settled(ruled_nests, deaths, rulings, pair_in(nest), nest.season) {
         any pair in pairs { covers(pair, nest) }
       }
     }
@@ -162,15 +164,15 @@ proof fn alone_is_true(only_couple: Tally, couples: [Pairing], couple: Pairing) 
 }
 
 proof fn named_is_true(
-  found: [Nest],
+  ruled_nests: [Nest],
   deaths: Map<BirdId, Date>,
   rulings: Rulings,
   couples: [Pairing],
   couple: Pairing,
 ) {
-  require are_couples(found, deaths, couples), couples.has(couple)
+  require are_couples(ruled_nests, deaths, couples), couples.has(couple)
   require couples.all_distinct(one => (one.season, one.birds))
-  claim is_named(rulings, couple) == any nest in found {
+  claim is_named(rulings, couple) == any nest in ruled_nests {
     has_ruled_couple(nest, deaths, rulings)
       and nest.season == couple.season
       and pair_in(nest) == couple.birds
@@ -178,20 +180,20 @@ proof fn named_is_true(
 }
 
 proof fn prevails_if_settled(
-  found: [Nest],
+  ruled_nests: [Nest],
   deaths: Map<BirdId, Date>,
   rulings: Rulings,
   couples: [Pairing],
   couple: Pairing,
 ) {
-  require are_couples(found, deaths, couples), couples.has(couple)
+  require are_couples(ruled_nests, deaths, couples), couples.has(couple)
   require couples.all_distinct(one => (one.season, one.birds))
   claim prevails(couples, rulings, couple)
-    == is_settled(found, deaths, rulings, couple.birds, couple.season)
+    == is_settled(ruled_nests, deaths, rulings, couple.birds, couple.season)
 
-  named_is_true(found, deaths, rulings, couples, couple)
+  named_is_true(ruled_nests, deaths, rulings, couples, couple)
   prove couples.any(other => is_named(rulings, other) and are_rivals(couple, other))
-    == any nest in found {
+    == any nest in ruled_nests {
       has_ruled_couple(nest, deaths, rulings)
         and nest.season == couple.season
         and pair_in(nest) != couple.birds
@@ -200,24 +202,25 @@ proof fn prevails_if_settled(
 }
 
 proof fn pairs_are_settled(
-  found: [Nest],
+  ruled_nests: [Nest],
   deaths: Map<BirdId, Date>,
   rulings: Rulings,
   couples: [Pairing],
   pairs: [Pairing],
 ) {
-  require are_couples(found, deaths, couples), couples.all_distinct(one => (one.season, one.birds))
+  require are_couples(ruled_nests, deaths, couples),
+    couples.all_distinct(one => (one.season, one.birds))
   require pairs == couples.filter(couple => prevails(couples, rulings, couple))
-  claim are_pairs_of(found, deaths, rulings, pairs)
+  claim are_pairs_of(ruled_nests, deaths, rulings, pairs)
   claim every one in pairs {
     every other in pairs { not are_rivals(one, other) }
   }
 
   prove every couple in couples {
     prevails(couples, rulings, couple)
-      == is_settled(found, deaths, rulings, couple.birds, couple.season)
+      == is_settled(ruled_nests, deaths, rulings, couple.birds, couple.season)
   } by {
-    prevails_if_settled(found, deaths, rulings, couples, couple)
+    prevails_if_settled(ruled_nests, deaths, rulings, couples, couple)
   }
 }
 
@@ -259,13 +262,13 @@ proof fn couple_is_true(
 }
 
 spec fn has_home(
-  found: [Nest],
+  ruled_nests: [Nest],
   deaths: Map<BirdId, Date>,
   pair: [BirdId; 2],
   burrow: Burrow,
   season: Season,
 ) -> Bool {
-  any nest in found {
+  any nest in ruled_nests {
     nest.burrow == burrow
       and nest.season == season
       and has_couple(nest, deaths)
@@ -277,10 +280,10 @@ spec fn couples_match(
   flock: [Bird],
   seen: [Sighting],
   rulings: Rulings,
-  found: [Nest],
+  ruled_nests: [Nest],
   deaths: Map<BirdId, Date>,
 ) -> Bool {
-  (every nest in found {
+  (every nest in ruled_nests {
     if has_couple(nest, deaths) {
       evidence.is_couple(flock, seen, rulings, pair_in(nest), nest.burrow, nest.season)
     }
@@ -289,7 +292,7 @@ spec fn couples_match(
       every burrow: Burrow {
         every season: Season {
           if evidence.is_couple(flock, seen, rulings, pair, burrow, season) {
-            has_home(found, deaths, pair, burrow, season)
+            has_home(ruled_nests, deaths, pair, burrow, season)
           }
         }
       }
@@ -300,13 +303,13 @@ proof fn couples_are_true(
   flock: [Bird],
   seen: [Sighting],
   rulings: Rulings,
-  found: [Nest],
+  ruled_nests: [Nest],
   deaths: Map<BirdId, Date>,
 ) {
-  require are_all_ruled_nests(flock, seen, rulings, found), lives.are_deaths(flock, deaths)
-  claim couples_match(flock, seen, rulings, found, deaths)
+  require are_all_ruled_nests(flock, seen, rulings, ruled_nests), lives.are_deaths(flock, deaths)
+  claim couples_match(flock, seen, rulings, ruled_nests, deaths)
 
-  prove every nest in found {
+  prove every nest in ruled_nests {
     every pair: [BirdId; 2] {
       evidence.is_couple(flock, seen, rulings, pair, nest.burrow, nest.season)
         == (has_couple(nest, deaths) and pair_in(nest) == pair)
@@ -320,16 +323,16 @@ proof fn rivals_are_true(
   flock: [Bird],
   seen: [Sighting],
   rulings: Rulings,
-  found: [Nest],
+  ruled_nests: [Nest],
   deaths: Map<BirdId, Date>,
   pair: [BirdId; 2],
   season: Season,
 ) {
-  require couples_match(flock, seen, rulings, found, deaths)
+  require couples_match(flock, seen, rulings, ruled_nests, deaths)
   claim evidence.is_only_ruled_couple(flock, seen, rulings, pair, season)
-    == is_upheld(found, deaths, rulings, pair, season)
+    == is_upheld(ruled_nests, deaths, rulings, pair, season)
   claim evidence.is_only_couple(flock, seen, rulings, pair, season)
-    == (not has_rival(found, deaths, pair, season) and any nest in found {
+    == (not has_rival(ruled_nests, deaths, pair, season) and any nest in ruled_nests {
       has_couple(nest, deaths) and nest.season == season and pair_in(nest) == pair
     })
 }
@@ -338,15 +341,15 @@ proof fn pair_is_true(
   flock: [Bird],
   seen: [Sighting],
   rulings: Rulings,
-  found: [Nest],
+  ruled_nests: [Nest],
   deaths: Map<BirdId, Date>,
   pair: Pairing,
 ) {
-  require couples_match(flock, seen, rulings, found, deaths),
-    every nest in found { is_ruled_nest(flock, seen, rulings, nest) }
-  require is_borne_out(found, deaths, pair),
-    is_settled(found, deaths, rulings, pair.birds, pair.season)
-  require every nest in found {
+  require couples_match(flock, seen, rulings, ruled_nests, deaths),
+    every nest in ruled_nests { is_ruled_nest(flock, seen, rulings, nest) }
+  require is_borne_out(ruled_nests, deaths, pair),
+    is_settled(ruled_nests, deaths, rulings, pair.birds, pair.season)
+  require every nest in ruled_nests {
     if has_couple(nest, deaths) and nest.season == pair.season and pair_in(nest) == pair.birds {
       covers(pair, nest)
     }
@@ -356,7 +359,7 @@ proof fn pair_is_true(
 
   // The rivals decide whether they're a pair, and their own nests give the burrows and the date.
   prove evidence.is_pair(flock, seen, rulings, pair.birds, pair.season) by {
-    rivals_are_true(flock, seen, rulings, found, deaths, pair.birds, pair.season)
+    rivals_are_true(flock, seen, rulings, ruled_nests, deaths, pair.birds, pair.season)
   }
 
   // That takes in a burrow with no ruling, even for a pair that needs one.
@@ -365,7 +368,7 @@ proof fn pair_is_true(
       == evidence.is_couple(flock, seen, rulings, pair.birds, burrow, pair.season)
   }
 
-  prove every nest in found {
+  prove every nest in ruled_nests {
     if is_home_of(nest, deaths, pair) {
       season_of(met_on(nest)) == pair.season and every date: Date {
         (met_on(nest) <= date)
@@ -381,18 +384,18 @@ pub proof fn pairs_are_true(
   flock: [Bird],
   seen: [Sighting],
   rulings: Rulings,
-  found: [Nest],
+  ruled_nests: [Nest],
   deaths: Map<BirdId, Date>,
   pairs: [Pairing],
 ) {
-  require are_all_ruled_nests(flock, seen, rulings, found), lives.are_deaths(flock, deaths)
-  require are_pairs_of(found, deaths, rulings, pairs),
+  require are_all_ruled_nests(flock, seen, rulings, ruled_nests), lives.are_deaths(flock, deaths)
+  require are_pairs_of(ruled_nests, deaths, rulings, pairs),
     pairs.all_distinct(couple => (couple.season, couple.birds))
   claim are_all_pairs(flock, seen, rulings, pairs)
 
-  couples_are_true(flock, seen, rulings, found, deaths)
+  couples_are_true(flock, seen, rulings, ruled_nests, deaths)
   prove every pair in pairs { is_true(flock, seen, rulings, pair) } by {
-    pair_is_true(flock, seen, rulings, found, deaths, pair)
+    pair_is_true(flock, seen, rulings, ruled_nests, deaths, pair)
   }
 
   prove every two: [BirdId; 2] {
@@ -402,7 +405,7 @@ pub proof fn pairs_are_true(
       }
     }
   } by {
-    rivals_are_true(flock, seen, rulings, found, deaths, two, season)
+    rivals_are_true(flock, seen, rulings, ruled_nests, deaths, two, season)
   }
 }
 
