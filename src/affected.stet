@@ -1,6 +1,7 @@
 // Which conclusions differ between two states of the records.
 part proofs/affected
 
+import format { Flat }
 import json { Json }
 import time { Date }
 import ./birds { Bird, BirdId, Identity, is_candidate }
@@ -215,7 +216,7 @@ fn changed_rulings(
   changes
 }
 
-// What a ruling affected.
+// How the reports differ. That's all that a ruling can affect.
 pub data Changes is Json {
   pairings: Difference<Pairing>,
   partnerships: Difference<Partnership>,
@@ -224,15 +225,19 @@ pub data Changes is Json {
   chicks: Difference<Parentage>,
 }
 
-pub fn compare(before: Conclusions, after: Conclusions) -> Changes {
-  claim is_difference(result.pairings, before.pairings, after.pairings)
-  claim is_difference(result.partnerships, before.partnerships, after.partnerships)
-  claim is_difference(result.partner_changes, before.partner_changes, after.partner_changes)
-  claim is_difference(result.occupancy, before.occupancy, after.occupancy)
-  claim is_difference(result.chicks, before.chicks, after.chicks)
+spec fn are_differences(changes: Changes, before: Conclusions, after: Conclusions) -> Bool {
+  is_difference(changes.pairings, before.pairings, after.pairings)
+    and is_difference(changes.partnerships, before.partnerships, after.partnerships)
+    and is_difference(changes.partner_changes, before.partner_changes, after.partner_changes)
+    and is_difference(changes.occupancy, before.occupancy, after.occupancy)
+    and is_difference(changes.chicks, before.chicks, after.chicks)
+}
 
-  // A new kind of conclusion won't compile until it's listed here. Add it to Affected and to the
-  // claims too.
+pub fn compare(before: Conclusions, after: Conclusions) -> Changes {
+  claim are_differences(result, before, after)
+
+  // A new kind of conclusion won't compile until it's listed here. Add it to `Changes` and
+  // `are_differences` too.
   Conclusions {
     sightings: _,
     nests: _,  // They aren't a report.
@@ -257,11 +262,7 @@ pub data Affected is Json {
   birds_before: Int,
   birds_after: Int,
   sightings: List<SightingChange>,
-  pairings: Difference<Pairing>,
-  partnerships: Difference<Partnership>,
-  partner_changes: Difference<PartnerChange>,
-  occupancy: Difference<Occupancy>,
-  chicks: Difference<Parentage>,
+  changes: Flat<Changes>,
   rulings: List<StatusChange>,
 }
 
@@ -279,11 +280,7 @@ pub fn find_affected(
   claim if conclude(old_birds, checks, rulings) returns was
       and conclude(new_birds, checks, rulings) returns now {
     are_all_changes(result.sightings, was.sightings, now.sightings, old_birds, new_birds)
-      and is_difference(result.pairings, was.pairings, now.pairings)
-      and is_difference(result.partnerships, was.partnerships, now.partnerships)
-      and is_difference(result.partner_changes, was.partner_changes, now.partner_changes)
-      and is_difference(result.occupancy, was.occupancy, now.occupancy)
-      and is_difference(result.chicks, was.chicks, now.chicks)
+      and are_differences(result.changes.value, was, now)
       and are_all_new_statuses(
         result.rulings, old_birds, was.sightings, new_birds, now.sightings, rulings,
       )
@@ -313,16 +310,11 @@ pub fn find_affected(
     same_candidates(old_birds, new_birds, sighting, after.sightings[at].identity)
   }
 
-  changes = compare(before, after)
   Affected {
     birds_before: old_birds.size,
     birds_after: new_birds.size,
     sightings: changed_sightings(before.sightings, after.sightings, old_birds, new_birds),
-    pairings: changes.pairings,
-    partnerships: changes.partnerships,
-    partner_changes: changes.partner_changes,
-    occupancy: changes.occupancy,
-    chicks: changes.chicks,
+    changes: Flat(compare(before, after)),
     rulings: changed_rulings(old_birds, before, new_birds, after, rulings),
   }
 }

@@ -11,8 +11,9 @@ test "a band that's found to be another bird's changes who was paired" {
   expect found.sightings.map(
     change => "{change.reading} {change.candidates.removed} {change.candidates.added}"
   ) == ["E12 [2] [3]"]
-  expect "{found.pairings.removed[0].birds} {found.pairings.added[0].birds}" == "[1, 2] [1, 3]"
-  expect found.partnerships.removed.size == 1 and found.occupancy.added.size == 1
+  changes = found.changes.value
+  expect "{changes.pairings.removed[0].birds} {changes.pairings.added[0].birds}" == "[1, 2] [1, 3]"
+  expect changes.partnerships.removed.size == 1 and changes.occupancy.added.size == 1
 }
 
 test "a sighting that gains a candidate is affected, even if it stays ambiguous" {
@@ -20,7 +21,7 @@ test "a sighting that gains a candidate is affected, even if it stays ambiguous"
   found = find_affected(checks(), samples.adults(), flock, Map())
   expect found.sightings.size == 1 and found.sightings[0].after == :ambiguous
   expect found.sightings[0].candidates == Difference { removed: [], added: [BirdId(5)] }
-  expect found.birds_after == 5 and found.pairings.removed.is_empty()
+  expect found.birds_after == 5 and found.changes.value.pairings.removed.is_empty()
 }
 
 test "a change that no sighting depends on affects nothing" {

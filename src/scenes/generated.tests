@@ -1,5 +1,6 @@
 // Generated colonies are entered through the API, and then given corrections, new bands, deaths and
 // rulings. What the server says is compared with a plain model, and with its own earlier reports.
+import format { Flat }
 import json
 import keys
 import random { Rng }
@@ -336,6 +337,16 @@ fn compared<T: Equal + Copy + Owned>(before: [T], after: [T]) -> Difference<T> {
   }
 }
 
+fn expected_changes(was: Conclusions, now: Conclusions) -> Changes {
+  Changes {
+    pairings: compared(was.pairings, now.pairings),
+    partnerships: compared(was.partnerships, now.partnerships),
+    partner_changes: compared(was.partner_changes, now.partner_changes),
+    occupancy: compared(was.occupancy, now.occupancy),
+    chicks: compared(was.chicks, now.chicks),
+  }
+}
+
 // What a warden would find by reading every report before and after.
 fn expected_report(before: Served, after: Served) -> Affected {
   (was, now) = (before.found, after.found)
@@ -365,11 +376,7 @@ fn expected_report(before: Served, after: Served) -> Affected {
     birds_before: before.flock.size,
     birds_after: after.flock.size,
     sightings: changes,
-    pairings: compared(was.pairings, now.pairings),
-    partnerships: compared(was.partnerships, now.partnerships),
-    partner_changes: compared(was.partner_changes, now.partner_changes),
-    occupancy: compared(was.occupancy, now.occupancy),
-    chicks: compared(was.chicks, now.chicks),
+    changes: Flat(expected_changes(was, now)),
     rulings: compared(before.statuses, after.statuses).added,
   }
 }
@@ -416,9 +423,10 @@ test "generated corrections are of every kind, and both take from each list and 
     expect Set.of(made.map(one => one.0)) == Set.of(Slip.all)
     told = made.map(one => one.1)
     expect has_both(told.flat_map(it => it.sightings.map(change => change.candidates)))
-    expect has_both(told.map(it => it.pairings)) and has_both(told.map(it => it.partnerships))
-    expect has_both(told.map(it => it.partner_changes))
-    expect has_both(told.map(it => it.occupancy)) and has_both(told.map(it => it.chicks))
+    changes = told.map(it => it.changes.value)
+    expect has_both(changes.map(it => it.pairings)) and has_both(changes.map(it => it.partnerships))
+    expect has_both(changes.map(it => it.partner_changes))
+    expect has_both(changes.map(it => it.occupancy)) and has_both(changes.map(it => it.chicks))
   })
 }
 
@@ -446,14 +454,7 @@ fn try_ruling(edit rng: Rng, edit colony: Colony, was: Conclusions) -> Text {
 
   colony.rulings[place] = Ruling { id: reply.int_at("id"), residents }
   now = served(colony).found
-  expect json.decode<Changes>(reply.json_at("affected")) == Changes {
-    pairings: compared(was.pairings, now.pairings),
-    partnerships: compared(was.partnerships, now.partnerships),
-    partner_changes: compared(was.partner_changes, now.partner_changes),
-    occupancy: compared(was.occupancy, now.occupancy),
-    chicks: compared(was.chicks, now.chicks),
-  }
-
+  expect json.decode<Changes>(reply.json_at("affected")) == expected_changes(was, now)
   if now.pairings.size > was.pairings.size { "paired" } else { "made" }
 }
 
