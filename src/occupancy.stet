@@ -31,13 +31,10 @@ spec fn is_from_nests(ruled_nests: [Nest], period: Occupancy) -> Bool {
 pub fn find_occupancy(ruled_nests: [Nest], pairs: [Pairing]) -> List<Occupancy> {
   claim every period in result { is_from_nests(ruled_nests, period) }
 
-  var in_a_burrow = Set<(BirdId, Season)>(), held_by_a_pair = Set<(Burrow, Season)>()
+  held_by_a_pair = pairings.places_held(pairs)
+  var in_a_burrow = Set<(BirdId, Season)>()
   for nest in ruled_nests {
     for stay in nest.adults { in_a_burrow.add((stay.bird, nest.season)) }
-  }
-
-  for pair in pairs {
-    for burrow in pair.burrows { held_by_a_pair.add((burrow, pair.season)) }
   }
 
   var periods = List<Occupancy>(), latest = Map<(BirdId, Burrow), Size>()
@@ -51,7 +48,7 @@ pub fn find_occupancy(ruled_nests: [Nest], pairs: [Pairing]) -> List<Occupancy> 
       if latest.get((stay.bird, nest.burrow)) is some(at) {
         edit period = periods[at]
         has_left = any season in calendar.season_of(period.last_seen) + 1..nest.season {
-          in_a_burrow.has((stay.bird, season)) or held_by_a_pair.has((nest.burrow, season))
+          in_a_burrow.has((stay.bird, season)) or held_by_a_pair.has((season, nest.burrow))
         }
 
         if not has_left {

@@ -8,7 +8,7 @@ import ./burrow { Burrow }
 import ./calendar { Season, season_of }
 import ./evidence
 import ./lives
-import ./nests { Nest }
+import ./nests { Nest, Place }
 import ./rulings { Rulings, are_all_ruled_nests, is_ruled_nest }
 import ./sightings { Sighting }
 
@@ -144,6 +144,25 @@ fn tally(couples: [Pairing]) -> Tally {
 // It was counted in the tally, and neither of its birds was in another couple that was.
 fn is_alone(couple: Pairing, only_couple: Tally) -> Bool {
   couple.birds.all(bird => only_couple.get((couple.season, bird)) == some(some(couple.birds)))
+}
+
+// Each burrow and season that one of the pairs had.
+pub fn places_held(pairs: [Pairing]) -> Set<Place> {
+  claim every place: Place {
+    result.has(place) == any pair in pairs { pair.season == place.0 and pair.burrows.has(place.1) }
+  }
+
+  var held = Set<Place>()
+  for at, pair in pairs {
+    invariant every place: Place {
+      held.has(place)
+        == any done in pairs[..at] { done.season == place.0 and done.burrows.has(place.1) }
+    }
+
+    for burrow in pair.burrows { held.add((pair.season, burrow)) }
+  }
+
+  held
 }
 
 pub spec fn is_by_date(pairs: [Pairing]) -> Bool {

@@ -78,20 +78,14 @@ pub fn find_parents(flock: [Bird], ruled_nests: [Nest], pairs: [Pairing]) -> Lis
   claim result.all_distinct(chick => chick.chick)
   claim every chick in result { is_from_nests(ruled_nests, pairs, chick) }
 
-  adults_in =
-    Map.of(ruled_nests, nest => ((nest.season, nest.burrow), nest.adults.map(stay => stay.bird)))
-  var held_by_a_pair = Set<(Season, Burrow)>(), paired = Set<(Season, BirdId)>()
+  adults_in = Map.of(ruled_nests, nest => (nest.place(), nest.adults.map(stay => stay.bird)))
+  held_by_a_pair = pairings.places_held(pairs)
+  var paired = Set<(Season, BirdId)>()
   for at, pair in pairs {
-    invariant every key: (Season, Burrow) {
-      held_by_a_pair.has(key)
-        == any done in pairs[..at] { done.season == key.0 and done.burrows.has(key.1) }
-    }
-
     invariant every key: (Season, BirdId) {
       paired.has(key) == any done in pairs[..at] { done.season == key.0 and done.birds.has(key.1) }
     }
 
-    for burrow in pair.burrows { held_by_a_pair.add((pair.season, burrow)) }
     paired.add((pair.season, pair.birds[0]))
     paired.add((pair.season, pair.birds[1]))
   }

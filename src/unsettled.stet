@@ -66,11 +66,8 @@ fn find_reasons(flock: [Bird], rulings: Rulings, found: Conclusions) -> Map<Plac
   proved require birds.have_own_ids(flock)
 
   deaths = lives.find_lives(flock, found.sightings).deaths
-  var held_by_a_pair = Set<Place>(), reasons = Map<Place, Reason>()
-  for pair in found.pairings {
-    for burrow in pair.burrows { held_by_a_pair.add((pair.season, burrow)) }
-  }
-
+  held_by_a_pair = pairings.places_held(found.pairings)
+  var reasons = Map<Place, Reason>()
   for nest in without_visitors(found.nests, rulings) {
     if nest.adults.size >= 2 and not held_by_a_pair.has(nest.place()) {
       reasons[nest.place()] = why_no_pair(nest, deaths)
