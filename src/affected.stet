@@ -240,12 +240,16 @@ pub fn compare(before: Conclusions, after: Conclusions) -> Changes {
   // `are_differences` too.
   Conclusions {
     sightings: _,
-    nests: _,  // They aren't a report.
     pairings: _,
     partnerships: _,
     partner_changes: _,
     occupancy: _,
     chicks: _,
+
+    // These aren't reports.
+    nests: _,
+    ruled_nests: _,
+    deaths: _,
   } = after
 
   Changes {

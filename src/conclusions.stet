@@ -18,12 +18,16 @@ import ./sightings { Check, Sighting }
 
 pub data Conclusions {
   sightings: List<Sighting>,
-  nests: List<Nest>,  // These have the visitors too.
   pairings: List<Pairing>,
   partnerships: List<Partnership>,
   partner_changes: List<PartnerChange>,
   occupancy: List<Occupancy>,
   chicks: List<Parentage>,
+
+  // These aren't reports. They're kept for rulings' statuses and the list of unsettled burrows.
+  nests: List<Nest>,        // with the visitors
+  ruled_nests: List<Nest>,  // without them
+  deaths: Map<BirdId, Date>,
 }
 
 spec fn was_alive_after(flock: [Bird], seen: [Sighting], bird: BirdId, season: Season) -> Bool {
@@ -240,11 +244,13 @@ pub fn conclude(flock: [Bird], checks: [Check], rulings: Rulings) -> Conclusions
 
   Conclusions {
     sightings: seen,
-    nests: with_visitors,
     pairings: pairs,
     partnerships: periods,
     partner_changes: partnerships.find_changes(periods),
     occupancy: stays,
     chicks,
+    nests: with_visitors,
+    ruled_nests,
+    deaths: fates.deaths,
   }
 }

@@ -5,11 +5,10 @@ import ./birds { Bird, BirdId }
 import ./burrow { Burrow }
 import ./calendar { Season, season_of }
 import ./conclusions { Conclusions }
-import ./lives
 import ./nests { Nest, Place }
 import ./numbers { Number }
 import ./pairings
-import ./rulings { Roll, Rulings, without_visitors }
+import ./rulings { Roll, Rulings }
 import ./sightings { Sighting }
 
 pub type Reason =
@@ -40,7 +39,7 @@ pub fn find_unsettled(flock: [Bird], rulings: Rulings, found: Conclusions) -> Li
   by_id = Map.of(flock, bird => (bird.id, bird))
   stays = Map.of(found.nests, nest => (nest.place(), nest.adults))
   dates = find_dates(flock, found.sightings)
-  items = find_reasons(flock, rulings, found).map((place, reason) => {
+  items = find_reasons(rulings, found).map((place, reason) => {
     // A stale ruling's burrow may have no records left for that season, and so no nest.
     adults = (stays.get(place) else []).map(stay => Adult {
       bird: stay.bird,
@@ -62,15 +61,12 @@ pub fn find_unsettled(flock: [Bird], rulings: Rulings, found: Conclusions) -> Li
   items.sorted_by(item => (item.season, item.burrow))
 }
 
-fn find_reasons(flock: [Bird], rulings: Rulings, found: Conclusions) -> Map<Place, Reason> {
-  proved require birds.have_own_ids(flock)
-
-  deaths = lives.find_lives(flock, found.sightings).deaths
+fn find_reasons(rulings: Rulings, found: Conclusions) -> Map<Place, Reason> {
   held_by_a_pair = pairings.places_held(found.pairings)
   var reasons = Map<Place, Reason>()
-  for nest in without_visitors(found.nests, rulings) {
+  for nest in found.ruled_nests {
     if nest.adults.size >= 2 and not held_by_a_pair.has(nest.place()) {
-      reasons[nest.place()] = why_no_pair(nest, deaths)
+      reasons[nest.place()] = why_no_pair(nest, found.deaths)
     }
   }
 

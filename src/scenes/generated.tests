@@ -55,12 +55,14 @@ fn served(colony: Colony) -> Served {
   seen = colonies.burrows.flat_map(burrow => listed<Sighting>("/sightings?burrow={burrow}"))
   found = Conclusions {
     sightings: seen.sorted_by(sighting => (sighting.date, sighting.check_id)),
-    nests: [],
     pairings: listed("/pairings"),
     partnerships: listed("/partnerships"),
     partner_changes: listed("/partner-changes"),
     occupancy: listed("/occupancy"),
     chicks: listed("/chicks"),
+    nests: [],
+    ruled_nests: [],
+    deaths: Map(),
   }
 
   flock = listed<Bird>("/birds")
