@@ -1,19 +1,17 @@
 // The reports. Each is worked out afresh from all of the records, as they stood at one moment.
 import error
-import json { Json }
 import server/http
-import server/slots
 import server/verbs { Verbs }
 import ./access { Bearer, Member }
 import ./birds { BirdId }
 import ./burrow { Burrow }
 import ./calendar { Season, season_of }
-import ./conclusions { Conclusions }
 import ./occupancy { Occupancy }
 import ./pairings { Pairing }
 import ./parents { Parentage }
 import ./partnerships { PartnerChange, Partnership }
 import ./records
+import ./reports { Report, report }
 import ./sightings { Sighting }
 import ./unsettled { Unsettled }
 
@@ -26,33 +24,6 @@ pub fn add_routes(edit router: http.Router<Bearer>) {
     group.read("GET /occupancy", list_occupancy)
     group.read("GET /chicks", list_chicks)
     group.read("GET /unsettled", list_unsettled)
-  })
-}
-
-pub data Report<T> { items: List<T> }
-pub Report<T: Json> is Json
-
-// Each report holds the whole colony in memory, so a crowd of them has to take turns.
-pub fn in_turn<T: Owned>(
-  member: Member,
-  find_items: fn() -> List<T> fails error.Error,
-) -> Report<T> {
-  items = slots.run_when_free("reports", () => 2, 20s, find_items) else {
-    member.check_current()
-    fail error.unavailable("Too many reports are waiting.", code: "busy")
-  }
-
-  Report { items }
-}
-
-fn report<T: Copy + Owned>(
-  member: Member,
-  request: http.Request,
-  pick: pure fn(Conclusions) -> List<T>,
-) -> Report<T> {
-  in_turn(member, () => {
-    colony = member.snapshot(tx => records.load_colony(edit tx))
-    request.compute(() => pick(colony.conclude()))
   })
 }
 
@@ -74,20 +45,21 @@ fn Filter.allows(self, involved: [BirdId], burrows: [Burrow], span: Span) -> Boo
 fn list_sightings(member: Member, request: http.Request, filter: Filter) -> Report<Sighting> {
   // Unfiltered, this would be every reading that was ever entered.
   error.check(filter != Filter {}, "Give a bird, a burrow or a season.")
-  report(member, request, found => found.sightings.filter(sighting => {
+  report(member, request, colony => colony.conclude().sightings.filter(sighting => {
     involved: List<BirdId> = if sighting.identity is :identified(known) { [known.bird] } else { [] }
     filter.allows(involved, [sighting.burrow], only(season_of(sighting.date)))
   }))
 }
 
 fn list_pairings(member: Member, request: http.Request, filter: Filter) -> Report<Pairing> {
-  report(member, request, found => {
-    found.pairings.filter(pair => filter.allows(pair.birds, pair.burrows, only(pair.season)))
+  report(member, request, colony => {
+    colony.conclude().pairings
+      .filter(pair => filter.allows(pair.birds, pair.burrows, only(pair.season)))
   })
 }
 
 fn list_occupancy(member: Member, request: http.Request, filter: Filter) -> Report<Occupancy> {
-  report(member, request, found => found.occupancy.filter(period => {
+  report(member, request, colony => colony.conclude().occupancy.filter(period => {
     span = Span { first: season_of(period.first_seen), last: season_of(period.last_seen) }
     filter.allows([period.bird], [period.burrow], span)
   }))
@@ -95,19 +67,16 @@ fn list_occupancy(member: Member, request: http.Request, filter: Filter) -> Repo
 
 // A bird finds its own parents, and the chicks that it's likely to have had.
 fn list_chicks(member: Member, request: http.Request, filter: Filter) -> Report<Parentage> {
-  report(member, request, found => found.chicks.filter(chick => {
+  report(member, request, colony => colony.conclude().chicks.filter(chick => {
     burrows: List<Burrow> = if chick.burrow is some(burrow) { [burrow] } else { [] }
     filter.allows(chick.likely_parents + [chick.chick], burrows, only(chick.season))
   }))
 }
 
 fn list_unsettled(member: Member, request: http.Request, filter: Filter) -> Report<Unsettled> {
-  in_turn(member, () => {
-    colony = member.snapshot(tx => records.load_colony(edit tx))
-    request.compute(() => {
-      unsettled.find_unsettled(colony.flock, colony.rulings, colony.conclude()).filter(item => {
-        filter.allows(item.adults.map(adult => adult.bird), [item.burrow], only(item.season))
-      })
+  report(member, request, colony => {
+    unsettled.find_unsettled(colony.flock, colony.rulings, colony.conclude()).filter(item => {
+      filter.allows(item.adults.map(adult => adult.bird), [item.burrow], only(item.season))
     })
   })
 }
@@ -124,7 +93,7 @@ fn list_partnerships(
   request: http.Request,
   filter: BirdFilter,
 ) -> Report<Partnership> {
-  report(member, request, found => found.partnerships.filter(pair => {
+  report(member, request, colony => colony.conclude().partnerships.filter(pair => {
     filter.allows(pair.birds, Span { first: pair.first_season, last: pair.last_season })
   }))
 }
@@ -134,7 +103,8 @@ fn list_changes(
   request: http.Request,
   filter: BirdFilter,
 ) -> Report<PartnerChange> {
-  report(member, request, found => {
-    found.partner_changes.filter(change => filter.allows([change.bird], only(change.season)))
+  report(member, request, colony => {
+    colony.conclude().partner_changes
+      .filter(change => filter.allows([change.bird], only(change.season)))
   })
 }

@@ -15,7 +15,7 @@ import ./burrow { Burrow }
 import ./calendar { Season }
 import ./conclusions { conclude }
 import ./records
-import ./report_routes { Report }
+import ./reports { Report }
 import ./rulings { Roll, Ruling, Status }
 
 pub fn add_routes(edit router: http.Router<Bearer>) {
@@ -101,18 +101,17 @@ fn list_rulings(member: Member, request: http.Request, filter: Filter) -> Report
   var rows = access.rulings()
   if filter.burrow is some(burrow) { rows = rows.where("burrow = {burrow}") }
   if filter.season is some(season) { rows = rows.where("season = {season}") }
-  report_routes.in_turn(member, () => {
-    (stored, colony) = member.snapshot(tx => {
-      (tx.all<Stored>("select * from {rows} order by id"), records.load_colony(edit tx))
-    })
-
-    request.compute(() => {
+  reports.report_from(
+    member,
+    request,
+    tx => (tx.all<Stored>("select * from {rows} order by id"), records.load_colony(edit tx)),
+    ((stored, colony)) => {
       roll = Roll(colony.conclude().nests)
       stored
         .map(it => Listed { entry: Flat(it.entry), status: it.status(roll) })
         .filter(it => filter.status is none or filter.status == it.status)
-    })
-  })
+    },
+  )
 }
 
 fn Stored.status(self, roll: Roll) -> Status {
