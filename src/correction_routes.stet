@@ -133,9 +133,8 @@ data Edit { band_id: Int, reason: Text, before: BandRecord, after: BandRecord? }
 // This is in the edit's own transaction, so no other write is taken for one of its effects.
 fn finish(warden: Warden, edit tx: Tx, done: Edit, old_birds: [Bird]) -> Saved<Int> {
   remove_if_bandless(warden, edit tx, done.before.bird)
-  new_birds = records.load_birds(edit tx, access.birds())
-  checks = records.load_checks(edit tx, access.checks())
-  found = affected.find_affected(checks, old_birds, new_birds, records.load_rulings(edit tx))
+  colony = records.load_colony(edit tx)
+  found = affected.find_affected(colony.checks, old_birds, colony.flock, colony.rulings)
   after = done.after.map(record => json.AsText(record))
   records.saved(row.required(tx.execute_one<Int>("""
     insert into {access.corrections_to_add(warden)} (band_id, reason, made_by, before, after, affected)

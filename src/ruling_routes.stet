@@ -13,7 +13,6 @@ import ./affected { Changes }
 import ./birds { BirdId }
 import ./burrow { Burrow }
 import ./calendar { Season }
-import ./conclusions { conclude }
 import ./records
 import ./reports { Report }
 import ./rulings { Roll, Ruling, Status }
@@ -58,15 +57,11 @@ Made is row_ids.Searchable {
 fn add_ruling(warden: Warden, edit tx: Tx, new: NewRuling) -> Created<Made> {
   calendar.check_begun(new.season)
   records.check_burrow(edit tx, new.burrow)
-  place = (new.season, new.burrow)
-  var in_force = records.load_rulings(edit tx)
-  if in_force.has(place) {
-    fail error.conflict("That burrow has a ruling for that season.", code: "already_ruled")
-  }
+  check_not_ruled(edit tx, new.burrow, new.season)
 
-  flock = records.load_birds(edit tx, access.birds())
-  checks = records.load_checks(edit tx, access.checks())
-  before = conclude(flock, checks, in_force)
+  var colony = records.load_colony(edit tx)
+  place = (new.season, new.burrow)
+  before = colony.conclude()
   if Roll(before.nests).status(place, new.residents) != :standing {
     fail error.conflict(
       "Each resident must have been identified or banded there, as an adult, that season.",
@@ -80,9 +75,20 @@ fn add_ruling(warden: Warden, edit tx: Tx, new: NewRuling) -> Created<Made> {
       {warden.account})
     returning *
     """))
-  in_force[place] = Ruling { id: entry.id, residents: entry.residents }
-  changes = affected.compare(before, conclude(flock, checks, in_force))
+  colony.rulings[place] = Ruling { id: entry.id, residents: entry.residents }
+  changes = affected.compare(before, colony.conclude())
   Created(Made { entry: Flat(entry), status: :standing, affected: changes })
+}
+
+// This has its own statement, so that a refusal doesn't wait for the whole colony to be loaded.
+fn check_not_ruled(edit tx: Tx, burrow: Burrow, season: Season) {
+  earlier = tx.one<Int>("""
+    select id from {access.rulings()}
+    where burrow = {burrow} and season = {season} and withdrawn_at is null
+    """)
+  if earlier is not none {
+    fail error.conflict("That burrow has a ruling for that season.", code: "already_ruled")
+  }
 }
 
 fn withdraw_ruling(warden: Warden, edit tx: Tx, id: Int) {
