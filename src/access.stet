@@ -11,7 +11,7 @@ import server/http { SignedIn, Staff }
 import server/marks
 import server/tables
 import server/verbs
-import ./turns
+import ./write_lock
 
 // ## Callers
 
@@ -87,7 +87,7 @@ pub check Checker { pub readonly account: Int, is_warden: Bool }
 pub Checker is verbs.Caller<Bearer> {
   checks = ["current token"]
   fn admit(take by: SignedIn<Bearer>, _given: (), edit tx: Tx) -> Checker {
-    turns.lock_with_other_checks(edit tx)
+    write_lock.take_with_other_checks(edit tx)
     Checker { account: current_account(edit tx, by.id), is_warden: by.role >= Int(Role.warden) }
   }
 }
@@ -99,7 +99,7 @@ pub check Warden { pub readonly account: Int }
 pub Warden is verbs.Caller<Bearer> {
   checks = ["current token"]
   fn admit(take by: Staff<Bearer>, _given: (), edit tx: Tx) -> Warden {
-    turns.lock_alone(edit tx)
+    write_lock.take_alone(edit tx)
     Warden { account: current_account(edit tx, by.id) }
   }
 }

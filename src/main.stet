@@ -28,8 +28,9 @@
 // - A conclusion changes and the warden isn't told. `find_affected` claims that it lists each one,
 //   and scenes/generated.tests compares that with the reports before and after.
 // - A write misses another that's saved meanwhile, or is saved after its token has ended. Each
-//   caller that can write takes the lock in turns.stet before it reads anything, and package.stet
-//   forbids routes that write without one. scenes/overlaps.tests tries each pair of writes.
+//   caller that can write takes the lock in write_lock.stet before it reads anything, and
+//   package.stet forbids routes that write without one. scenes/overlaps.tests tries each pair of
+//   writes.
 // - A volunteer changes a band, a death or a ruling. access.stet only gives those rows to a warden,
 //   and scenes/access.tests tries each route.
 // - A token is sent a record that was entered after it ended. package.stet only lets a route read
@@ -57,9 +58,14 @@ import ./correction_routes
 import ./database
 import ./report_routes
 import ./ruling_routes
-import ./turns
+import ./write_queue
 
 fn add_routes(edit router: http.Router<Bearer>) {
+  // A write that's added or renamed has to be given its queue.
+  claim before http.Router.adds(_, route, _) {
+    not route.writes or write_queue.queue_of(route.text) is not none
+  }
+
   account_routes.add_routes(edit router)
   burrow_routes.add_routes(edit router)
   bird_routes.add_routes(edit router)
@@ -106,7 +112,7 @@ pub fn main() {
         request => access.sign_in(request, admin_token),
         http.json_errors,
         add_routes,
-        order: turns.WriteQueue { max_body: http_config.max_body },
+        order: write_queue.WriteQueue { max_body: http_config.max_body },
       )
     }
   })
