@@ -58,6 +58,7 @@ import ./correction_routes
 import ./database
 import ./report_routes
 import ./ruling_routes
+import ./waits
 import ./write_queue
 
 fn add_routes(edit router: http.Router<Bearer>) {
@@ -86,8 +87,11 @@ pub fn main() {
     fail config.invalid("ADMIN_TOKEN", "it's under 16 bytes, so it could be guessed")
   }
 
-  // A write has to be able to outwait the slowest correction or ruling, which takes a minute.
-  http_config = http.Config { max_body: 65_536, time_limit: 2m, staff_role: Int(Role.warden) }
+  http_config = http.Config {
+    max_body: 65_536,
+    time_limit: waits.per_request,
+    staff_role: Int(Role.warden),
+  }
 
   // Check the settings first, since a migration can't be undone.
   http_config.validate(host)
@@ -95,9 +99,7 @@ pub fn main() {
   // Each write begins by waiting for its turn, and has to see what was saved while it waited. A
   // serializable transaction wouldn't.
   var opened = db.open_from_settings(db.all_read_committed())
-
-  // A correction works out what it affects inside its transaction.
-  opened.idle_transaction_timeout = 20s
+  opened.idle_transaction_timeout = waits.idle_transaction
   opened.migrate<database.Migrations>()
 
   // Up to four cores serve requests. They share what's created above, and the database's

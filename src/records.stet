@@ -14,6 +14,7 @@ import ./conclusions { Conclusions }
 import ./numbers { Number }
 import ./rulings { Ruling, Rulings }
 import ./sightings { Check }
+import ./waits
 
 data BirdRow is Row { id: BirdId, died_on: Date? }
 data BandRow is Row { bird_id: BirdId, band: Band }
@@ -40,7 +41,7 @@ pub fn find_bird(edit tx: Tx, id: BirdId) -> Bird? {
 
 // The limits for a route that may load every check, or a correction's report, which may list them
 // all.
-pub const whole_colony = http.Options { cpu: 20s, memory: 2 << 30, time_limit: 60s }
+pub const whole_colony = http.Options { cpu: 20s, memory: 2 << 30, time_limit: waits.whole_colony }
 
 pub fn load_checks(edit tx: Tx, rows: sql.Rows<Checks>) -> List<Check> {
   tx.all<Check>("select id, burrow, date, readings from {rows} order by date, id")

@@ -8,6 +8,7 @@ import server/marks
 import server/slots
 import ./access { Member }
 import ./records { Colony }
+import ./waits
 
 pub data Report<T> { items: List<T> }
 pub Report<T: Json> is Json
@@ -28,7 +29,7 @@ pub fn report_from<Loaded: Owned, T: Copy + Owned>(
   find_items: pure fn(Loaded) -> List<T>,
 ) -> Report<T> {
   // Each report holds the whole colony in memory, so a crowd of them has to take turns.
-  items = slots.run_when_free("reports", () => 2, 20s, () => {
+  items = slots.run_when_free("reports", () => 2, waits.report_turn, () => {
     loaded = member.snapshot(load)
     request.compute(() => find_items(loaded))
   }) else {

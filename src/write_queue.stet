@@ -70,7 +70,7 @@ fn Queue.run_in_turn(
 ) -> http.Response {
   key = if @is_per_caller { "writes to {@name} by {bearer.account}" } else { "writes to {@name}" }
 
-  // The request's own time limit ends the wait.
+  // `waits.per_request` ends the wait, since a route's own time limit only begins in `run`.
   slots.run_when_free(key, () => @at_once, forever, run)
     else fail error.unavailable("Too many writes are waiting.", code: "busy")
 }
