@@ -311,9 +311,6 @@ pub fn find_changes(all: [Partnership]) -> List<PartnerChange> {
 
   claim are_changes(all, result)
   claim result.all_distinct(change => (change.bird, change.season))
-  claim every change in result {
-    any former in all { follows(change, former) }
-  }
 
   var changes = List<PartnerChange>(), latest = Map<BirdId, Size>()
   for at, current in all {

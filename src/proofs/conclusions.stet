@@ -36,3 +36,28 @@ proof fn separations_are_true(
         == have_parted(flock, seen, pairs, pair.birds[1], pair.birds[0], pair.last_season)
   }
 }
+
+proof fn visitors_are_left_out(flock: [Bird], rulings: Rulings, found: Conclusions) {
+  require every pair in found.pairings {
+    every burrow in pair.burrows {
+      every id in pair.birds {
+        evidence.lived_in(flock, found.sightings, rulings, id, burrow, pair.season)
+      }
+    }
+  }
+
+  require every stay in found.occupancy {
+    every season in stay.seasons {
+      evidence.lived_in(flock, found.sightings, rulings, stay.bird, stay.burrow, season)
+    }
+  }
+
+  require every chick in found.chicks {
+    every id in chick.likely_parents {
+      chick.burrow is some(burrow)
+        and evidence.lived_in(flock, found.sightings, rulings, id, burrow, chick.season)
+    }
+  }
+
+  claim only_residents_are_reported(flock, rulings, found)
+}
