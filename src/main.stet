@@ -2,45 +2,43 @@
 // database. database.stet has the tables, and access.stet says who may do what. The *_routes
 // modules are the API, and conclusions.stet works out every report from the records.
 //
-// What must never happen, and what stops it:
-// - A reading identifies a bird when another fits too. birds.stet and register.stet claim it can't.
-// - Replacing a band adds a bird. `replace_band` claims that it never writes to their table.
-// - Replacing a band loses a bird's history. The database only lets a correction alter or remove a
-//   band, and replacement.stet proves that one more band leaves the earlier sightings as they were.
-// - An unconfirmed death or replacement costs its bird a sighting. Both routes refuse one if
-//   `find_lost` finds any, and scenes/generated.tests compares the sightings before and after.
-// - A pair is called separated when one may have died, or a bird has two partners in a season.
-//   `conclude` claims that neither happens.
-// - A pair is missed or made up, or a chick is its own parent. `conclude` rules those out too.
-// - A chick is a partner, an occupant or a parent in its own season or the next. `conclude` claims
-//   that none is.
-// - A ruled burrow has a partner, an occupant or a parent that the ruling doesn't name, or that
-//   wasn't found there as an adult. `conclude` claims that it has none.
-// - A ruling pairs birds that weren't found in its burrow as adults, or overrides a rival when it's
-//   stale or names fewer than two. `conclude` claims that none does.
-// - Two rulings give a bird two partners. Neither makes a pair, and scenes/rivals.tests sends both
-//   at once.
-// - A ruling blocks a change to the records. Its status isn't saved, and its residents have no
-//   foreign key. scenes/rulings.tests takes away their sightings and their bands.
-// - A correction moves a dead bird's latest band, and leaves the wrong bird dead. `correct_band`
-//   refuses that, and scenes/corrections.tests tries each band and each way to move it.
-// - A report rests on a record that has been corrected. No conclusion is saved for reports to use.
-// - A conclusion changes and the warden isn't told. `find_affected` claims that it lists each one,
-//   and scenes/generated.tests compares that with the reports before and after.
-// - A write misses another that's saved meanwhile, or is saved after its token has ended. Each
-//   caller that can write takes the lock in write_lock.stet before it reads anything, and
-//   package.stet forbids routes that write without one. scenes/overlaps.tests tries each pair of
-//   writes.
-// - A volunteer changes a band, a death or a ruling. access.stet only gives those rows to a warden,
-//   and scenes/access.tests tries each route.
-// - A token is sent a record that was entered after it ended. package.stet only lets a route read
-//   in a snapshot that has found the token, and scenes/overlaps.tests tries each report.
-// - A warden gets a token for another warden's account, or adds a warden. access.stet only lets the
-//   admin write those rows, and scenes/accounts.tests tries every two steps that a warden could
-//   take.
-// - A token works after it was revoked or replaced. access.stet's callers read it again in the
-//   route's transaction, and package.stet forbids the library's, which don't. The admin's is a
-//   setting, so the routes refuse to change it. scenes/accounts.tests tries each kind of account.
+// What must never happen, and what stops it. The numbers are those of the rules in NOTES.md, and
+// `conclude` has its claims under the same numbers.
+// 1. A reading identifies a bird when another fits too. `find_match` and `conclude` claim it can't.
+// 2. Replacing a band adds a bird, or loses its history. `replace_band` claims that it never writes
+//    to the birds' table, the database only lets a correction alter or remove a band, and
+//    proofs/replacement.stet shows that one more band leaves the earlier sightings as they were.
+// 3. A pair is called separated when one may have died. `conclude` claims that none is.
+// 4. A bird has two partners in a season, even by two rulings. `conclude` claims that none has, and
+//    scenes/rivals.tests sends both rulings at once.
+// 5. A chick is a partner, an occupant or a parent in its own season or the next, or is its own
+//    parent. `conclude` claims that none is.
+// 6. A ruled burrow has a partner, an occupant or a parent that isn't a resident found there, or a
+//    ruling beats a rival when it's stale or names fewer than two. `conclude` rules those out.
+// 7. A pair is missed or made up. `conclude` claims that the pairs are just those in the records.
+// 8. A ruling blocks a change to the records. Its status isn't saved, and its residents have no
+//    foreign key. scenes/rulings.tests takes away their sightings and their bands.
+// 9. An unconfirmed death or replacement costs its bird a sighting. Both routes refuse one if
+//    `find_lost` finds any, and scenes/generated.tests compares the sightings before and after.
+// 10. A report rests on a record that has been corrected, or the warden isn't told what changed. No
+//     conclusion is saved for reports to use. `find_affected` claims that it lists each change, and
+//     scenes/generated.tests compares that with the reports before and after.
+// 11. A write misses another that's saved meanwhile. Each takes the lock in write_lock.stet before
+//     it reads anything, and package.stet forbids routes that write without it.
+//     scenes/overlaps.tests tries each pair of writes.
+// 12. A volunteer changes a band, a death or a ruling. access.stet only gives those rows to a
+//     warden, and scenes/access.tests tries each route.
+// 13. A warden gets a token for another warden's account, or adds a warden. access.stet only lets
+//     the admin write those rows, and scenes/accounts.tests tries every two steps that one could
+//     take.
+// 14. A token that was revoked or replaced still writes, or is sent later records. access.stet
+//     reads it again once a write has the lock, and in each snapshot, and package.stet forbids the
+//     ways around that. The admin's is a setting, so the routes refuse to change it.
+//     scenes/accounts.tests tries each kind of account, and scenes/overlaps.tests tries slow writes
+//     and each report.
+//
+// Nor may a correction move a dead bird's latest band, and leave the wrong bird dead.
+// `correct_band` refuses that, and scenes/corrections.tests tries each way to move each band.
 
 import cores
 import keys

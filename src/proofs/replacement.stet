@@ -1,12 +1,12 @@
 // What a replacement does to a bird's history. There's no code here, since `replace_band` only has
 // to save one more band. These are proofs about what's concluded afterward.
 import time { Date }
-import ./birds { Band, Bird, Identity, is_candidate, wore }
-import ./conclusions { conclude }
-import ./numbers { Reading }
-import ./register { is_identity }
-import ./rulings { Rulings }
-import ./sightings { Check, Sighting }
+import ../birds { Band, Bird, Identity, is_candidate, wore }
+import ../conclusions { conclude }
+import ../numbers { Reading }
+import ../register { is_identity }
+import ../rulings { Rulings }
+import ../sightings { Check, Sighting }
 
 // The bird at `at` has one more band, wherever that comes in its list, and all else is as it was.
 pub spec fn is_replacement(before: [Bird], after: [Bird], at: Int, new: Band) -> Bool {
