@@ -1,48 +1,20 @@
 #!/usr/bin/env python3
-"""Sends requests that overlap to the built program, in large_colony.py's colony, where they're slow."""
-import itertools
-import json
-import os
+"""Sends requests that overlap to the built program, in the large colony, where they're slow."""
 import time
-import urllib.error
-import urllib.request
 from concurrent.futures import ThreadPoolExecutor
 
-from large_colony import TOKEN, run
+from support.api import add_burrow, burrow_check, items, ok, send
+from support.colony import HISTORY
+from support.server import run
 
 pool = ThreadPoolExecutor(400)
-serials = itertools.count()
-
-
-def send(method, path, body=None, token=TOKEN, key=None):
-    """Returns the reply's status and its JSON."""
-    headers = {"authorization": f"Bearer {token}", "content-type": "application/json"}
-    if key:
-        headers["idempotency-key"] = key
-    data = None if body is None else json.dumps(body).encode()
-    try:
-        reply = urllib.request.urlopen(urllib.request.Request(os.environ["URL"] + path, data, headers, method=method), timeout=200)
-    except urllib.error.HTTPError as refusal:
-        reply = refusal
-    with reply:
-        return reply.status, json.loads(reply.read() or "null")
-
-
-def ok(method, path, body=None):
-    status, answer = send(method, path, body)
-    assert status == {"GET": 200, "POST": 201, "DELETE": 204}[method], (path, status, answer)
-    return answer
-
-
-def add_burrow():
-    return ok("POST", "/burrows", {"name": f"X{next(serials)}"})["name"]
 
 
 def band(number):
     return ok("POST", "/birds", {"number": number, "date": "2020-01-01"})
 
 
-def check(burrow, date, *readings):
+def burrow_check(burrow, date, *readings):
     return {"burrow": burrow, "date": date, "readings": readings}
 
 
@@ -65,45 +37,45 @@ def prepare_pair(x, last):
     """Returns the request that will give x's first bird a partner."""
     other = band(f"{x}B")
     if last == "check":
-        return "POST", "/checks", check(x, "2021-11-02", f"{x}B")
+        return "POST", "/checks", burrow_check(x, "2021-11-02", f"{x}B")
     if last in ("banding", "replacement"):
         path = "/birds" if last == "banding" else f"/birds/{other['id']}/replacements"
         return "POST", path, {"number": f"{x}E", "date": "2021-11-02", "burrow": x}
 
-    ok("POST", "/checks", check(x, "2021-11-02", f"{x}B"))
+    ok("POST", "/checks", burrow_check(x, "2021-11-02", f"{x}B"))
     if last == "third withdrawn":
         band(f"{x}D")
-        return "DELETE", f"/checks/{ok('POST', '/checks', check(x, '2021-11-03', f'{x}D'))['id']}"
+        return "DELETE", f"/checks/{ok('POST', '/checks', burrow_check(x, '2021-11-03', f'{x}D'))['id']}"
     if last == "ruling withdrawn":
         return "DELETE", f"/rulings/{ok('POST', *ruling(x))['id']}"
     ok("POST", f"/birds/{other['id']}/death", {"date": "2020-02-01", "is_confirmed": True})
     return "DELETE", f"/birds/{other['id']}/death"
 
 
-def check_pairs_made_meanwhile():
+def test_pairs_made_meanwhile():
     lasts = ["check", "banding", "replacement", "third withdrawn", "ruling withdrawn", "death withdrawn"]
     for slow, last in [("ruling", "check")] + [("correction", last) for last in lasts]:
         x = add_burrow()
         bird = band(f"{x}A")
-        ok("POST", "/checks", check(x, "2021-11-01", f"{x}A"))
+        ok("POST", "/checks", burrow_check(x, "2021-11-01", f"{x}A"))
         request = prepare_pair(x, last)
         made = pool.submit(ok, "POST", *(ruling(x, bird["id"]) if slow == "ruling" else correction(bird)))
         time.sleep(0.45)
         ok(*request)
-        reported = ok("GET", f"/pairings?burrow={x}")["items"]
+        reported = items(f"/pairings?burrow={x}")
         made = made.result()
         assert reported in ([], made["affected"]["pairings"]["removed"]), (slow, last, reported, made)
         assert slow == "ruling" or ok("GET", f"/corrections/{made['id']}") == made
-        assert ok("GET", f"/pairings?burrow={x}")["items"] == []
+        assert items(f"/pairings?burrow={x}") == []
 
 
-def check_steady_flow():
+def test_steady_flow():
     x = add_burrow()
     bird = band(f"{x}A")
     made = pool.submit(lambda: [ok("POST", *request) for request in (correction(bird), ruling(x))])
     entered = []
     while not made.done():
-        entered.append(pool.submit(send, "POST", "/checks", check(x, "2021-11-01"), key=f"k{len(entered)}"))
+        entered.append(pool.submit(send, "POST", "/checks", burrow_check(x, "2021-11-01"), key=f"k{len(entered)}"))
         time.sleep(0.25)
 
     made.result()
@@ -127,7 +99,7 @@ def end_token_during(bird, path, body, delay, method):
     assert ok("GET", f"/birds/{bird}") == once_ended, path
 
 
-def check_writes_under_ended_tokens():
+def test_writes_under_ended_tokens():
     # These are chicks of 2010 that were never seen again.
     for method, dead, rebanded in [("DELETE", 1017, 1027), ("POST", 1037, 1047)]:
         end_token_during(dead, f"/birds/{dead}/death", {"date": "2011-03-01"}, 0.05, method)
@@ -137,7 +109,7 @@ def check_writes_under_ended_tokens():
     end_token_during(1057, *correction(ok("GET", "/birds/1057")), 0.3, "DELETE")
 
 
-def check_reports_under_ended_tokens():
+def test_reports_under_ended_tokens():
     x = add_burrow()
     token_path, token = add_account("volunteer")
     asked = [pool.submit(send, "GET", f"/sightings?burrow={x}", token=token) for _ in range(8)]
@@ -146,11 +118,16 @@ def check_reports_under_ended_tokens():
 
     # Two run at a time, so any others that have no reply yet are still waiting.
     waiting = sum(not reply.done() for reply in asked) - 2
-    ok("POST", "/checks", check(x, "2021-11-01", "G100010"))
+    ok("POST", "/checks", burrow_check(x, "2021-11-01", "G100010"))
     replies = [reply.result() for reply in asked]
     assert all(status == 401 or (status, answer) == (200, {"items": []}) for status, answer in replies), replies
     assert sum(status == 401 for status, _ in replies) >= waiting, replies
 
 
-if __name__ == "__main__":
-    run(check_pairs_made_meanwhile, check_steady_flow, check_writes_under_ended_tokens, check_reports_under_ended_tokens)
+run(
+    test_pairs_made_meanwhile,
+    test_steady_flow,
+    test_writes_under_ended_tokens,
+    test_reports_under_ended_tokens,
+    history=HISTORY,
+)

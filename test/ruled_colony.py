@@ -1,16 +1,18 @@
 #!/usr/bin/env python3
-"""Unsettles 15,000 of large_colony.py's pairs with a visitor each, and settles them with rulings."""
+"""Unsettles 15,000 of the large colony's pairs with a visitor each, and settles them with rulings."""
 import time
 from concurrent.futures import ThreadPoolExecutor
 
-from large_colony import BURROWS, FIRST_SEASON, SEASONS, call, check_reports, items, run, run_sql
+from support.api import burrow_check, items, ok
+from support.colony import BURROWS, FIRST_SEASON, HISTORY, SEASONS, expect_true_reports
+from support.server import run, run_sql
 
 # In a quarter of its seasons, a burrow has one visit from the bird that stays in the next.
 VISITED = f"generate_series(1, {BURROWS}) b, generate_series(0, {SEASONS - 1}) s where (b + s) % 4 = 0"
 VISITS = BURROWS * SEASONS // 4
 
 
-def check_visits():
+def test_visits():
     run_sql(f"""
         insert into burrow_check (burrow, date, readings, note, entered_by)
           select 'B' || b, make_date({FIRST_SEASON} + s, 12, 1),
@@ -23,7 +25,7 @@ def check_visits():
         assert item["reason"] == "third_bird" and item["adults"][2]["days"] == 1, item
 
 
-def check_rulings():
+def test_rulings():
     run_sql(f"""
         insert into ruling (burrow, season, residents, reason, made_by)
           select 'B' || b, {FIRST_SEASON} + s, array[10 * b, 10 * b + 1 + s / 5], 'A neighbor called.', 1
@@ -34,10 +36,10 @@ def check_rulings():
     # Volunteers go on entering checks while the last one is made, with the longest reason that fits.
     last = {"burrow": "B4", "season": FIRST_SEASON, "residents": [41, 40], "reason": "a" * 65_000}
     with ThreadPoolExecutor(4) as pool:
-        made = pool.submit(call, "/rulings", last)
+        made = pool.submit(ok, "POST", "/rulings", last)
         others = []
         for b in range(1, 11):
-            others.append(pool.submit(call, "/checks", {"burrow": f"B{b}", "date": "2021-11-01", "readings": []}))
+            others.append(pool.submit(ok, "POST", "/checks", burrow_check(f"B{b}", "2021-11-01")))
             time.sleep(0.1)
         for other in others:
             other.result()
@@ -45,19 +47,19 @@ def check_rulings():
     assert [pair["birds"] for pair in made.result()["affected"]["pairings"]["added"]] == [[40, 41]]
     assert len(items("/rulings?status=standing")) == VISITS
     assert items("/unsettled") == []
-    check_reports(VISITS // SEASONS)
+    expect_true_reports(VISITS // SEASONS)
 
 
-def check_stale_rulings():
+def test_stale_rulings():
     # This takes ten seasons of sightings from the bird that stays in burrow 1.
-    band = call("/birds/10")["bands"][1]["id"]
-    made = call(f"/bands/{band}/corrections", {"reason": "A new bird.", "is_new_bird": True})
+    band = ok("GET", "/birds/10")["bands"][1]["id"]
+    made = ok("POST", f"/bands/{band}/corrections", {"reason": "A new bird.", "is_new_bird": True})
     stale = items("/unsettled")
     assert [(item["season"], item["reason"]) for item in stale] == [(year, "stale_ruling") for year in (2001, 2005, 2009)]
     assert made["affected"]["rulings"] == [{"id": id, "status": "stale"} for id in sorted(item["ruling"] for item in stale)]
 
 
-def check_rivals():
+def test_rivals():
     # Each ruled burrow's stayer calls at an empty burrow, along with the stayer of the next one that's ruled.
     before = items("/pairings")
     run_sql(f"""
@@ -71,9 +73,9 @@ def check_rivals():
     assert sum(item["reason"] == "rival" for item in items("/unsettled")) == VISITS
 
     # Ruling for one of those couples contradicts two rulings.
-    made = call("/rulings", {"burrow": "R4", "season": FIRST_SEASON, "residents": [40, 80], "reason": "A slip."})
+    made = ok("POST", "/rulings", {"burrow": "R4", "season": FIRST_SEASON, "residents": [40, 80], "reason": "A slip."})
     assert [pair["birds"] for pair in made["affected"]["pairings"]["removed"]] == [[40, 41], [80, 81]]
     assert made["affected"]["pairings"]["added"] == []
 
 
-run(check_visits, check_rulings, check_stale_rulings, check_rivals)
+run(test_visits, test_rulings, test_stale_rulings, test_rivals, history=HISTORY)
