@@ -49,11 +49,10 @@ Readings and pairs:
 - Each reading is matched alone, and isn't settled by ruling out a bird that another identified. So a
   check of `E23`, `E24` and `E2?` still makes a pair. A reading that fits no bird counts for nothing.
 - Partners take turns at the nest, so they needn't be seen together.
-- A likely parent may be found at any time in the chick's season, even after the chick was banded.
 
 Rulings:
 - Any adult that a ruling doesn't name is a visitor, even one that's entered later, and even while the
-  ruling is stale. Visitors don't count toward `third_bird`.
+  ruling is stale.
 - A ruling names birds and not bands, so it doesn't follow a band that's moved to another bird.
 - A ruling is accepted even if it gives a bird a second partner, or makes no pair because one resident
   was dead before the other turned up in that burrow. That death rules the pair out even if the two were
@@ -72,12 +71,8 @@ Corrections:
 
 Filters and waits:
 - A partnership that's still `open` isn't found by a `?season=` after the last in which it was observed.
-- A query parameter that a route doesn't have is ignored, as in `/partnerships?burrow=`.
-- Writes are saved one at a time, apart from checks. A check or a revocation waits for a correction or a
-  ruling that has begun, and goes ahead of the rest of a burst, though checks only do so eight at a time.
-- A write waits up to two minutes in its queue. A death, a replacement, a new ruling, or a correction or
-  withdrawal of a band then has one minute to get its turn and finish. Any other has what's left of the
-  two minutes. One that gets no turn in that time gets 503, and has changed nothing.
+- A check or a revocation goes ahead of the rest of a burst of corrections or rulings, though checks only
+  do so eight at a time.
 - A revocation waits for a write that has begun, which is then saved. Its sender may get 409
   `already_done` in place of the usual reply.
 - Two reports run at a time, counting `GET /rulings`. One that has waited 20 seconds for its turn gets
