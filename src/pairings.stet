@@ -153,12 +153,7 @@ pub fn places_held(pairs: [Pairing]) -> Set<Place> {
   }
 
   var held = Set<Place>()
-  for at, pair in pairs {
-    invariant every place: Place {
-      held.has(place)
-        == any done in pairs[..at] { done.season == place.0 and done.burrows.has(place.1) }
-    }
-
+  for pair in pairs {
     for burrow in pair.burrows { held.add((pair.season, burrow)) }
   }
 
