@@ -11,19 +11,26 @@ import ./helpers {
 with scenarios
 with Keys, keys.KeyChecks = helpers.fake_keys()
 
-// In 2020, A1 makes a couple with A2 in P, and with A3 in Q. Each burrow has a chick.
+// In 2020, A1 makes a couple with A2 in P, and with A3 in Q.
 fn two_couples() {
-  add_burrows(["P", "Q", "R", "S"])
-  band_birds(["A1", "A2", "A3", "A4"])
+  add_burrows(["P", "Q"])
+  band_birds(["A1", "A2", "A3"])
   see("Q", "2020-10-20", ["A1", "A3"])
   see("P", "2020-11-01", ["A1", "A2"])
+}
+
+// Each has a chick in its burrow. A4 hasn't been seen, and R and S haven't been checked.
+fn two_couples_with_chicks() {
+  two_couples()
+  add_burrows(["R", "S"])
+  _ = band_bird("A4")
   _ = band_chick("C1", "P")
   _ = band_chick("C2", "Q")
 }
 
 test "a ruling's two residents are a pair, though one makes another couple" {
   with_server(() => {
-    two_couples()
+    two_couples_with_chicks()
     expect report("/pairings") == "[]" and reasons() == "P 2020 rival null; Q 2020 rival null"
 
     made = rule("P", 2020, [bird_with("A1"), bird_with("A2")])
@@ -41,7 +48,7 @@ test "a ruling's two residents are a pair, though one makes another couple" {
 
 test "a couple that loses to a ruled pair still occupies its burrow, and has no chick" {
   with_server(() => {
-    two_couples()
+    two_couples_with_chicks()
     _ = rule_for("P", 2020, ["A1", "A2"])
     expect reasons() == "Q 2020 rival null"
     for (number, burrow) in [("A1", "P"), ("A1", "Q"), ("A3", "Q")] {
@@ -55,7 +62,7 @@ test "a couple that loses to a ruled pair still occupies its burrow, and has no 
 
 test "a couple that loses to a ruled pair still counts against a further couple" {
   with_server(() => {
-    two_couples()
+    two_couples_with_chicks()
     _ = rule_for("P", 2020, ["A1", "A2"])
     see("R", "2020-11-05", ["A3", "A4"])
     expect reasons() == "Q 2020 rival null; R 2020 rival null"
@@ -65,7 +72,7 @@ test "a couple that loses to a ruled pair still counts against a further couple"
 
 test "a ruled pair has every burrow where it's a couple, until the ruling is withdrawn" {
   with_server(() => {
-    two_couples()
+    two_couples_with_chicks()
     id = rule_for("P", 2020, ["A1", "A2"])
     see("R", "2020-11-05", ["A3", "A4"])
     see("S", "2020-10-05", ["A1", "A2"])
