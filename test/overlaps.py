@@ -14,10 +14,6 @@ def band(number):
     return ok("POST", "/birds", {"number": number, "date": "2020-01-01"})
 
 
-def burrow_check(burrow, date, *readings):
-    return {"burrow": burrow, "date": date, "readings": readings}
-
-
 def correction(bird):
     first = bird["bands"][0]
     return f"/bands/{first['id']}/corrections", {"reason": "A slip.", "number": first["number"] + "C"}
